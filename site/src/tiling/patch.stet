@@ -1,0 +1,63 @@
+// A roundish piece of a Penrose tiling, with its ribbons.
+import random { Rng }
+import ./fit { are_apart, is_rim, rim_of }
+import ./pentagrid { Pentagrid }
+import ./ribbon { Ribbon, trace_ribbons }
+import ./tile { Point, Tile }
+
+pub type Patch {
+  pub readonly tiles: List<Tile>,
+  pub readonly rim: List<Point>,
+  pub readonly ribbons: List<Ribbon>,
+}
+  // No two tiles overlap.
+  claim every later in 0..@tiles.size {
+    every earlier in 0..later { are_apart(@tiles[earlier], @tiles[later]) }
+  }
+  // There are no gaps, since each side of a tile meets another tile or is part of the one rim.
+  claim is_rim(@rim, @tiles)
+  // Each ribbon steps across parallel edges from rim to rim, and every tile is on exactly two.
+  claim every ribbon in @ribbons { ribbon.is_traced(@tiles) }
+  claim every tile in 0..@tiles.size { @ribbons.count(ribbon => ribbon.tiles.has(tile)) == 2 }
+
+// This is the only way to make a patch. It's none if the tiles don't fit together as one.
+pub fn Patch.of(tiles: [Tile]) -> Patch? {
+  claim if result is some(patch) { patch.tiles == tiles }
+
+  for later in 0..tiles.size {
+    if tiles[..later].any(earlier => not are_apart(earlier, tiles[later])) { return none }
+  }
+
+  rim = try rim_of(tiles)
+  ribbons = trace_ribbons(tiles)
+  if not ribbons.all(ribbon => ribbon.is_traced(tiles)) { return none }
+  for tile in 0..tiles.size {
+    if ribbons.count(ribbon => ribbon.tiles.has(tile)) != 2 { return none }
+  }
+
+  Patch { tiles, rim, ribbons }
+}
+
+// Now and then the circle cuts off a tile that only touches the rest at a corner, and this is none.
+pub fn Patch.random(radius: Int, edit rng: Rng) -> Patch? {
+  var tiles = without_spikes(Pentagrid.random(edit rng).tiles_within(radius))
+  tiles.sort_by(tile => (tile.center().y, tile.center().x))
+  Patch.of(tiles)
+}
+
+// Drops the tiles that are alone on one of their ribbons, since they could never hold a digit.
+fn without_spikes(take tiles: List<Tile>) -> List<Tile> {
+  while trace_ribbons(tiles).first_where(ribbon => ribbon.tiles.size == 1) is some(lone) {
+    _ = tiles.remove(lone.tiles[0])
+  }
+
+  tiles
+}
+
+pub fn Patch.ribbons_through(self, tile: Int) -> List<Ribbon> {
+  claim if 0 <= tile < @tiles.size { result.size == 2 }
+  claim every ribbon in result { ribbon.tiles.has(tile) }
+
+  prove if 0 <= tile < @tiles.size { @ribbons.count(ribbon => ribbon.tiles.has(tile)) == 2 }
+  @ribbons.filter(ribbon => ribbon.tiles.has(tile))
+}
