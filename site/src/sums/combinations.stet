@@ -1,0 +1,170 @@
+// Which digits can make up one stretch's total. The hints and the setter both reason from this.
+//
+// A tile's *options* are the digits that haven't been ruled out for it. A *combination* is a set of
+// digits with the right size and sum, and it *remains* while it can be dealt out among the tiles so
+// that each gets one of its options.
+import ./digits { Digit, Digits, Entry, blank, digit_supply, no_digits }
+
+pub const largest_total = 45
+
+// A way to fill a stretch: each tile has one of its options, none repeats, and they make the total.
+pub spec fn is_filling(entries: [Entry], options: [Digits], total: Int) -> Bool {
+  is_deal(entries, options) and entries.sum() == total
+}
+
+pub spec fn is_deal(entries: [Entry], options: [Digits]) -> Bool {
+  entries.size == options.size
+    and (every at, entry in entries { options[at].has(entry) })
+    and are_different(entries)
+}
+
+pub spec fn are_different(entries: [Entry]) -> Bool {
+  every later in 0..entries.size {
+    every earlier in 0..later { entries[earlier] != entries[later] }
+  }
+}
+
+// The digits that a filling uses.
+pub spec fn set_of(entries: [Entry]) -> Digits {
+  claim every entry in entries { entry == blank or result.has(entry) }
+  claim every entry: Entry {
+    if result.has(entry) { entries.has(entry) }
+  }
+
+  last = entries.last() else return no_digits
+  rest = set_of(entries[..entries.size - 1])
+  if last == blank { rest } else { rest.including(last) }
+}
+
+proof fn set_matches_filling(entries: [Entry]) {
+  require are_different(entries) and every entry in entries { entry != blank }
+  claim set_of(entries).size() == entries.size and set_of(entries).sum() == entries.sum()
+
+  last = entries.last() else return
+  rest = entries[..entries.size - 1]
+  set_matches_filling(rest)
+  prove not rest.has(last)
+  one_digit_more(set_of(rest), last)
+}
+
+proof fn one_digit_more(set: Digits, digit: Digit) {
+  require not set.has(digit)
+  claim set.including(digit).size() == set.size() + 1
+  claim set.including(digit).sum() == set.sum() + digit
+}
+
+// The sets of digits that add up to each total, with the smallest digits first.
+type SumTable { rows: List<List<Digits>> }
+  claim @rows.size == largest_total + 1
+  claim every total, sets in @rows {
+    every set: Digits { sets.has(set) == (set.sum() == total) }
+  }
+
+const sum_table = SumTable.new()
+
+fn SumTable.new() -> SumTable {
+  SumTable { rows: List.filled_by(largest_total + 1, total => sets_that_make(total)) }
+}
+
+fn sets_that_make(total: Int) -> List<Digits> {
+  claim every set: Digits { result.has(set) == (set.sum() == total) }
+
+  sets = List.filled_by(512, number => Digits.numbered(u16(number)))
+  prove every set: Digits { sets[set.bits >> 1] == set and sets.has(set) }
+  sets.filter(set => set.sum() == total).sorted_by(set => set.list())
+}
+
+pub fn remaining_combinations(options: [Digits], total: Int) -> List<Digits> {
+  claim every set in result { set.size() == options.size and set.sum() == total }
+  claim every entries: List<Entry> {
+    if is_filling(entries, options, total) { result.has(set_of(entries)) }
+  }
+
+  prove every entries: List<Entry> {
+    if is_filling(entries, options, total) {
+      set_of(entries).size() == options.size and set_of(entries).sum() == total
+    }
+  } by {
+    set_matches_filling(entries)
+  }
+
+  if not 0 <= total <= largest_total { return [] }
+  sum_table.rows[total].filter(set => set.size() == options.size and can_deal(set, options))
+}
+
+spec fn deals_from(entries: [Entry], set: Digits, options: [Digits]) -> Bool {
+  is_deal(entries, options) and every entry in entries { set.has(entry) }
+}
+
+// Whether each tile can be given a different digit of the set, from among its options.
+fn can_deal(set: Digits, options: [Digits]) -> Bool {
+  claim every entries: List<Entry> {
+    if deals_from(entries, set, options) { result }
+  }
+
+  last = options.last() else return true
+  others = options[..options.size - 1]
+  prove every entries: List<Entry> {
+    if deals_from(entries, set, options) {
+      deals_from(entries[..others.size], set.without(entries[others.size]), others)
+    }
+  }
+
+  choices = set.shared_with(last)
+  for digit in 1..digit_supply + 1 {
+    invariant every entries: List<Entry> {
+      if deals_from(entries, set, options) { entries[others.size] >= digit }
+    }
+
+    if choices.has(digit) and can_deal(set.without(digit), others) { return true }
+  }
+
+  false
+}
+
+// Keeps only the options that some way of filling the stretch uses.
+pub fn narrowed(options: [Digits], total: Int) -> List<Digits> {
+  claim result.size == options.size
+  claim every entries: List<Entry> {
+    if is_filling(entries, options, total) { is_filling(entries, result, total) }
+  }
+
+  combinations = remaining_combinations(options, total)
+  List.filled_by(options.size, at => usable_digits(at, options, combinations))
+}
+
+fn usable_digits(at: Int, options: [Digits], combinations: [Digits]) -> Digits {
+  require 0 <= at < options.size
+  claim every entries: List<Entry> {
+    if is_deal(entries, options) and combinations.has(set_of(entries)) { result.has(entries[at]) }
+  }
+
+  var usable = no_digits
+  for digit in 1..digit_supply + 1 {
+    invariant every entries: List<Entry> {
+      if is_deal(entries, options) and combinations.has(set_of(entries)) and entries[at] < digit {
+        usable.has(entries[at])
+      }
+    }
+
+    if not options[at].has(digit) { continue }
+    trial = with_placed(digit, at, options)
+    if combinations.any(set => set.has(digit) and can_deal(set, trial)) {
+      usable = usable.including(digit)
+    }
+  }
+
+  usable
+}
+
+// The options that are left once a digit is placed on one tile.
+fn with_placed(digit: Digit, at: Int, options: [Digits]) -> List<Digits> {
+  require 0 <= at < options.size
+  claim every entries: List<Entry> {
+    if is_deal(entries, options) and entries[at] == digit { is_deal(entries, result) }
+  }
+
+  List.filled_by(options.size, other => {
+    if other == at { Digits.only(digit) } else { options[other].without(digit) }
+  })
+}
