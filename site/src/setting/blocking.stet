@@ -2,30 +2,42 @@
 import random { Rng }
 import ../tiling/patch { Patch }
 import ../tiling/ribbon { Ribbon }
+import ./level { Level }
 
 // Blocking is greedy, so it's done this many times and the one that blocks least is kept.
 const attempts = 6
 
-// Runs of 2 to `longest` tiles, which all hang together. Each tile is in two of them or none.
-pub fn cut_into_runs(patch: Patch, longest: Int, edit rng: Rng) -> List<Ribbon>? {
+// Runs of two tiles or more, which all hang together. Each tile is in two of them or none. It gives
+// up on a patch that would have more than a quarter of its tiles blocked.
+pub fn cut_into_runs(patch: Patch, level: Level, edit rng: Rng) -> List<Ribbon>? {
   var layouts = List<List<Ribbon>>()
   for _ in 0..attempts {
-    if cut_greedily(patch.ribbons, longest, edit rng) is some(runs) { layouts.push(runs) }
+    if cut_greedily(patch.ribbons, level, edit rng) is some(runs) { layouts.push(runs) }
   }
 
-  layouts.max_by(runs => open_tiles(runs))
+  best = try layouts.max_by(runs => open_tiles(runs))
+  if open_tiles(best) * 4 >= patch.tiles.size * 3 { best } else { none }
 }
 
-fn cut_greedily(ribbons: [Ribbon], longest: Int, edit rng: Rng) -> List<Ribbon>? {
+fn cut_greedily(ribbons: [Ribbon], level: Level, edit rng: Rng) -> List<Ribbon>? {
   var runs: List<Ribbon> = ribbons
-  while rng.choice(runs.filter(run => run.tiles.size > longest)) is some(too_long) {
+  while rng.choice(runs_to_cut(runs, level)) is some(too_long) {
     var tiles = copy too_long.tiles
     rng.shuffle(edit tiles)
     choices = tiles.map(tile => with_blocked(runs, tile)).filter(choice => are_connected(choice))
-    runs = try choices.max_by(choice => merit(choice, longest))
+    runs = try choices.max_by(choice => merit(choice, level.usual))
   }
 
   runs
+}
+
+fn runs_to_cut(runs: [Ribbon], level: Level) -> List<Ribbon> {
+  long = runs.filter(run => run.tiles.size > level.usual)
+  if long.size > level.long_count {
+    long
+  } else {
+    long.filter(run => run.tiles.size > level.longest)
+  }
 }
 
 // A good block leaves many tiles open, and shortens both of its runs if both are too long.

@@ -16,12 +16,22 @@ test "two squares that share no tile aren't connected" {
   expect are_connected(first) and not are_connected(first + second)
 }
 
+// Tries patches until one can be cut, as the setter does, and fails if that takes many tries.
+pub fn sample_layout(level: Level, edit rng: Rng) -> (Patch, List<Ribbon>) {
+  for _ in 0..5 {
+    patch = Patch.random(level.radius, edit rng) else continue
+    if cut_into_runs(patch, level, edit rng) is some(runs) { return (patch, runs) }
+  }
+
+  panic("no layout was found")
+}
+
 test "runs have a good length, and each open tile is in two" {
-  longest = each(4, 9)
-  var rng = random.new(each(0..12))
-  patch = Patch.random(4200, edit rng) else return
-  runs = cut_into_runs(patch, longest, edit rng) else panic("no layout was found")
-  expect runs.all(run => 2 <= run.tiles.size <= longest)
+  level = each(Level.gentle, Level.steady, Level.knotty)
+  var rng = random.new(each(0..6))
+  (patch, runs) = sample_layout(level, edit rng)
+  expect runs.all(run => 2 <= run.tiles.size <= level.longest)
+  expect runs.count(run => run.tiles.size > level.usual) <= level.long_count
   for tile in 0..patch.tiles.size { expect runs.count(run => run.tiles.has(tile)) is 0 | 2 }
-  expect open_tiles(runs) * 2 > patch.tiles.size
+  expect open_tiles(runs) * 4 >= patch.tiles.size * 3
 }

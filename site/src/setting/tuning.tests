@@ -1,12 +1,10 @@
 import random
 import ../sums/deduction { settled_digits }
-import ../tiling/patch { Patch }
-import ./blocking { cut_into_runs }
+import ./blocking { sample_layout }
 
 test "tuning keeps the digits different, and finds totals that settle a small patch" {
   var rng = random.new(each(0..5))
-  patch = Patch.random(3200, edit rng) else panic("no patch")
-  runs = cut_into_runs(patch, 4, edit rng) else panic("no layout")
+  (patch, runs) = sample_layout(:gentle, edit rng)
   var answer = random_answer(runs, patch.tiles.size, edit rng) else panic("no answer")
   expect not doubts(runs, answer).is_empty()
 

@@ -103,6 +103,7 @@ fn can_deal(set: Digits, options: [Digits]) -> Bool {
   }
 
   last = options.last() else return true
+  if is_hopeless(set, options) { return false }
   others = options[..options.size - 1]
   prove every entries: List<Entry> {
     if deals_from(entries, set, options) {
@@ -120,6 +121,44 @@ fn can_deal(set: Digits, options: [Digits]) -> Bool {
   }
 
   false
+}
+
+// A quick look, which saves the search from trying every order of a long stretch. A deal is
+// hopeless if some tile can take nothing, or if all of them together can take too few digits.
+fn is_hopeless(set: Digits, options: [Digits]) -> Bool {
+  claim every entries: List<Entry> {
+    if deals_from(entries, set, options) { not result }
+  }
+
+  var wanted = no_digits
+  for at, tile_options in options {
+    invariant every entries: List<Entry> {
+      if deals_from(entries, set, options) {
+        every done in 0..at { wanted.has(entries[done]) }
+      }
+    }
+
+    choices = set.shared_with(tile_options)
+    if choices == no_digits { return true }
+    wanted = wanted.joined_with(choices)
+  }
+
+  prove every entries: List<Entry> {
+    if deals_from(entries, set, options) { wanted.size() >= options.size }
+  } by {
+    set_matches_filling(entries)
+    part_is_no_larger(set_of(entries), wanted)
+  }
+
+  wanted.size() < options.size
+}
+
+proof fn part_is_no_larger(part: Digits, whole: Digits) {
+  require every entry: Entry {
+    if part.has(entry) { whole.has(entry) }
+  }
+
+  claim part.size() <= whole.size()
 }
 
 // Keeps only the options that some way of filling the stretch uses.

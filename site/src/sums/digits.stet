@@ -54,6 +54,12 @@ pub fn Digits.shared_with(self, other: Digits) -> Digits {
   Digits { bits: @bits & other.bits }
 }
 
+pub fn Digits.joined_with(self, other: Digits) -> Digits {
+  claim every entry: Entry { result.has(entry) == (@has(entry) or other.has(entry)) }
+
+  Digits { bits: @bits | other.bits }
+}
+
 pub fn Digits.size(self) -> Int { @bits.count_ones() }
 
 pub fn Digits.sum(self) -> Int {
