@@ -49,6 +49,8 @@ pub fn Puzzle.of(take patch: Patch, take clues: Clues) -> Puzzle? {
   Puzzle { patch, clues, answer }
 }
 
+pub fn Puzzle.is_blocked(self, tile: Int) -> Bool { @answer[tile] == blank }
+
 fn stretch_count(tile: Int, clues: Clues) -> Int {
   clues.stretches.count(stretch => stretch.tiles.has(tile))
 }

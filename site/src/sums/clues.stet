@@ -74,7 +74,3 @@ pub fn Clues.stretches_at(self, tile: Int) -> List<Int> {
 
   found
 }
-
-pub fn Clues.is_blocked(self, tile: Int) -> Bool {
-  not @stretches.any(stretch => stretch.tiles.has(tile))
-}
