@@ -13,7 +13,7 @@ import ./tuning { clues_for, random_answer, tune }
 const tuning_trials = 800
 
 // The same level and seed always give the same puzzle.
-export fn set_puzzle(level: Level, seed: Int) -> Puzzle {
+pub fn set_puzzle(level: Level, seed: Int) -> Puzzle {
   var rng = random.stream(seed, Int(level))
   loop {
     if try_to_set(level, edit rng) is some(puzzle) { return puzzle }

@@ -1,0 +1,110 @@
+// The patch, drawn in layers: tiles, then the bands of the stretches, then digits and totals.
+import ../drawing/outlines { band, frame_of, spelled, thread }
+import ../drawing/tags { Tag, bead_radius, place_tags, tag_radius }
+import ../play/session { session }
+import ../sums/clues { Stretch }
+import ../sums/digits { blank }
+import ../tiling/tile { Tile }
+
+pub view Board(game: session) {
+  live patch = game.puzzle.patch
+  live stretches = game.puzzle.clues.stretches
+  live tags = place_tags(game.puzzle)
+  live frame = frame_of(@patch)
+
+  <svg
+    id="board"
+    class="board"
+    class.has-selection={game.selected is not none}
+    viewBox="{@frame.left} {@frame.top} {@frame.width} {@frame.height}"
+    role="listbox"
+    aria-activedescendant={if game.selected is some(number) { tile_id(number) }}
+    aria-label="The patch"
+    tabindex="0"
+  >
+    <rect
+      role="presentation"
+      x={@frame.left}
+      y={@frame.top}
+      width={@frame.width}
+      height={@frame.height}
+      fill="transparent"
+      on.click={game.select(none)}
+    />
+    <polygon class="rim" points={spelled(@patch.rim)}/>
+    for number, tile in @patch.tiles key number {
+      <TileFace game={game} number={number} tile={tile}/>
+    }
+    <g class="overlay" aria-hidden="true">
+      for ribbon in game.lit_ribbons key ribbon.family.name {
+        tiles = ribbon.tiles.map(number => @patch.tiles[number])
+        <path class="thread family-{ribbon.family.name}" d={thread(tiles, ribbon.family)}/>
+      }
+      for at, stretch in @stretches key at {
+        <path
+          id="band-{at}"
+          class="band family-{stretch.family.name}"
+          class.lit={game.lit_stretches.has(at)}
+          d={band(stretch, @tags[at], @patch)}
+        />
+      }
+      if game.selected is some(number) {
+        <polygon class="cursor" points={spelled(@patch.tiles[number].corners())}/>
+      }
+      for number, tile in @patch.tiles key number {
+        if not game.puzzle.is_blocked(number) { <Bead game={game} number={number} tile={tile}/> }
+      }
+      for at, stretch in @stretches key at {
+        <Total game={game} at={at} stretch={stretch} tag={@tags[at]}/>
+      }
+    </g>
+  </svg>
+}
+
+fn tile_id(number: Int) -> HtmlName { "tile-{number}" }
+
+view TileFace(game: session, number: Int, tile: Tile) {
+  live light = game.lit_ribbons.first_where(ribbon => ribbon.tiles.has(number))
+  live is_in_lit_stretch =
+    game.lit_stretches.any(at => game.puzzle.clues.stretches[at].tiles.has(number))
+
+  <polygon
+    id={tile_id(number)}
+    class="tile {tile.shape.name} family-{(@light?.family else tile.family).name}"
+    class.blocked={game.puzzle.is_blocked(number)}
+    class.lit={@light is not none}
+    class.in-stretch={@is_in_lit_stretch}
+    class.selected={game.selected == number}
+    points={spelled(tile.corners())}
+    role="option"
+    aria-selected={game.selected == number}
+    aria-label="Tile {number + 1}"
+    on.click={game.select(number)}
+  />
+}
+
+view Bead(game: session, number: Int, tile: Tile) {
+  live entry = game.entries[number]
+
+  <g
+    id="bead-{number}"
+    class="bead"
+    class.given={game.puzzle.clues.givens[number] != blank}
+    transform="translate({tile.center().x} {tile.center().y})"
+  >
+    <circle r={bead_radius}/>
+    if @entry != blank { <text class="digit">"{@entry}"</text> }
+  </g>
+}
+
+view Total(game: session, at: Int, stretch: Stretch, tag: Tag) {
+  <g
+    id="total-{at}"
+    class="total family-{stretch.family.name}"
+    class.lit={game.lit_stretches.has(at)}
+    transform="translate({tag.center.x} {tag.center.y})"
+  >
+    <circle r={tag_radius}/>
+    <text>"{stretch.total}"</text>
+  </g>
+}
