@@ -9,7 +9,7 @@ pub const last_number = 99_999_999
 pub type PatchNumber = Int where 1 <= it <= last_number, "Use a number from 1 to 99999999."
 
 pub data PuzzleId { level: Level, number: PatchNumber }
-PuzzleId is Json
+pub PuzzleId is Json
 
 pub fn PuzzleId.parse(level: Str, number: Str) -> PuzzleId? {
   PuzzleId { level: try Level.from_name(level), number: try PatchNumber.of(try number.to_int()) }

@@ -74,3 +74,19 @@ pub fn Clues.stretches_at(self, tile: Int) -> List<Int> {
 
   found
 }
+
+// The other tiles of a tile's stretches, none of which may have its digit.
+pub fn Clues.peers_of(self, tile: Int) -> List<Int> {
+  claim every other in result { 0 <= other < @givens.size and are_peers(tile, other, self) }
+
+  var peers = List<Int>()
+  for stretch in @stretches {
+    if stretch.tiles.has(tile) { peers.append(stretch.tiles.filter(other => other != tile)) }
+  }
+
+  peers
+}
+
+pub spec fn are_peers(a: Int, b: Int, clues: Clues) -> Bool {
+  a != b and any stretch in clues.stretches { stretch.tiles.has(a) and stretch.tiles.has(b) }
+}

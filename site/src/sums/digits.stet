@@ -1,4 +1,5 @@
 // The supply of digits, and sets of them.
+import json { Json }
 
 pub const digit_supply = 9
 
@@ -11,6 +12,7 @@ pub const blank = 0
 
 // A set of digits, as one bit for each. The setter goes through millions of these.
 pub type Digits { pub readonly bits: u16 } where bits < 1024 and (bits & 1) == 0
+pub Digits is Json
 
 pub const no_digits = Digits { bits: 0 }
 pub const all_digits = Digits { bits: 0b11_1111_1110 }

@@ -1,0 +1,33 @@
+import ../setting/setter { set_puzzle }
+
+// playing.tests lists this puzzle's stretches. Tile 8 shares one with 7 and with 4, but not with 2.
+const sample = set_puzzle(:gentle, 1)
+
+type TileNumber = Int where 0 <= it < 39
+
+test "a digit covers the notes, and erasing takes the digit first and the notes next" {
+  var sheet = Sheet {}
+  for move in [Move.pencil(1), :pencil(3), :pencil(5), :pencil(5), :write(4)] {
+    sheet.make(move, 8, sample)
+  }
+
+  expect sheet.at(8) == Mark { digit: 4, notes: Digits.of([1, 3]) }
+  sheet.make(:erase, 8, sample)
+  expect sheet.at(8) == Mark { notes: Digits.of([1, 3]) }
+  sheet.make(:erase, 8, sample)
+  expect sheet == Sheet {}
+}
+
+test "a digit leaves the notes of its own two stretches, and no others" {
+  var sheet = Sheet {}
+  for tile in [7, 4, 2] { sheet.make(:pencil(3), tile, sample) }
+  sheet.make(:write(3), 8, sample)
+  expect [7, 4, 2].map(tile => sheet.at(tile).notes.has(3)) == [false, false, true]
+}
+
+test "no move marks a given or a blocked tile" (moves: List<(Move, TileNumber)>) {
+  var sheet = Sheet {}
+  for (move, tile) in moves { sheet.make(move, tile, sample) }
+  for tile in [0, 1, 9, 18, 19, 38] { expect not sheet.marks.has(tile) }
+  expect json.try_decode<Sheet>(json.encode(sheet)) == sheet
+}
