@@ -16,6 +16,7 @@
   --selected-tile: light-dark(#ffffff, #6a6680);
   --bead: light-dark(#ffffff, #1d1b25);
   --given-bead: light-dark(#d6cbb4, #5b576d);
+  --alarm: light-dark(#d21f0e, #ff7a66);
   --on-ribbon: light-dark(#ffffff, #17161d);
 }
 
@@ -35,3 +36,4 @@ body { background: var(--paper); color: var(--ink) }
 
 .table { display: grid; grid-template: minmax(0, 1fr) / minmax(0, 1fr) 23rem; gap: 1.5rem; padding: 0 1.5rem 1rem }
 .stage { position: relative; min-height: 0 }
+.panel { display: flex; flex-direction: column; gap: 0.6rem; min-height: 0 }

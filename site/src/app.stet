@@ -26,12 +26,16 @@ task set_wanted_puzzle {
 }
 
 view Page() {
-  <div class="page">
-    <header class="masthead"><h1>"Ribbons That Never Repeat"</h1></header>
-    if @shown is some((id, puzzle)) {
-      <Table key={id} puzzle={puzzle}/>
-    } else {
+  if @shown is some((id, puzzle)) {
+    <Table key={id} puzzle={puzzle}><Masthead/></Table>
+  } else {
+    <div class="page">
+      <Masthead/>
       <main class="waiting" role="status">"Laying the tiles…"</main>
-    }
-  </div>
+    </div>
+  }
+}
+
+view Masthead() {
+  <header class="masthead"><h1>"Ribbons That Never Repeat"</h1></header>
 }

@@ -29,3 +29,11 @@ pub fn tiles_that_are(tab: BrowserTab, class: Str) -> List<Int> {
     .filled_by(answer.size, tile => Int(tile))
     .filter(tile => tab.count(css("#tile-{tile}.{class}")) == 1)
 }
+
+pub fn write(tab: BrowserTab, tile: Int, digit: Int) {
+  touch(tab, tile)
+  tab.press("{digit}")
+}
+
+// The digit or the rows of notes that a tile shows.
+pub fn shown_on(tab: BrowserTab, tile: Int) -> List<Text> { tab.texts(css("#bead-{tile} text")) }

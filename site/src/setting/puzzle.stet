@@ -51,6 +51,10 @@ pub fn Puzzle.of(take patch: Patch, take clues: Clues) -> Puzzle? {
 
 pub fn Puzzle.is_blocked(self, tile: Int) -> Bool { @answer[tile] == blank }
 
+pub fn Puzzle.open_tiles(self) -> List<Int> {
+  List.filled_by(@answer.size, tile => Int(tile)).filter(tile => not @is_blocked(tile))
+}
+
 pub fn Puzzle.is_writable(self, tile: Int) -> Bool {
   not @is_blocked(tile) and @clues.givens[tile] == blank
 }

@@ -21,11 +21,10 @@ text { text-anchor: middle; dominant-baseline: central; font-variant-numeric: li
 .has-selection .band.lit { opacity: 1 }
 .thread { stroke-width: 56; stroke-linecap: round; stroke-dasharray: 0 110 }
 
-.bead circle { fill: var(--bead); stroke: var(--grout); stroke-width: 10 }
-.digit { font-size: 370px; font-weight: 500; fill: var(--ink) }
-.given circle { fill: var(--given-bead) }
-.given .digit { font-weight: 800 }
-
 .total circle { fill: var(--ribbon-deep); stroke: var(--paper); stroke-width: 20; transition: scale 0.18s }
 .total text { font-size: 220px; font-weight: 700; letter-spacing: -8px; fill: var(--on-ribbon); transition: scale 0.18s }
 .total.lit > * { scale: 1.22 }
+.total.met circle { fill: var(--paper); stroke: var(--ribbon); stroke-width: 26 }
+.total.met text { fill: var(--ribbon-deep); font-weight: 500 }
+.total.broken circle { fill: var(--bead); stroke: var(--alarm); stroke-width: 50; stroke-dasharray: 72 41 }
+.total.broken text { fill: var(--alarm); text-decoration: line-through }

@@ -1,12 +1,13 @@
 // The patch, drawn in layers: tiles, then the bands of the stretches, then digits and totals.
 import ../drawing/outlines { band, frame_of, spelled, thread }
-import ../drawing/tags { Tag, bead_radius, place_tags, tag_radius }
+import ../drawing/tags { Tag, place_tags, tag_radius }
 import ../play/session { session }
 import ../sums/clues { Stretch }
 import ../sums/digits { blank }
 import ../tiling/tile { Tile }
+import ./bead { Bead }
 
-pub view Board(game: session) {
+pub view Board(game: session, ...svg) {
   live patch = game.puzzle.patch
   live stretches = game.puzzle.clues.stretches
   live tags = place_tags(game.puzzle)
@@ -21,6 +22,7 @@ pub view Board(game: session) {
     aria-activedescendant={if game.selected is some(number) { tile_id(number) }}
     aria-label="The patch"
     tabindex="0"
+    ...
   >
     <rect
       role="presentation"
@@ -51,9 +53,7 @@ pub view Board(game: session) {
       if game.selected is some(number) {
         <polygon class="cursor" points={spelled(@patch.tiles[number].corners())}/>
       }
-      for number, tile in @patch.tiles key number {
-        if not game.puzzle.is_blocked(number) { <Bead game={game} number={number} tile={tile}/> }
-      }
+      for number in game.puzzle.open_tiles() key number { <Bead game={game} number={number}/> }
       for at, stretch in @stretches key at {
         <Total game={game} at={at} stretch={stretch} tag={@tags[at]}/>
       }
@@ -78,29 +78,30 @@ view TileFace(game: session, number: Int, tile: Tile) {
     points={spelled(tile.corners())}
     role="option"
     aria-selected={game.selected == number}
-    aria-label="Tile {number + 1}"
+    aria-label={spoken(number, game)}
     on.click={game.select(number)}
   />
 }
 
-view Bead(game: session, number: Int, tile: Tile) {
-  live entry = game.entries[number]
+// What a screen reader says for a tile.
+fn spoken(number: Int, game: session) -> Text {
+  entry = game.entries[number]
+  notes = game.sheet.at(number).notes.list().map(digit => " {digit}").join("")
+  contents = if game.puzzle.is_blocked(number) {
+    "blocked"
+  } else if entry == blank {
+    if notes.is_empty() { "empty" } else { "notes{notes}" }
+  } else {
+    if game.puzzle.is_writable(number) { "{entry}" } else { "given {entry}" }
+  }
 
-  <g
-    id="bead-{number}"
-    class="bead"
-    class.given={game.puzzle.clues.givens[number] != blank}
-    transform="translate({tile.center().x} {tile.center().y})"
-  >
-    <circle r={bead_radius}/>
-    if @entry != blank { <text class="digit">"{@entry}"</text> }
-  </g>
+  "Tile {number + 1}, {contents}"
 }
 
 view Total(game: session, at: Int, stretch: Stretch, tag: Tag) {
   <g
     id="total-{at}"
-    class="total family-{stretch.family.name}"
+    class="total family-{stretch.family.name} {game.standings[at].name}"
     class.lit={game.lit_stretches.has(at)}
     transform="translate({tag.center.x} {tag.center.y})"
   >

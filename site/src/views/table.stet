@@ -3,14 +3,23 @@ import extra/zoomable { Zoomable }
 import ../play/session { session }
 import ../setting/puzzle { Puzzle }
 import ./board { Board }
+import ./keypad { Keypad }
+import ./keys { keyboard }
 
-pub view Table(puzzle: Puzzle) {
+// The children are the masthead. They're drawn here so that the keys work wherever the focus is.
+pub view Table(puzzle: Puzzle, children: view()) {
   live game = session(puzzle)
+  live keys = keyboard(@game)
 
-  <main class="table">
-    <div class="stage">
-      <Zoomable label="The board" most={4.0} fills={true}><Board game={@game}/></Zoomable>
-    </div>
-    <aside class="panel"></aside>
-  </main>
+  <div class="page" on.keydown={@keys.press(event)}>
+    children()
+    <main class="table">
+      <div class="stage">
+        <Zoomable label="The board" most={4.0} fills={true}>
+          <Board game={@game} autofocus on.keydown={@keys.press(event)}/>
+        </Zoomable>
+      </div>
+      <aside class="panel"><Keypad game={@game}/></aside>
+    </main>
+  </div>
 }

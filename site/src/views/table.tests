@@ -1,0 +1,82 @@
+import test_tabs { css }
+import ../playing { open_puzzle, shown_on, tiles_that_are, touch, write }
+
+with test_tabs
+
+test "a digit goes on the selected tile, from the keypad or the keyboard" {
+  tab = open_puzzle()
+  expect tab.is_disabled("7")
+  touch(tab, 8)
+  tab.click("7")
+  expect shown_on(tab, 8) == ["7"]
+  tab.press("3")
+  tab.press("3")
+  expect shown_on(tab, 8) == ["3"]
+  expect tab.attribute(css("#tile-8"), "aria-label") == "Tile 9, 3"
+  tab.press("backspace")
+  expect shown_on(tab, 8).is_empty()
+}
+
+test "a given or a blocked tile takes no digit" {
+  tab = open_puzzle()
+  write(tab, 18, 2)
+  tab.press("delete")
+  expect shown_on(tab, 18) == ["9"] and tab.is_disabled("Erase")
+  write(tab, 0, 2)
+  expect shown_on(tab, 0).is_empty() and tab.is_disabled("Undo")
+}
+
+test "the pencil makes notes, and a second press takes one away" {
+  tab = open_puzzle()
+  touch(tab, 8)
+  tab.press("p")
+  for digit in ["9", "1", "5", "3", "7", "5"] { tab.click(digit) }
+  expect shown_on(tab, 8) == ["13", "79"]
+  expect tab.texts(css(".keypad [aria-pressed=true]")) == ["1", "3", "7", "9"]
+  tab.click("Pencil")
+  write(tab, 7, 9)
+  expect shown_on(tab, 7) == ["9"] and shown_on(tab, 8) == ["137"]
+}
+
+test "undo and redo go a move at a time, and bring back the notes that a digit rubbed out" {
+  tab = open_puzzle()
+  touch(tab, 8)
+  tab.press("p")
+  tab.press("1")
+  tab.press("p")
+  write(tab, 7, 1)
+  write(tab, 7, 1)
+  tab.press("ctrl+z")
+  expect shown_on(tab, 7).is_empty() and shown_on(tab, 8) == ["1"]
+  tab.click("Redo")
+  expect shown_on(tab, 7) == ["1"] and shown_on(tab, 8).is_empty() and tab.is_disabled("Redo")
+}
+
+test "a total is marked when it's met or out of reach, and so is a repeated digit" {
+  tab = open_puzzle()
+  write(tab, 4, 3)
+  write(tab, 8, 1)
+  expect tab.texts(css(".total.met")) == ["4"] and tab.count(css(".total.broken")) == 0
+  write(tab, 13, 1)
+  expect tab.texts(css(".total.broken")) == ["16"]
+  expect tab.count(css(".repeated")) == 2 and tab.count(css("#bead-8.repeated")) == 1
+}
+
+test "the arrows move the selection, and Escape clears it" {
+  tab = open_puzzle()
+  tab.press("down")
+  first = tiles_that_are(tab, "selected")
+  tab.press("left")
+  expect first.size == 1 and tiles_that_are(tab, "selected") != first
+  tab.press("escape")
+  expect tiles_that_are(tab, "lit").is_empty()
+}
+
+test "the keys still work when nothing has the focus" {
+  tab = open_puzzle()
+  write(tab, 8, 5)
+  tab.click("Undo")
+  tab.click(css("h1"))
+  tab.press("6")
+  expect shown_on(tab, 8) == ["6"]
+}
