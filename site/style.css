@@ -9,14 +9,15 @@
   --paper: light-dark(#f6f0e4, #17161d);
   --sheet: light-dark(#fffcf5, #22212b);
   --ink: light-dark(#27233a, #f3eee3);
-  --grout: light-dark(#8f8471, #0c0b10);
+  --grout: light-dark(#8f8471, #75708c);
   --fat-tile: light-dark(#fffaef, #3d3a4b);
   --thin-tile: light-dark(#ece1c9, #302e3d);
-  --blocked-tile: light-dark(#37324b, #0f0e14);
+  --blocked-tile: light-dark(#37324b, #08070b);
   --selected-tile: light-dark(#ffffff, #6a6680);
   --bead: light-dark(#ffffff, #1d1b25);
   --given-bead: light-dark(#d6cbb4, #5b576d);
   --alarm: light-dark(#d21f0e, #ff7a66);
+  --lift: 0 0 0 1px light-dark(#27233a14, #ffffff14);
   --on-ribbon: light-dark(#ffffff, #17161d);
 }
 
@@ -36,4 +37,15 @@ body { background: var(--paper); color: var(--ink) }
 
 .table { display: grid; grid-template: minmax(0, 1fr) / minmax(0, 1fr) 23rem; gap: 1.5rem; padding: 0 1.5rem 1rem }
 .stage { position: relative; min-height: 0 }
-.panel { display: flex; flex-direction: column; gap: 0.6rem; min-height: 0 }
+
+/* The advice changes with every touch, so it has a fixed share and the keypad never moves. */
+.panel { display: flex; flex-direction: column; gap: 0.6rem; align-self: center; height: min(100%, 40rem) }
+.advice { flex: 1; min-height: 0; margin: -2px; padding: 2px; overflow-y: auto }
+
+@media (max-width: 820px) and (orientation: portrait) {
+  .masthead { padding: 0.4rem 0.75rem }
+  .masthead h1 { font-size: 1.15rem }
+  .table { grid-template: minmax(17rem, 1fr) auto / minmax(0, 1fr); gap: 0.25rem; padding: 0 0 0.6rem }
+  .panel { height: auto; gap: 0.4rem; padding-inline: 0.6rem }
+  .advice { flex: none; height: 11.5rem }
+}

@@ -10,8 +10,9 @@ text { text-anchor: middle; dominant-baseline: central; font-variant-numeric: li
 .tile.thin { --face: var(--thin-tile) }
 .tile.blocked { --face: var(--blocked-tile) }
 @media (hover: hover) { .tile:hover { fill: color-mix(in oklab, var(--face), var(--ink) 9%) } }
-.tile.lit { fill: color-mix(in oklab, var(--face), var(--ribbon) 20%) }
-.tile.in-stretch { fill: color-mix(in oklab, var(--face), var(--ribbon) 48%) }
+.tile.lit:not(.blocked) { --face: var(--bead) }
+.tile.lit { fill: color-mix(in oklab, var(--face), var(--ribbon) 27%) }
+.tile.in-stretch { fill: color-mix(in oklab, var(--face), var(--ribbon) 52%) }
 .tile.selected:not(.blocked) { fill: var(--selected-tile) }
 .cursor { fill: none; stroke: var(--ink); stroke-width: 52; stroke-linejoin: round }
 
@@ -27,4 +28,6 @@ text { text-anchor: middle; dominant-baseline: central; font-variant-numeric: li
 .total.met circle { fill: var(--paper); stroke: var(--ribbon); stroke-width: 26 }
 .total.met text { fill: var(--ribbon-deep); font-weight: 500 }
 .total.broken circle { fill: var(--bead); stroke: var(--alarm); stroke-width: 50; stroke-dasharray: 72 41 }
-.total.broken text { fill: var(--alarm); text-decoration: line-through }
+.total.broken text { fill: var(--alarm) }
+
+.total { pointer-events: auto; cursor: pointer }

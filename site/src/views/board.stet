@@ -104,6 +104,8 @@ view Total(game: session, at: Int, stretch: Stretch, tag: Tag) {
     class="total family-{stretch.family.name} {game.standings[at].name}"
     class.lit={game.lit_stretches.has(at)}
     transform="translate({tag.center.x} {tag.center.y})"
+    role="presentation"
+    on.click={game.select(stretch.tiles[if tag.is_at_start { 0 } else { stretch.tiles.size - 1 }])}
   >
     <circle r={tag_radius}/>
     <text>"{stretch.total}"</text>

@@ -31,6 +31,12 @@ test "a blocked tile has two ribbons too, but no stretch" {
   expect tiles_that_are(tab, "in-stretch").is_empty()
 }
 
+test "touching a total lights its stretch" {
+  tab = open_puzzle()
+  tab.click(css("#total-8"))
+  expect [3, 5, 11, 14].all(tile => tiles_that_are(tab, "in-stretch").has(tile))
+}
+
 test "a band starts at its own total, and passes through the middle of each of its tiles" {
   tab = open_puzzle()
   path = tab.attribute(css("#band-1"), "d") else ""

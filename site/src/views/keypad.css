@@ -1,13 +1,15 @@
 .keypad { display: grid; grid-template-columns: repeat(5, 1fr); gap: 0.4rem }
 .keypad button { min-width: 0; height: 3.1rem; padding: 0; font-size: 1.45rem; font-weight: 500; background: var(--sheet); touch-action: manipulation }
-.keypad.penciling button { font-size: 1rem; font-style: italic; border-style: dashed }
+.keypad.penciling button { font-size: 1rem; font-style: italic }
 
 .tools { display: grid; grid-auto-flow: column; grid-auto-columns: 1fr; gap: 0.4rem }
 .tools button { min-width: 0; padding-inline: 0; gap: 0.3rem; background: var(--sheet); touch-action: manipulation }
 
-:is(.keypad, .tools) button:not(:disabled):hover { border-color: var(--ink) }
+:is(.keypad, .tools) button { box-shadow: var(--lift) }
+@media (hover: hover) { :is(.keypad, .tools) button:enabled:hover { box-shadow: 0 0 0 1px var(--ink) } }
 :is(.keypad, .tools) button[aria-pressed="true"] { background: var(--ink); color: var(--sheet) }
 
-@media (max-width: 820px) and (orientation: portrait), (max-height: 520px) {
-  .keypad button { height: 2.6rem; font-size: 1.25rem }
+@media (max-width: 820px), (max-height: 520px) {
+  .keypad { grid-template-columns: repeat(10, 1fr); gap: 0.15rem }
+  .keypad button { height: 2.9rem; font-size: 1.25rem }
 }

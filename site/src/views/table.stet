@@ -3,6 +3,7 @@ import extra/zoomable { Zoomable }
 import ../play/session { session }
 import ../setting/puzzle { Puzzle }
 import ./board { Board }
+import ./hint_cards { HintCards, HintSwitch }
 import ./keypad { Keypad }
 import ./keys { keyboard }
 
@@ -19,7 +20,11 @@ pub view Table(puzzle: Puzzle, children: view()) {
           <Board game={@game} autofocus on.keydown={@keys.press(event)}/>
         </Zoomable>
       </div>
-      <aside class="panel"><Keypad game={@game}/></aside>
+      <aside class="panel">
+        <div class="advice"><HintCards game={@game}/></div>
+        <Keypad game={@game}/>
+        <HintSwitch/>
+      </aside>
     </main>
   </div>
 }

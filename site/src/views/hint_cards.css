@@ -1,0 +1,27 @@
+.cards { display: flex; flex-direction: column; gap: 0.6rem }
+
+.note, .stretch { padding: 0.8rem 1rem; border-radius: var(--radius); background: var(--sheet); box-shadow: var(--lift) }
+.note h2 { margin: 0 0 0.3rem; font-size: 1.2rem }
+.note p, .no-combination { margin: 0; color: var(--muted-foreground) }
+
+.stretch { display: grid; gap: 0.55rem; background: color-mix(in oklab, var(--sheet), var(--ribbon) 13%) }
+.stretch header { display: flex; align-items: center; justify-content: space-between; gap: 0.5rem }
+.progress { font-size: 0.9rem; color: var(--muted-foreground) }
+.progress strong { color: var(--alarm) }
+
+.stretch-name { font-weight: 600; white-space: nowrap }
+.stretch-name b { display: inline-grid; place-items: center; width: 1.9em; height: 1.9em; border-radius: 50%; background: var(--ribbon-deep); color: var(--on-ribbon) }
+
+.combinations { display: flex; flex-wrap: wrap; gap: 0.3rem; margin: 0; padding: 0; list-style: none }
+.combinations li { display: flex; gap: 0.2em; margin: 0; padding: 0.1rem 0.5rem; border-radius: 1rem; background: var(--sheet); box-shadow: inset 0 0 0 1px color-mix(in oklab, var(--ribbon), transparent 45%); font-size: 1.05rem; font-weight: 700 }
+.placed { font-weight: 400; opacity: 0.55; text-decoration: underline }
+
+.hint-switch { font-size: 0.9rem; color: var(--muted-foreground) }
+
+@media (max-width: 820px), (max-height: 520px) {
+  .cards { gap: 0.35rem }
+  .note, .stretch { gap: 0.25rem; padding: 0.4rem 0.6rem; font-size: 0.9rem }
+  .note h2 { font-size: 1.05rem }
+  .combinations { gap: 0.2rem }
+  .combinations li { gap: 0.08em; padding: 0 0.35rem; font-size: 0.85rem }
+}
