@@ -40,6 +40,7 @@ body { background: var(--paper); color: var(--ink) }
 
 /* The advice changes with every touch, so it has a fixed share and the keypad never moves. */
 .panel { display: flex; flex-direction: column; gap: 0.6rem; align-self: center; height: min(100%, 40rem) }
+.panel > footer { display: flex; align-items: center; justify-content: space-between; gap: 0.5rem }
 .advice { flex: 1; min-height: 0; margin: -2px; padding: 2px; overflow-y: auto }
 
 @media (max-width: 820px) and (orientation: portrait) {

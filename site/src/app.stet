@@ -2,6 +2,7 @@
 import router
 import site
 import worker
+import widgets/toasts
 import ./play/puzzle_id { PuzzleId, todays_number }
 import ./setting/puzzle { Puzzle }
 import ./setting/setter
@@ -27,13 +28,14 @@ task set_wanted_puzzle {
 
 view Page() {
   if @shown is some((id, puzzle)) {
-    <Table key={id} puzzle={puzzle}><Masthead/></Table>
+    <Table key={id} id={id} puzzle={puzzle}><Masthead/></Table>
   } else {
     <div class="page">
       <Masthead/>
       <main class="waiting" role="status">"Laying the tiles…"</main>
     </div>
   }
+  <toasts.ToastList/>
 }
 
 view Masthead() {

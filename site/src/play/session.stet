@@ -1,15 +1,21 @@
 // The state of one puzzle while it's on the screen.
+import storage
 import extra/undo
 import ../setting/puzzle { Puzzle }
 import ../sums/digits { Digit, Entry }
 import ../tiling/ribbon { Ribbon }
 import ./compass { Heading, middle_tile, step }
 import ./hints { Standing, standing_of }
-import ./sheet { Move, Sheet }
+import ./puzzle_id { PuzzleId }
+import ./sheet { Move, Sheet, percent_full }
+import ./shelf { SavedGame, Shelf, shelf_key }
 
-pub helper session(shown: Puzzle) {
+pub helper session(id: PuzzleId, shown: Puzzle) {
+  live store = storage.slot(shelf_key, Shelf {}, on.outside_change: follow_other_tab())
+  live totals = shown.clues.stretches.map(stretch => stretch.total)
+
   pub live puzzle: Puzzle = shown
-  pub var sheet = Sheet {}
+  pub var sheet: Sheet = @store.value.find(id, @totals).sheet
   var history = undo.History<Sheet>.new()
   pub var selected: Int? = none
   pub var is_penciling = false
@@ -21,6 +27,7 @@ pub helper session(shown: Puzzle) {
     @selected.map(it => @puzzle.patch.ribbons_through(it)) else []
 
   pub live lit_stretches: List<Int> = @selected.map(it => @puzzle.clues.stretches_at(it)) else []
+  pub live is_solved: Bool = @puzzle.clues.are_solved_by(@entries)
   pub live can_write = @selected is some(tile) and @puzzle.is_writable(tile)
   pub live can_undo = @history.can_undo()
   pub live can_redo = @history.can_redo()
@@ -43,9 +50,40 @@ pub helper session(shown: Puzzle) {
   pub fn make(move: Move) {
     tile = @selected else return
     @history.change(edit @sheet, it => it.make(move, tile, shown))
+    save()
   }
 
-  pub fn undo_move() { @history.undo(edit @sheet) }
+  pub fn start_over() {
+    @history.change(edit @sheet, it => it.marks.clear())
+    save()
+  }
 
-  pub fn redo_move() { @history.redo(edit @sheet) }
+  pub fn undo_move() {
+    if @history.undo(edit @sheet) { save() }
+  }
+
+  pub fn redo_move() {
+    if @history.redo(edit @sheet) { save() }
+  }
+
+  fn save() {
+    game = SavedGame {
+      id,
+      totals: @totals,
+      sheet: @sheet,
+      percent_full: percent_full(@entries, shown),
+      is_solved: @is_solved,
+    }
+
+    @store.change(it => it.put(copy game))
+  }
+
+  // The history goes too, or Undo would wipe out what the other tab wrote. If this tab's last save
+  // failed, what's stored is older than what's on the board, and is ignored.
+  fn follow_other_tab() {
+    theirs = @store.value.find(id, @totals).sheet
+    if theirs == @sheet or @store.has_failed { return }
+    @sheet = theirs
+    @history.clear()
+  }
 }

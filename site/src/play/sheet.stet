@@ -34,6 +34,12 @@ pub fn Sheet.entries(self, puzzle: Puzzle) -> List<Entry> {
   })
 }
 
+// How many of the tiles that are the player's to fill have a digit, right or wrong.
+pub fn percent_full(entries: [Entry], puzzle: Puzzle) -> Int {
+  writable = puzzle.open_tiles().filter(tile => puzzle.is_writable(tile))
+  100 * writable.count(tile => entries[tile] != blank) / max(writable.size, 1)
+}
+
 pub fn Sheet.make(edit self, move: Move, tile: Int, puzzle: Puzzle) {
   if not puzzle.is_writable(tile) { return }
   mark = copy @at(tile)

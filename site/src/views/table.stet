@@ -1,5 +1,7 @@
 // One puzzle: the board, and the panel beside it.
 import extra/zoomable { Zoomable }
+import widgets/toasts
+import ../play/puzzle_id { PuzzleId }
 import ../play/session { session }
 import ../setting/puzzle { Puzzle }
 import ./board { Board }
@@ -8,9 +10,14 @@ import ./keypad { Keypad }
 import ./keys { keyboard }
 
 // The children are the masthead. They're drawn here so that the keys work wherever the focus is.
-pub view Table(puzzle: Puzzle, children: view()) {
-  live game = session(puzzle)
+pub view Table(id: PuzzleId, puzzle: Puzzle, children: view()) {
+  live game = session(id, puzzle)
   live keys = keyboard(@game)
+
+  fn start_over() {
+    @game.start_over()
+    toasts.show("The board is clear. Undo brings everything back.")
+  }
 
   <div class="page" on.keydown={@keys.press(event)}>
     children()
@@ -23,7 +30,16 @@ pub view Table(puzzle: Puzzle, children: view()) {
       <aside class="panel">
         <div class="advice"><HintCards game={@game}/></div>
         <Keypad game={@game}/>
-        <HintSwitch/>
+        <footer>
+          <HintSwitch/>
+          <button
+            class="ghost small"
+            disabled={@game.sheet.marks.is_empty()}
+            on.click={start_over()}
+          >
+            "Start over"
+          </button>
+        </footer>
       </aside>
     </main>
   </div>

@@ -1,0 +1,64 @@
+import test_tabs { css, wait }
+import ../playing { open_puzzle, shown_on, touch, write }
+
+with test_tabs
+
+test "digits and notes outlast a reload, and belong to one puzzle" {
+  tab = open_puzzle()
+  write(tab, 8, 1)
+  touch(tab, 7)
+  tab.press("p")
+  tab.press("4")
+  tab.reload()
+  wait(100ms)
+  expect shown_on(tab, 8) == ["1"] and shown_on(tab, 7) == ["4"]
+  other = open_puzzle("/?level=gentle&patch=2")
+  expect other.count(css(".bead:not(.given) text")) == 0
+}
+
+test "two tabs on one puzzle keep each other's digits, and Undo can't erase the other's" {
+  (first, second) = (open_puzzle(), open_puzzle())
+  write(first, 8, 1)
+  wait(100ms)
+  write(second, 4, 3)
+  wait(100ms)
+  for tab in [first, second] {
+    expect shown_on(tab, 8) == ["1"] and shown_on(tab, 4) == ["3"]
+  }
+
+  expect first.is_disabled("Undo") and not second.is_disabled("Undo")
+}
+
+test "a tab on another puzzle leaves this one's Undo alone" {
+  (first, second) = (open_puzzle(), open_puzzle("/?level=gentle&patch=2"))
+  write(first, 8, 1)
+  second.click(css("#total-0"))
+  second.press("backspace")
+  second.press("5")
+  wait(100ms)
+  expect shown_on(first, 8) == ["1"] and not first.is_disabled("Undo")
+}
+
+test "starting over can be undone" {
+  tab = open_puzzle()
+  expect tab.is_disabled("Start over")
+  write(tab, 8, 1)
+  tab.click("Start over")
+  expect shown_on(tab, 8).is_empty() and shown_on(tab, 18) == ["9"]
+  tab.click("Undo")
+  tab.reload()
+  wait(100ms)
+  expect shown_on(tab, 8) == ["1"]
+}
+
+test "play goes on when the saved games can't be read, or nothing can be saved" {
+  tab = open_puzzle()
+  tab.store(:local, shelf_key, "\{\"games\": 3")
+  tab.reload()
+  wait(100ms)
+  tab.set_storage_full(true)
+  write(tab, 8, 1)
+  write(tab, 4, 3)
+  wait(100ms)
+  expect shown_on(tab, 8) == ["1"] and shown_on(tab, 4) == ["3"]
+}

@@ -1,0 +1,62 @@
+// The puzzles that someone has worked on, as they're saved in the browser.
+import json { Json }
+import ./puzzle_id { PuzzleId }
+import ./sheet { Sheet }
+
+pub const shelf_key = "shelf"
+const shelf_room = 50
+
+// The totals are a fingerprint. If a later setter made another puzzle from the same id, they
+// wouldn't match, and the old digits wouldn't be laid on it.
+pub data SavedGame {
+  id: PuzzleId,
+  totals: List<Int>,
+  sheet: Sheet = Sheet {},
+  percent_full: Int = 0,
+  is_solved: Bool = false,
+}
+
+SavedGame is Json
+
+// The game that was changed last comes first.
+pub data Shelf { games: List<SavedGame> = [] }
+pub Shelf is Json
+
+pub fn Shelf.find(self, id: PuzzleId, totals: [Int]) -> SavedGame {
+  @games.first_where(game => game.id == id and game.totals == totals) else SavedGame { id, totals }
+}
+
+// When the shelf is full, the oldest solved game goes, or failing that the oldest of all.
+pub fn Shelf.put(edit self, take game: SavedGame) {
+  @games.retain(other => other.id != game.id)
+  if @games.size >= shelf_room {
+    _ = @games.remove(@games.find_last_where(other => other.is_solved) else @games.size - 1)
+  }
+
+  @games.insert(0, game)
+}
+
+pub fn Shelf.unfinished(self) -> List<SavedGame> {
+  @games.filter(game => not game.is_solved and not game.sheet.marks.is_empty())
+}
+
+test "a full shelf forgets a solved game before an unfinished one" {
+  var games = Shelf {}
+  for number in 1..=shelf_room + 2 {
+    games.put(SavedGame {
+      id: PuzzleId { level: :gentle, number },
+      totals: [],
+      is_solved: number == 9,
+    })
+  }
+
+  numbers = games.games.map(game => Int(game.id.number))
+  expect numbers.size == shelf_room and numbers[0] == shelf_room + 2
+  expect numbers[shelf_room - 8..] == [10, 8, 7, 6, 5, 4, 3, 2]
+}
+
+test "digits that were saved for other totals aren't used" {
+  id = PuzzleId { level: :gentle, number: 1 }
+  games = Shelf { games: [SavedGame { id, totals: [3, 4], percent_full: 50 }] }
+  expect games.find(id, [3, 4]).percent_full == 50 and games.find(id, [3, 5]).percent_full == 0
+}
