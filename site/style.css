@@ -31,9 +31,14 @@
 body { background: var(--paper); color: var(--ink) }
 
 .page { display: grid; grid-template: auto minmax(0, 1fr) / minmax(0, 1fr); height: 100dvh }
-.masthead { display: flex; align-items: center; gap: 0.5rem; padding: 0.75rem 1.5rem }
-.masthead h1 { margin: 0 auto 0 0; font-size: 1.6rem; font-weight: 600 }
-.waiting { display: grid; place-content: center; justify-items: center; gap: 1rem }
+
+.waiting { display: grid; place-content: center; justify-items: center; gap: 1rem; color: var(--muted-foreground) }
+.waiting .star { width: 5rem; height: 5rem }
+.waiting polygon { animation: glow 1.25s calc(var(--turn) * 0.25s - 1.25s) infinite }
+@keyframes glow { to { opacity: 0.15 } }
+
+dialog { background: var(--sheet) }
+dialog.chooser { width: 34rem }
 
 .table { display: grid; grid-template: minmax(0, 1fr) / minmax(0, 1fr) 23rem; gap: 1.5rem; padding: 0 1.5rem 1rem }
 .stage { position: relative; min-height: 0 }
@@ -44,8 +49,6 @@ body { background: var(--paper); color: var(--ink) }
 .advice { flex: 1; min-height: 0; margin: -2px; padding: 2px; overflow-y: auto }
 
 @media (max-width: 820px) and (orientation: portrait) {
-  .masthead { padding: 0.4rem 0.75rem }
-  .masthead h1 { font-size: 1.15rem }
   .table { grid-template: minmax(17rem, 1fr) auto / minmax(0, 1fr); gap: 0.25rem; padding: 0 0 0.6rem }
   .panel { height: auto; gap: 0.4rem; padding-inline: 0.6rem }
   .advice { flex: none; height: 11.5rem }

@@ -4,9 +4,9 @@ import locale
 import time
 import ../setting/level { Level }
 
-pub const last_number = 99_999_999
+const last_number = 99_999_999
 
-pub type PatchNumber = Int where 1 <= it <= last_number, "Use a number from 1 to 99999999."
+pub type PatchNumber = Int where 1 <= it <= last_number
 
 pub data PuzzleId { level: Level, number: PatchNumber }
 pub PuzzleId is Json
@@ -14,6 +14,15 @@ pub PuzzleId is Json
 pub fn PuzzleId.parse(level: Str, number: Str) -> PuzzleId? {
   PuzzleId { level: try Level.from_name(level), number: try PatchNumber.of(try number.to_int()) }
 }
+
+// Six digits are few enough to read out to a friend.
+pub fn PuzzleId.fresh(level: Level) -> PuzzleId {
+  PuzzleId { level, number: 1 + Random.below(999_999) }
+}
+
+pub fn PuzzleId.address(self) -> Href { "?level={@level.name}&patch={@number}" }
+
+pub fn PuzzleId.title(self) -> Text { "{@level.title}, patch {@number}" }
 
 // Each day has a patch of its own, whose number spells the date.
 pub fn todays_number() -> PatchNumber {

@@ -8,9 +8,10 @@ import ./board { Board }
 import ./hint_cards { HintCards, HintSwitch }
 import ./keypad { Keypad }
 import ./keys { keyboard }
+import ./masthead { Masthead }
 
-// The children are the masthead. They're drawn here so that the keys work wherever the focus is.
-pub view Table(id: PuzzleId, puzzle: Puzzle, children: view()) {
+// The masthead is drawn in here so that the keys work wherever the focus is.
+pub view Table(id: PuzzleId, puzzle: Puzzle) {
   live game = session(id, puzzle)
   live keys = keyboard(@game)
 
@@ -20,7 +21,7 @@ pub view Table(id: PuzzleId, puzzle: Puzzle, children: view()) {
   }
 
   <div class="page" on.keydown={@keys.press(event)}>
-    children()
+    <Masthead id={id}/>
     <main class="table">
       <div class="stage">
         <Zoomable label="The board" most={4.0} fills={true}>

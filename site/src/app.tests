@@ -1,0 +1,66 @@
+import test_tabs { css, open_tab, wait }
+import ./playing { open_puzzle, shown_on, write }
+
+with test_tabs
+
+test "the first visit sets today's gentle patch, and the next carries on with the last one" {
+  tab = open_puzzle("/")
+  expect tab.address() == "/?level=gentle&patch=20270301"
+  expect tab.is_visible("Gentle, patch 20270301")
+  write(open_puzzle(), 8, 1)
+  expect shown_on(open_puzzle("/"), 8) == ["1"]
+}
+
+test "a link that names no puzzle says so, and shows another" {
+  tab = open_puzzle(each("/?level=gentle&patch=0", "/?level=hard&patch=5", "/?patch=x"))
+  expect tab.is_visible("That link doesn't name a puzzle, so here is another.")
+  expect tab.is_visible("Gentle, patch 20270301")
+}
+
+test "a fresh patch has the chosen level, and Back returns to the old one with its digits" {
+  tab = open_puzzle()
+  write(tab, 8, 1)
+  tab.click("New puzzle")
+  tab.click("Steady")
+  tab.click("Fresh patch")
+  wait(100ms)
+  expect tab.address().starts_with("/?level=steady&patch=")
+  expect tab.count(css(".tile")) > 55 and tab.count(css(".selected")) == 0
+  expect tab.is_disabled("Undo")
+  tab.back()
+  wait(100ms)
+  expect tab.count(css(".tile")) == 39 and shown_on(tab, 8) == ["1"]
+}
+
+test "the chooser lists unfinished puzzles, and says how full they are" {
+  first = open_puzzle()
+  for tile in [8, 4, 7] { write(first, tile, 1) }
+  first.click("New puzzle")
+  first.click("Today's patch")
+  wait(100ms)
+  expect first.is_visible("Gentle, patch 20270301")
+
+  // Three of the 26 tiles that aren't blocked or given are filled.
+  first.click("New puzzle")
+  expect first.texts(css(".unfinished small")) == ["11% full"]
+  first.click("Gentle, patch 1")
+  wait(100ms)
+  expect shown_on(first, 4) == ["1"]
+}
+
+test "keys pressed in the chooser don't reach the board, and Cancel changes nothing" {
+  tab = open_puzzle()
+  write(tab, 8, 1)
+  tab.click("New puzzle")
+  tab.click("Knotty")
+  tab.press("5")
+  tab.click("Cancel")
+  expect tab.is_visible("Gentle, patch 1") and shown_on(tab, 8) == ["1"]
+}
+
+test "the copied link opens the same puzzle" {
+  tab = open_puzzle()
+  tab.click("Copy link")
+  wait(100ms)
+  expect (tab.copied() else "").ends_with("/?level=gentle&patch=1")
+}

@@ -1,0 +1,15 @@
+.masthead { display: flex; align-items: center; gap: 0.5rem; padding: 0.75rem 1.5rem 0.25rem }
+hgroup { min-width: 0; margin: 0 auto 0 0.2rem }
+h1 { margin: 0; font-size: 1.5rem; font-weight: 600; line-height: 1.1 }
+hgroup p { margin: 0; font-size: 0.85rem; color: var(--muted-foreground) }
+
+.star { flex: none; width: 2.8rem; height: 2.8rem }
+.star polygon { fill: var(--ribbon); stroke: var(--paper); stroke-width: 130; stroke-linejoin: round }
+
+@media (max-width: 820px), (max-height: 520px) {
+  .masthead { gap: 0.1rem; padding: 0.4rem 0.6rem 0 }
+  .masthead .star { width: 2rem }
+  .masthead button { padding-inline: 0.55rem }
+  h1 { font-size: 1rem }
+  hgroup p { font-size: 0.75rem }
+}

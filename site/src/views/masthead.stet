@@ -1,0 +1,54 @@
+// The title, the name of the puzzle, and the buttons that lead away from it.
+import browser
+import icons { Icon }
+import router
+import widgets/toasts
+import ../play/puzzle_id { PuzzleId }
+import ../tiling/tile { Family, Point, Tile }
+import ../drawing/outlines { spelled }
+import ./chooser { Chooser }
+
+pub view Masthead(id: PuzzleId) {
+  var is_choosing = false
+
+  <header class="masthead">
+    <Star/>
+    <hgroup>
+      <h1>"Ribbons That Never Repeat"</h1>
+      <p>{id.title()}</p>
+    </hgroup>
+    <button class="ghost" aria-label="Copy link" on.click={copy_link()}>
+      <Icon name={icons.link}/><span class="wide-only">"Copy link"</span>
+    </button>
+    <button class="primary" aria-label="New puzzle" on.click={@is_choosing = true}>
+      <Icon name={icons.plus}/><span class="wide-only">"New puzzle"</span>
+    </button>
+  </header>
+  if @is_choosing {
+    <Chooser current={id.level} on.close={@is_choosing = false}/>
+  }
+}
+
+action copy_link() {
+  skip if running
+
+  if await Clipboard.write("{browser.window.origin}{router.url}") {
+    toasts.show("Copied. The link opens this puzzle, without your digits.", kind: :success)
+  } else {
+    toasts.show("This browser wouldn't copy the link. It's in the address bar.", kind: :error)
+  }
+}
+
+// Five fat tiles round a point, one in each color.
+pub view Star() {
+  <svg class="star" viewBox="-1700 -1700 3400 3400" aria-hidden="true">
+    for family in Family.all {
+      tile = Tile { corner: Point { x: 0, y: 0 }, family, shape: :fat }
+      <polygon
+        class="family-{family.name}"
+        style.--turn={Int(family)}
+        points={spelled(tile.corners())}
+      />
+    }
+  </svg>
+}
