@@ -1,0 +1,136 @@
+// Help for someone who's stuck: the next digit that can be deduced, with the reasoning behind it.
+import ../setting/puzzle { Puzzle }
+import ../sums/clues { Clues, solves }
+import ../sums/deduction { allows, narrow, starting_options }
+import ../sums/digits { Digit, Digits, Entry, all_digits, blank }
+import ../sums/foresight { next_round }
+
+// Explanations are compared for this many tiles, and the shortest is used.
+const tiles_compared = 5
+
+pub type Nudge = mistake(tile: Int) | lead(Lead)
+
+// The steps, taken in order, leave only this digit for this tile.
+pub data Lead { tile: Int, digit: Digit, steps: List<Step> }
+
+// One look at a stretch, and the options that it leaves for the tiles that later steps use.
+pub data Step { stretch: Int, findings: List<Finding> }
+pub data Finding { tile: Int, options: Digits }
+
+// It's none when there's nothing left to find.
+pub fn nudge_for(puzzle: Puzzle, entries: [Entry]) -> Nudge? {
+  require entries.size == puzzle.answer.size
+  claim if result is some(:mistake(tile)) {
+    0 <= tile < entries.size and entries[tile] != blank and entries[tile] != puzzle.answer[tile]
+  }
+
+  // A nudge never leads to a wrong digit.
+  claim if result is some(:lead(lead)) {
+    0 <= lead.tile < entries.size and puzzle.answer[lead.tile] == lead.digit
+  }
+
+  for tile, entry in entries {
+    if entry != blank and entry != puzzle.answer[tile] { return :mistake(tile) }
+  }
+
+  clues = puzzle.clues
+  (tile, chain) = try shortest_chain(clues, entries)
+  digit = try Digit.of(follow(chain, clues, entries)[tile].sole_digit())
+  if puzzle.is_blocked(tile) { return none }
+  :lead(Lead { tile, digit, steps: explain(chain, tile, clues, entries) })
+}
+
+// A chain is a list of stretches to look at in turn. These are the options that it leaves.
+fn follow(chain: [Int], clues: Clues, entries: [Entry]) -> List<Digits> {
+  require entries.size == clues.givens.size
+  claim every solution: List<Entry> {
+    if solves(solution, clues) and allows(starting_options(entries), solution) {
+      allows(result, solution)
+    }
+  }
+
+  var options = starting_options(entries)
+  for at in chain { narrow(edit options, clues.stretches[at]) }
+  options
+}
+
+// One of the tiles that take the fewest rounds to settle, and a chain that settles it.
+fn shortest_chain(clues: Clues, entries: [Entry]) -> (Int, List<Int>)? {
+  var options = starting_options(entries), rounds = 0, settled = List<Int>()
+  while settled.is_empty() {
+    next = next_round(clues, options)
+    if next == options { return none }
+    options = next
+    rounds += 1
+    for tile, left in options {
+      if entries[tile] == blank and left.size() == 1 { settled.push(tile) }
+    }
+  }
+
+  settled.truncate(tiles_compared)
+  chains =
+    settled.map(tile => (tile, trimmed(full_chain(tile, rounds, clues), tile, clues, entries)))
+  chains.min_by(((_, chain)) => chain.size)
+}
+
+// Every stretch that could bear on a tile within this many rounds, with the farthest first.
+fn full_chain(tile: Int, rounds: Int, clues: Clues) -> List<Int> {
+  var chain = List<Int>(), reach = clues.stretches_at(tile)
+  for _ in 0..rounds {
+    chain = reach + chain
+    crossing =
+      reach.flat_map(at => clues.stretches[at].tiles).flat_map(it => clues.stretches_at(it))
+    reach = Set.of(crossing).keys()
+  }
+
+  chain
+}
+
+// Drops each link that the tile can be settled without.
+fn trimmed(take chain: List<Int>, tile: Int, clues: Clues, entries: [Entry]) -> List<Int> {
+  var at = 0
+  while at < chain.size {
+    shorter = chain[..at] + chain[at + 1..]
+    if follow(shorter, clues, entries)[tile].size() == 1 { chain = shorter } else { at += 1 }
+  }
+
+  chain
+}
+
+fn explain(chain: [Int], goal: Int, clues: Clues, entries: [Entry]) -> List<Step> {
+  var options = starting_options(entries), steps = List<Step>()
+  for link, stretch in chain {
+    changed = narrow(edit options, clues.stretches[stretch])
+    later = chain[link + 1..].filter(at => at != stretch).flat_map(at => clues.stretches[at].tiles)
+    useful = changed.filter(tile => tile == goal or later.has(tile))
+    steps.push(Step {
+      stretch,
+      findings: useful.map(tile => Finding { tile, options: options[tile] }),
+    })
+  }
+
+  steps
+}
+
+// The tiles that an explanation speaks of are lettered from A, which is the one that it settles.
+pub fn Lead.letter_of(self, tile: Int) -> Text? {
+  var named: List<Int> = [@tile]
+  for finding in @steps.flat_map(step => step.findings) {
+    if not named.has(finding.tile) { named.push(finding.tile) }
+  }
+
+  place = try named.find(tile)
+  "{Char(u8('A' + place % 26))}{"′".repeat(place / 26)}"
+}
+
+// What's known of a tile, as in "is 7 or 9", or "isn't 5" when that's shorter.
+pub fn phrase(options: Digits) -> Text {
+  if options.size() <= 5 { return "is {either(options.list())}" }
+  "isn't {either(all_digits.list().filter(digit => not options.has(digit)))}"
+}
+
+fn either(digits: [Digit]) -> Text {
+  words = digits.map(digit => "{digit}")
+  if words.size < 2 { return words.join("") }
+  "{words[..words.size - 1].join(", ")} or {words[words.size - 1]}"
+}

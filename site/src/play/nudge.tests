@@ -1,0 +1,47 @@
+import ../setting/level { Level }
+import ../setting/setter { set_puzzle }
+import ../sums/examples { square }
+
+fn spelled(step: Step) -> Text {
+  step.findings.map(it => "{it.tile}={it.options.list().map(d => "{d}").join("")}").join(" ")
+}
+
+test "a chain keeps only the stretches that it needs" {
+  // The column of 8 has no 4, so the row of 6 can't start with 2, and the column of 3 leaves 1.
+  clues = square((6, 5), (3, 8))
+  (tile, chain) = shortest_chain(clues, clues.givens) else panic("nothing was found")
+  expect explain(chain, tile, clues, clues.givens).map(step => spelled(step))
+    == ["1=123567", "0=145", "0=1"]
+}
+
+test "a wrong digit is pointed out before anything else" {
+  sample = set_puzzle(:gentle, 1)
+  var entries = copy sample.clues.givens
+  entries[8] = 3
+  expect nudge_for(sample, entries) == some(:mistake(8))
+}
+
+test "nudges alone lead to the end, and each explanation ends in its digit" {
+  set_time_limit(120s)
+  level = each(Level.gentle, Level.steady, Level.tricky, Level.knotty)
+  sample = set_puzzle(level, each(1, 2))
+  var entries = copy sample.clues.givens
+  while nudge_for(sample, entries) is some(:lead(lead)) {
+    expect entries[lead.tile] == blank
+    expect lead.steps.all(step => not step.findings.is_empty())
+    expect lead.steps.last()?.findings
+      == [Finding { tile: lead.tile, options: Digits.only(lead.digit) }]
+    expect lead.letter_of(lead.tile) == "A"
+    if level == :gentle { expect lead.steps.size <= 2 }
+    entries[lead.tile] = lead.digit
+  }
+
+  expect entries == sample.answer
+}
+
+test "a finding is put in the shorter of two ways" {
+  expect phrase(Digits.of([4])) == "is 4"
+  expect phrase(Digits.of([7, 9])) == "is 7 or 9"
+  expect phrase(Digits.of([1, 2, 3, 5])) == "is 1, 2, 3 or 5"
+  expect phrase(Digits.of([1, 2, 3, 5, 6, 7])) == "isn't 4, 8 or 9"
+}
