@@ -40,11 +40,11 @@ body { background: var(--paper); color: var(--ink) }
 dialog { background: var(--sheet) }
 dialog.chooser { width: 34rem }
 
-.table { display: grid; grid-template: minmax(0, 1fr) / minmax(0, 1fr) 23rem; gap: 1.5rem; padding: 0 1.5rem 1rem }
+.table { display: grid; grid-template: minmax(0, 1fr) / minmax(0, 1fr) 23rem; gap: 1.5rem; padding: 0.5rem 1.5rem 1rem }
 .stage { position: relative; min-height: 0 }
 
 /* The advice changes with every touch, so it has a fixed share and the keypad never moves. */
-.panel { display: flex; flex-direction: column; gap: 0.6rem; align-self: center; height: min(100%, 40rem) }
+.panel { display: flex; flex-direction: column; gap: 0.6rem; align-self: center; height: min(100%, 46rem) }
 .panel > footer { display: flex; align-items: center; justify-content: space-between; gap: 0.5rem }
 .advice { flex: 1; min-height: 0; margin: -2px; padding: 2px; overflow-y: auto }
 

@@ -112,6 +112,15 @@ fn explain(chain: [Int], goal: Int, clues: Clues, entries: [Entry]) -> List<Step
   steps
 }
 
+pub fn Nudge.tile(self) -> Int {
+  match self {
+    :mistake(tile) => tile
+    :lead(lead) => lead.tile
+  }
+}
+
+pub fn Lead.stretches(self) -> List<Int> { Set.of(@steps.map(step => step.stretch)).keys() }
+
 // The tiles that an explanation speaks of are lettered from A, which is the one that it settles.
 pub fn Lead.letter_of(self, tile: Int) -> Text? {
   var named: List<Int> = [@tile]

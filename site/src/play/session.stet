@@ -6,6 +6,7 @@ import ../sums/digits { Digit, Entry }
 import ../tiling/ribbon { Ribbon }
 import ./compass { Heading, middle_tile, step }
 import ./hints { Standing, standing_of }
+import ./nudge { Nudge, nudge_for }
 import ./puzzle_id { PuzzleId }
 import ./sheet { Move, Sheet, percent_full }
 import ./shelf { SavedGame, Shelf, shelf_key }
@@ -20,6 +21,10 @@ pub helper session(id: PuzzleId, shown: Puzzle) {
   pub var selected: Int? = none
   pub var is_penciling = false
 
+  // A nudge is kept with the digits that it was made for, and only shows while they're unchanged.
+  var last_nudge: (Nudge, List<Entry>)? = none
+  pub var is_explaining = false
+
   pub live entries: List<Entry> = @sheet.entries(@puzzle)
   pub live standings: List<Standing> = @puzzle.clues.stretches.map(it => standing_of(it, @entries))
 
@@ -28,6 +33,8 @@ pub helper session(id: PuzzleId, shown: Puzzle) {
 
   pub live lit_stretches: List<Int> = @selected.map(it => @puzzle.clues.stretches_at(it)) else []
   pub live is_solved: Bool = @puzzle.clues.are_solved_by(@entries)
+  pub live nudge: Nudge? = if @last_nudge is some((made, digits)) and digits == @entries { made } else { none }
+  pub live cited_stretches: List<Int> = if @nudge is some(:lead(lead)) { lead.stretches() } else { [] }
   pub live can_write = @selected is some(tile) and @puzzle.is_writable(tile)
   pub live can_undo = @history.can_undo()
   pub live can_redo = @history.can_redo()
@@ -64,6 +71,29 @@ pub helper session(id: PuzzleId, shown: Puzzle) {
 
   pub fn redo_move() {
     if @history.redo(edit @sheet) { save() }
+  }
+
+  // Asking again, while a nudge shows, is asking for its reasoning.
+  pub fn ask_for_nudge() {
+    @is_explaining = @nudge is not none
+    made = copy @nudge else nudge_for(@puzzle, @entries) else return
+    @selected = made.tile()
+    @last_nudge = (made, @entries)
+  }
+
+  pub fn dismiss_nudge() { @last_nudge = none }
+
+  pub fn accept_nudge() {
+    made = copy @nudge else return
+    @selected = made.tile()
+    dismiss_nudge()
+    make(if made is :lead(lead) { :write(lead.digit) } else { :erase })
+  }
+
+  // Until it's explained, a nudge only names the tile that it settles.
+  pub fn letter_of(tile: Int) -> Text? {
+    some(:lead(lead)) = @nudge else return none
+    if @is_explaining or tile == lead.tile { lead.letter_of(tile) } else { none }
   }
 
   fn save() {

@@ -1,4 +1,4 @@
-// The disc in the middle of an open tile, with its digit or its pencil marks.
+// The disc in the middle of an open tile, with its digit, its pencil marks or a nudge's letter.
 import ../drawing/tags { bead_radius }
 import ../play/hints { is_repeated }
 import ../play/session { session }
@@ -7,33 +7,40 @@ import ../sums/digits { Digit, blank }
 pub view Bead(game: session, number: Int) {
   live entry = game.entries[number]
   live center = game.puzzle.patch.tiles[number].center()
+  live notes = game.sheet.at(number).notes.list()
+  live letter = game.letter_of(number)
 
   <g
     id="bead-{number}"
     class="bead"
     class.given={not game.puzzle.is_writable(number)}
     class.repeated={is_repeated(number, game.puzzle.clues, game.entries)}
+    class.nudged={game.nudge?.tile() == number}
     transform="translate({@center.x} {@center.y})"
   >
     <circle r={bead_radius}/>
-    if @entry == blank {
-      <Notes digits={game.sheet.at(number).notes.list()}/>
-    } else {
+    if @entry != blank {
       <text class="digit">"{@entry}"</text>
+    } else {
+      <Notes digits={@notes}/>
+      if @letter is some(letter) {
+        <g class="letter" class.aside={not @notes.is_empty()}>
+          <circle r={bead_radius}/>
+          <text>{letter}</text>
+        </g>
+      }
     }
   </g>
 }
 
 // A few notes are written large, and more of them in smaller rows.
 view Notes(digits: [Digit]) {
-  live rows = digits.chunks(if digits.size == 4 { 2 } else { 3 })
-    .list()
-    .map(row => row.map(digit => "{digit}").join(""))
+  live columns = if digits.size == 4 { 2 } else { 3 }
+  live rows = digits.chunks(@columns).list().map(row => row.map(digit => "{digit}").join(""))
   live size = if digits.size <= 2 { 220 } else if digits.size <= 6 { 180 } else { 145 }
 
   for at, row in @rows key at {
-    <text class="notes" font-size={@size} y={(2 * at + 1 - @rows.size) * @size * 9 / 20}>
-      {row}
-    </text>
+    y = (2 * at + 1 - @rows.size) * @size * 9 / 20
+    <text class="notes" font-size={@size} y={y}>{row}</text>
   }
 }

@@ -19,12 +19,13 @@ text { text-anchor: middle; dominant-baseline: central; font-variant-numeric: li
 .band, .thread { fill: none; stroke: var(--ribbon); stroke-linejoin: round }
 .band { stroke-width: 160; opacity: 0.8; transition: opacity 0.18s }
 .has-selection .band { opacity: 0.45 }
-.has-selection .band.lit { opacity: 1 }
+.has-selection .band:is(.lit, .cited) { opacity: 1 }
 .thread { stroke-width: 56; stroke-linecap: round; stroke-dasharray: 0 110 }
 
 .total circle { fill: var(--ribbon-deep); stroke: var(--paper); stroke-width: 20; transition: scale 0.18s }
 .total text { font-size: 220px; font-weight: 700; letter-spacing: -8px; fill: var(--on-ribbon); transition: scale 0.18s }
-.total.lit > * { scale: 1.22 }
+.total:is(.lit, .cited) > * { scale: 1.22 }
+.total.cited circle { stroke: var(--ink); stroke-width: 40 }
 .total.met circle { fill: var(--paper); stroke: var(--ribbon); stroke-width: 26 }
 .total.met text { fill: var(--ribbon-deep); font-weight: 500 }
 .total.broken circle { fill: var(--bead); stroke: var(--alarm); stroke-width: 50; stroke-dasharray: 72 41 }

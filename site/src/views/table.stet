@@ -9,6 +9,7 @@ import ./hint_cards { HintCards, HintSwitch }
 import ./keypad { Keypad }
 import ./keys { keyboard }
 import ./masthead { Masthead }
+import ./nudge_card { NudgeCard }
 
 // The masthead is drawn in here so that the keys work wherever the focus is.
 pub view Table(id: PuzzleId, puzzle: Puzzle) {
@@ -29,7 +30,11 @@ pub view Table(id: PuzzleId, puzzle: Puzzle) {
         </Zoomable>
       </div>
       <aside class="panel">
-        <div class="advice"><HintCards game={@game}/></div>
+        // The key scrolls it back to the top for a new nudge.
+        <div class="advice" key={@game.nudge is none}>
+          if @game.nudge is some(nudge) { <NudgeCard game={@game} nudge={nudge}/> }
+          <HintCards game={@game}/>
+        </div>
         <Keypad game={@game}/>
         <footer>
           <HintSwitch/>
