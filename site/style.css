@@ -29,6 +29,8 @@
 .family-violet { --ribbon: light-dark(#9a70e6, #ab88f2); --ribbon-deep: light-dark(#7342cc, #bda1f7) }
 
 body { background: var(--paper); color: var(--ink) }
+h2, h3 { font-family: var(--font-heading) }
+dialog h2 { font-size: 1.5rem }
 
 .page { display: grid; grid-template: auto minmax(0, 1fr) / minmax(0, 1fr); height: 100dvh }
 

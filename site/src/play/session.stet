@@ -35,7 +35,7 @@ pub helper session(id: PuzzleId, shown: Puzzle) {
   pub live is_solved: Bool = @puzzle.clues.are_solved_by(@entries)
   pub live nudge: Nudge? = if @last_nudge is some((made, digits)) and digits == @entries { made } else { none }
   pub live cited_stretches: List<Int> = if @nudge is some(:lead(lead)) { lead.stretches() } else { [] }
-  pub live can_write = @selected is some(tile) and @puzzle.is_writable(tile)
+  pub live can_write = @selected is some(tile) and @puzzle.is_writable(tile) and not @is_solved
   pub live can_undo = @history.can_undo()
   pub live can_redo = @history.can_redo()
 
@@ -56,8 +56,10 @@ pub helper session(id: PuzzleId, shown: Puzzle) {
 
   pub fn make(move: Move) {
     tile = @selected else return
+    if not @can_write { return }
     @history.change(edit @sheet, it => it.make(move, tile, shown))
     save()
+    if @is_solved { @selected = none }
   }
 
   pub fn start_over() {

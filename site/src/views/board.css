@@ -32,3 +32,12 @@ text { text-anchor: middle; dominant-baseline: central; font-variant-numeric: li
 .total.broken text { fill: var(--alarm) }
 
 .total { pointer-events: auto; cursor: pointer }
+
+/* A solved board blooms from the middle outward, each tile in the color of the way that it points. */
+.solved:not(.has-selection) .tile { fill: var(--ribbon); stroke: var(--paper); transition: fill 0.9s calc(var(--distance) * 0.35ms), stroke 0.9s }
+.solved:not(.has-selection) .tile.thin { fill: color-mix(in oklab, var(--ribbon), var(--bead) 45%) }
+.solved:not(.has-selection) .tile.blocked { fill: color-mix(in oklab, var(--ribbon-deep), var(--blocked-tile) 45%) }
+.solved:not(.has-selection) .band { stroke: var(--bead); stroke-width: 70; transition: stroke 1.5s, stroke-width 1.5s }
+.solved:not(.has-selection) .rim { fill: var(--paper); stroke: var(--paper) }
+
+@media (prefers-reduced-motion: reduce) { .board * { transition: none !important } }

@@ -17,6 +17,7 @@ pub view Board(game: session, ...svg) {
     id="board"
     class="board"
     class.has-selection={game.selected is not none}
+    class.solved={game.is_solved}
     viewBox="{@frame.left} {@frame.top} {@frame.width} {@frame.height}"
     role="listbox"
     aria-activedescendant={if game.selected is some(number) { tile_id(number) }}
@@ -75,6 +76,7 @@ view TileFace(game: session, number: Int, tile: Tile) {
     class.lit={@light is not none}
     class.in-stretch={@is_in_lit_stretch}
     class.selected={game.selected == number}
+    style.--distance={tile.center().length_squared().isqrt()}
     points={spelled(tile.corners())}
     role="option"
     aria-selected={game.selected == number}

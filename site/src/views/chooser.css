@@ -1,5 +1,5 @@
 .levels { display: grid; grid-template-columns: repeat(auto-fit, minmax(12rem, 1fr)); gap: 0.5rem; margin-block: 1rem }
-.levels button { display: grid; align-content: start; gap: 0.15rem; height: auto; padding: 0.7rem 0.9rem; border-radius: var(--radius); box-shadow: inset 0 0 0 1px var(--border); text-align: start; white-space: normal }
+.levels button { display: grid; place-content: start; gap: 0.15rem; height: auto; padding: 0.7rem 0.9rem; border-radius: var(--radius); box-shadow: inset 0 0 0 1px var(--border); text-align: start; white-space: normal }
 .levels button[aria-pressed="true"] { background: var(--paper); box-shadow: inset 0 0 0 2px var(--ink) }
 .levels b { font: 600 1.15rem var(--font-heading) }
 small { color: var(--muted-foreground); font-weight: 400 }

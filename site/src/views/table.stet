@@ -5,6 +5,7 @@ import ../play/puzzle_id { PuzzleId }
 import ../play/session { session }
 import ../setting/puzzle { Puzzle }
 import ./board { Board }
+import ./finish { Finish }
 import ./hint_cards { HintCards, HintSwitch }
 import ./keypad { Keypad }
 import ./keys { keyboard }
@@ -33,7 +34,7 @@ pub view Table(id: PuzzleId, puzzle: Puzzle) {
         // The key scrolls it back to the top for a new nudge.
         <div class="advice" key={@game.nudge is none}>
           if @game.nudge is some(nudge) { <NudgeCard game={@game} nudge={nudge}/> }
-          <HintCards game={@game}/>
+          if @game.is_solved { <Finish level={id.level} puzzle={puzzle}/> } else { <HintCards game={@game}/> }
         </div>
         <Keypad game={@game}/>
         <footer>
