@@ -40,7 +40,7 @@ dialog h2 { font-size: 1.5rem }
 @keyframes glow { to { opacity: 0.15 } }
 
 dialog { background: var(--sheet) }
-dialog.chooser { width: 34rem }
+dialog.chooser, dialog.help { width: 36rem; max-width: calc(100vw - 1.5rem) }
 
 .table { display: grid; grid-template: minmax(0, 1fr) / minmax(0, 1fr) 23rem; gap: 1.5rem; padding: 0.5rem 1.5rem 1rem }
 .stage { position: relative; min-height: 0 }

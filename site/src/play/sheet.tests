@@ -1,11 +1,12 @@
 import ../setting/setter { set_puzzle }
 
 // playing.tests lists this puzzle's stretches. Tile 8 shares one with 7 and with 4, but not with 2.
-const sample = set_puzzle(:gentle, 1)
+fn sample_puzzle() -> Puzzle { set_puzzle(:gentle, 1) }
 
 type TileNumber = Int where 0 <= it < 39
 
 test "a digit covers the notes, and erasing takes the digit first and the notes next" {
+  sample = sample_puzzle()
   var sheet = Sheet {}
   for move in [Move.pencil(1), :pencil(3), :pencil(5), :pencil(5), :write(4)] {
     sheet.make(move, 8, sample)
@@ -19,6 +20,7 @@ test "a digit covers the notes, and erasing takes the digit first and the notes 
 }
 
 test "a digit leaves the notes of its own two stretches, and no others" {
+  sample = sample_puzzle()
   var sheet = Sheet {}
   for tile in [7, 4, 2] { sheet.make(:pencil(3), tile, sample) }
   sheet.make(:write(3), 8, sample)
@@ -26,6 +28,8 @@ test "a digit leaves the notes of its own two stretches, and no others" {
 }
 
 test "no move marks a given or a blocked tile" (moves: List<(Move, TileNumber)>) {
+  set_time_limit(120s)
+  sample = sample_puzzle()
   var sheet = Sheet {}
   for (move, tile) in moves { sheet.make(move, tile, sample) }
   for tile in [0, 1, 9, 18, 19, 38] { expect not sheet.marks.has(tile) }

@@ -22,23 +22,31 @@ pub fn Pentagrid.random(edit rng: Rng) -> Pentagrid {
   }
 }
 
+// A point where two lines cross, on a grid that's scaled to lie under the tiling, and its tile.
+pub data Crossing { point: Point, tile: Tile }
+
 // The tiles whose centers are within `radius` of the origin.
 pub fn Pentagrid.tiles_within(self, radius: Int) -> List<Tile> {
+  @crossings_within(radius).map(crossing => crossing.tile)
+}
+
+pub fn Pentagrid.crossings_within(self, radius: Int) -> List<Crossing> {
   // The lines of a family stand for ribbons that are two and a half edges apart.
   reach = radius * 2 / (5 * edge_length) + 3
-  var tiles = List<Tile>()
+  var crossings = List<Crossing>()
   for family in Family.all {
     for shape in Shape.all {
       for first_line in -reach..=reach {
         for second_line in -reach..=reach {
           tile = @tile_at(family, shape, first_line, second_line)
-          if tile.center().length_squared() <= radius * radius { tiles.push(tile) }
+          if tile.center().length_squared() > radius * radius { continue }
+          crossings.push(Crossing { point: @point_of(tile, first_line, second_line), tile })
         }
       }
     }
   }
 
-  tiles
+  crossings
 }
 
 // The tile for the point where two lines cross. Its corner is found by going one edge in each
@@ -55,6 +63,25 @@ fn Pentagrid.tile_at(self, first: Family, shape: Shape, first_line: Int, second_
 
   // That count includes the two crossing lines, so it led to the far corner.
   Tile { corner: corner.minus(first.edge()).minus(second.edge()), family: first, shape }
+}
+
+// This is only for showing how the tiling is made, so it can be rounded.
+fn Pentagrid.point_of(self, tile: Tile, first_line: Int, second_line: Int) -> Point {
+  (first, second) = (tile.family, tile.second_family())
+  (a, b) = (@height_of(first, first_line), @height_of(second, second_line))
+  area = first.across(second.edge())
+  scale = edge_length * edge_length * 5 / (2 * line_spacing)
+  var point = Point {
+    x: (a * second.y - b * first.y) * scale / area,
+    y: (b * first.x - a * second.x) * scale / area,
+  }
+
+  for family in Family.all {
+    shift = @shifts[Int(family)]
+    point = point.plus(Point { x: family.x * shift / line_spacing, y: family.y * shift / line_spacing })
+  }
+
+  point
 }
 
 // How far a line is from the origin, in the direction of its family's edges.

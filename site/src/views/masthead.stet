@@ -7,16 +7,22 @@ import ../play/puzzle_id { PuzzleId }
 import ../tiling/tile { Family, Point, Tile }
 import ../drawing/outlines { spelled }
 import ./chooser { Chooser }
+import ./help { Help }
+
+// These outlast the view, which is drawn afresh when a puzzle arrives, perhaps behind a dialog.
+var is_choosing = false
+var is_helping = false
 
 pub view Masthead(id: PuzzleId) {
-  var is_choosing = false
-
   <header class="masthead">
     <Star/>
     <hgroup>
       <h1>"Ribbons That Never Repeat"</h1>
       <p>{id.title()}</p>
     </hgroup>
+    <button class="ghost" aria-label="How to play" on.click={@is_helping = true}>
+      <Icon name={icons.circle_question_mark}/><span class="wide-only">"How to play"</span>
+    </button>
     <button class="ghost" aria-label="Copy link" on.click={copy_link()}>
       <Icon name={icons.link}/><span class="wide-only">"Copy link"</span>
     </button>
@@ -24,6 +30,7 @@ pub view Masthead(id: PuzzleId) {
       <Icon name={icons.plus}/><span class="wide-only">"New puzzle"</span>
     </button>
   </header>
+  if @is_helping { <Help on.close={@is_helping = false}/> }
   if @is_choosing {
     <Chooser current={id.level} on.close={@is_choosing = false}/>
   }
