@@ -7,28 +7,29 @@ import widgets/toasts
 import ./play/puzzle_id { PuzzleId, todays_number }
 import ./play/shelf { Shelf, shelf_key }
 import ./setting/puzzle { Puzzle }
-import ./setting/setter
+import ./setting/in_wasm
 import ./views/masthead { Masthead, Star }
 import ./views/table { Table }
 
-const config = site.Config { base: "./" }
+const config = site.Config { base: "./", wasm: ["site/src/setting/in_wasm"] }
 
 live store = storage.slot(shelf_key, Shelf {})
 live wanted = PuzzleId.parse(router.query("level") else "", router.query("patch") else "")
 var shown: (PuzzleId, Puzzle)? = none
+var has_failed = false
 
 task set_wanted_puzzle {
   restart on @wanted
 
   @shown = none
+  @has_failed = false
   id = @wanted else {
     go_to_default()
     return
   }
 
-  // If the worker can't be loaded, the page is held up for a moment instead.
-  made = await worker.run(() => setter.set_puzzle(id.level, id.number))
-  @shown = (id, made else setter.set_puzzle(id.level, id.number))
+  made = await worker.run(() => in_wasm.set_parts(id.level, id.number).assemble())
+  if made is some(some(puzzle)) { @shown = (id, puzzle) } else { @has_failed = true }
 }
 
 // With no puzzle in the address, carry on with the last one, or else start today's.
@@ -47,7 +48,13 @@ view Page() {
   } else if @wanted is some(id) {
     <div class="page">
       <Masthead id={id}/>
-      <main class="waiting" role="status"><Star/>"Laying the tiles…"</main>
+      <main class="waiting" role="status">
+        if @has_failed {
+          "The setter couldn't be loaded. Check your connection, and then reload the page."
+        } else {
+          <Star/>"Laying the tiles…"
+        }
+      </main>
     </div>
   }
   <toasts.ToastList/>

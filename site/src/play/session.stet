@@ -33,8 +33,19 @@ pub helper session(id: PuzzleId, shown: Puzzle) {
 
   pub live lit_stretches: List<Int> = @selected.map(it => @puzzle.clues.stretches_at(it)) else []
   pub live is_solved: Bool = @puzzle.clues.are_solved_by(@entries)
-  pub live nudge: Nudge? = if @last_nudge is some((made, digits)) and digits == @entries { made } else { none }
-  pub live cited_stretches: List<Int> = if @nudge is some(:lead(lead)) { lead.stretches() } else { [] }
+
+  pub live nudge: Nudge? = if @last_nudge is some((made, digits)) and digits == @entries {
+    made
+  } else {
+    none
+  }
+
+  pub live cited_stretches: List<Int> = if @nudge is some(:lead(lead)) {
+    lead.stretches()
+  } else {
+    []
+  }
+
   pub live can_write = @selected is some(tile) and @puzzle.is_writable(tile) and not @is_solved
   pub live can_undo = @history.can_undo()
   pub live can_redo = @history.can_redo()

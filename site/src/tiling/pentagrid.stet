@@ -78,7 +78,8 @@ fn Pentagrid.point_of(self, tile: Tile, first_line: Int, second_line: Int) -> Po
 
   for family in Family.all {
     shift = @shifts[Int(family)]
-    point = point.plus(Point { x: family.x * shift / line_spacing, y: family.y * shift / line_spacing })
+    point =
+      point.plus(Point { x: family.x * shift / line_spacing, y: family.y * shift / line_spacing })
   }
 
   point

@@ -47,7 +47,8 @@ pub view Board(game: session, ...svg) {
         <path
           id="band-{at}"
           class="band family-{stretch.family.name}"
-          class.lit={game.lit_stretches.has(at)} class.cited={game.cited_stretches.has(at)}
+          class.lit={game.lit_stretches.has(at)}
+          class.cited={game.cited_stretches.has(at)}
           d={band(stretch, @tags[at], @patch)}
         />
       }
@@ -104,7 +105,8 @@ view Total(game: session, at: Int, stretch: Stretch, tag: Tag) {
   <g
     id="total-{at}"
     class="total family-{stretch.family.name} {game.standings[at].name}"
-    class.lit={game.lit_stretches.has(at)} class.cited={game.cited_stretches.has(at)}
+    class.lit={game.lit_stretches.has(at)}
+    class.cited={game.cited_stretches.has(at)}
     transform="translate({tag.center.x} {tag.center.y})"
     role="presentation"
     on.click={game.select(stretch.tiles[if tag.is_at_start { 0 } else { stretch.tiles.size - 1 }])}

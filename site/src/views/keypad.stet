@@ -30,6 +30,8 @@ pub view Keypad(game: session) {
     <button disabled={not game.can_redo} on.click={game.redo_move()}>
       <Icon name={icons.redo_2}/>"Redo"
     </button>
-    <button disabled={game.is_solved} on.click={game.ask_for_nudge()}><Icon name={icons.lightbulb}/>"Nudge"</button>
+    <button disabled={game.is_solved} on.click={game.ask_for_nudge()}>
+      <Icon name={icons.lightbulb}/>"Nudge"
+    </button>
   </div>
 }

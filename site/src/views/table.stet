@@ -34,7 +34,11 @@ pub view Table(id: PuzzleId, puzzle: Puzzle) {
         // The key scrolls it back to the top for a new nudge.
         <div class="advice" key={@game.nudge is none}>
           if @game.nudge is some(nudge) { <NudgeCard game={@game} nudge={nudge}/> }
-          if @game.is_solved { <Finish level={id.level} puzzle={puzzle}/> } else { <HintCards game={@game}/> }
+          if @game.is_solved {
+            <Finish level={id.level} puzzle={puzzle}/>
+          } else {
+            <HintCards game={@game}/>
+          }
         </div>
         <Keypad game={@game}/>
         <footer>
