@@ -50,8 +50,19 @@ dialog.chooser, dialog.help { width: 36rem; max-width: calc(100vw - 1.5rem) }
 .panel > footer { display: flex; align-items: center; justify-content: space-between; gap: 0.5rem }
 .advice { flex: 1; min-height: 0; margin: -2px; padding: 2px; overflow-y: auto }
 
+/* On a small screen the zoom buttons stand in a column, which fits in the corner beside the patch. */
+@media (max-width: 820px), (max-height: 520px) {
+  .stage .zoomable-buttons { inset: auto 0.3rem 0 auto; display: flex; flex-direction: column; gap: 2px }
+  .stage button { width: 1.8rem; min-width: 0; height: 1.8rem; min-height: 0; padding: 0 }
+}
+
 @media (max-width: 820px) and (orientation: portrait) {
   .table { grid-template: minmax(17rem, 1fr) auto / minmax(0, 1fr); gap: 0.25rem; padding: 0 0 0.6rem }
   .panel { height: auto; gap: 0.4rem; padding-inline: 0.6rem }
-  .advice { flex: none; height: 11.5rem }
+  .advice { flex: none; height: clamp(9.9rem, 24dvh, 14rem) }
+}
+
+@media (max-height: 520px) and (orientation: landscape) {
+  .table { gap: 0.5rem; padding: 0.25rem 0.6rem 0.4rem }
+  .panel { gap: 0.3rem }
 }

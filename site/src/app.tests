@@ -64,3 +64,10 @@ test "the copied link opens the same puzzle" {
   wait(100ms)
   expect (tab.copied() else "").ends_with("/?level=gentle&patch=1")
 }
+
+test "clicking and typing at random never breaks the page" {
+  set_time_limit(120s)
+  tab = open_puzzle()
+  write(tab, 8, 1)
+  tab.run_random_steps(60)
+}

@@ -10,7 +10,7 @@ text { text-anchor: middle; dominant-baseline: central; font-variant-numeric: li
 .tile.thin { --face: var(--thin-tile) }
 .tile.blocked { --face: var(--blocked-tile) }
 @media (hover: hover) { .tile:hover { fill: color-mix(in oklab, var(--face), var(--ink) 9%) } }
-.tile.lit:not(.blocked) { --face: var(--bead) }
+.tile.lit:not(.blocked) { --face: var(--fat-tile) }
 .tile.lit { fill: color-mix(in oklab, var(--face), var(--ribbon) 27%) }
 .tile.in-stretch { fill: color-mix(in oklab, var(--face), var(--ribbon) 52%) }
 .tile.selected:not(.blocked) { fill: var(--selected-tile) }
@@ -18,7 +18,7 @@ text { text-anchor: middle; dominant-baseline: central; font-variant-numeric: li
 
 .band, .thread { fill: none; stroke: var(--ribbon); stroke-linejoin: round }
 .band { stroke-width: 160; opacity: 0.8; transition: opacity 0.18s }
-.has-selection .band { opacity: 0.45 }
+.has-selection .band { opacity: 0.55 }
 .has-selection .band:is(.lit, .cited) { opacity: 1 }
 .thread { stroke-width: 56; stroke-linecap: round; stroke-dasharray: 0 110 }
 

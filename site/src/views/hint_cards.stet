@@ -4,19 +4,14 @@ import ../play/hints { combinations_left }
 import ../play/session { session }
 import ../sums/clues { Stretch }
 import ../sums/digits { Digits, blank }
+import ./welcome { Welcome }
 
 live shows_hints = storage.slot("shows-hints", true)
 
 pub view HintCards(game: session) {
   <section class="cards" aria-label="The selected tile's stretches">
     if game.selected is none {
-      <div class="note">
-        <h2>"Touch a tile to light its two ribbons"</h2>
-        <p>
-          "Fill each bead with a digit from 1 to 9. Each colored stretch adds up to the total at "
-          "its end, and no digit repeats within it."
-        </p>
-      </div>
+      <Welcome/>
     } else if game.lit_stretches.is_empty() {
       <div class="note">
         <h2>"This tile is blocked"</h2>

@@ -1,16 +1,15 @@
 // One puzzle: the board, and the panel beside it.
-import extra/zoomable { Zoomable }
 import widgets/toasts
 import ../play/puzzle_id { PuzzleId }
 import ../play/session { session }
 import ../setting/puzzle { Puzzle }
-import ./board { Board }
 import ./finish { Finish }
 import ./hint_cards { HintCards, HintSwitch }
 import ./keypad { Keypad }
 import ./keys { keyboard }
 import ./masthead { Masthead }
 import ./nudge_card { NudgeCard }
+import ./stage { Stage }
 
 // The masthead is drawn in here so that the keys work wherever the focus is.
 pub view Table(id: PuzzleId, puzzle: Puzzle) {
@@ -25,11 +24,7 @@ pub view Table(id: PuzzleId, puzzle: Puzzle) {
   <div class="page" on.keydown={@keys.press(event)}>
     <Masthead id={id}/>
     <main class="table">
-      <div class="stage">
-        <Zoomable label="The board" most={4.0} fills={true}>
-          <Board game={@game} autofocus on.keydown={@keys.press(event)}/>
-        </Zoomable>
-      </div>
+      <Stage game={@game} keys={@keys}/>
       <aside class="panel">
         // The key scrolls it back to the top for a new nudge.
         <div class="advice" key={@game.nudge is none}>

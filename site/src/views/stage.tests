@@ -1,0 +1,50 @@
+import test_tabs { BrowserTab, css, wait }
+import ../playing { open_puzzle, shown_on, tiles_that_are }
+
+with test_tabs
+
+fn is_in_sight(tab: BrowserTab, target: Str, within: Str) -> Bool {
+  (inner, outer) = (tab.bounding_box(css(target)), tab.bounding_box(css(within)))
+  outer.x <= inner.x
+    and inner.x + inner.width <= outer.x + outer.width
+    and outer.y <= inner.y
+    and inner.y + inner.height <= outer.y + outer.height
+}
+
+test "the zoomed board follows the selection out of sight" {
+  tab = open_puzzle()
+  for _ in 0..2 {
+    tab.click("Zoom in")
+    wait(1s)
+  }
+
+  expect not is_in_sight(tab, "#bead-23", ".stage")
+  tab.click("Nudge")
+  wait(1s)
+  expect is_in_sight(tab, "#bead-23", ".stage")
+}
+
+test "dragging the zoomed board pans it, and selects nothing" {
+  tab = open_puzzle()
+  tab.click("Zoom in")
+  wait(1s)
+  before = tab.bounding_box(css("#bead-20"))
+  tab.drag(css("#tile-20"), css("#tile-19"))
+  wait(1s)
+  expect tab.bounding_box(css("#bead-20")) != before
+  expect tiles_that_are(tab, "selected").is_empty()
+}
+
+test "the whole board and the keypad fit on a phone, either way up, and take taps" {
+  (width, height) = each((360, 640), (390, 760), (760, 360))
+  tab = open_puzzle()
+  tab.resize(width, height)
+  tab.tap(css("#tile-8"))
+  tab.tap("3")
+  expect shown_on(tab, 8) == ["3"]
+  expect not tab.overflows_horizontally(css("html"))
+  expect is_in_sight(tab, ".rim", ".stage")
+  for part in [".stage", ".keypad", ".tools", ".panel > footer"] {
+    expect is_in_sight(tab, part, ".page")
+  }
+}
