@@ -29,23 +29,23 @@ test "a fresh patch has the chosen level, and Back returns to the old one with i
   expect tab.is_disabled("Undo")
   tab.back()
   wait(100ms)
-  expect tab.count(css(".tile")) == 39 and shown_on(tab, 8) == ["1"]
+  expect tab.count(css(".tile")) == 36 and shown_on(tab, 8) == ["1"]
 }
 
 test "the chooser lists unfinished puzzles, and says how full they are" {
   first = open_puzzle()
-  for tile in [8, 4, 7] { write(first, tile, 1) }
+  for tile in [8, 9, 7] { write(first, tile, 1) }
   first.click("New puzzle")
   first.click("Today's patch")
   wait(100ms)
   expect first.is_visible("Gentle, patch 20270301")
 
-  // Three of the 26 tiles that aren't blocked or given are filled.
+  // Three of the 25 tiles that aren't blocked or given are filled.
   first.click("New puzzle")
-  expect first.texts(css(".unfinished small")) == ["11% full"]
+  expect first.texts(css(".unfinished small")) == ["12% full"]
   first.click("Gentle, patch 1")
   wait(100ms)
-  expect shown_on(first, 4) == ["1"]
+  expect shown_on(first, 9) == ["1"]
 }
 
 test "keys pressed in the chooser don't reach the board, and Cancel changes nothing" {

@@ -1,18 +1,18 @@
 // What the page tests share. Most of them play Gentle patch 1, whose stretches are:
 //
-//   rose    11: 11 12       16: 7 8 10 13     14: 26 23 24      23: 28 29 30 25
-//   gold     4: 4 8         24: 21 29 33      24: 2 5 12 19     21: 32 35 38
-//   green   13: 3 5 11 14    4: 6 10          13: 17 20 19 24   15: 37 38
-//   blue    14: 25 22 21 17 15: 3 2           15: 37 35 34      16: 23 18
-//   violet  18: 26 18 14    13: 34 32 28 20   11: 7 4           22: 33 30 22 13 6
+//   rose    17: 3 6 4 1 2   7: 19 20 23    24: 21 22 25 26    6: 34 35
+//   gold     3: 1 8        13: 17 22        3: 7 11          10: 20 28 34
+//   green    4: 3 7        11: 9 10        19: 16 23 28 27    7: 18 25      14: 31 32 35
+//   blue     8: 26 18      19: 10 8 4 0    13: 31 29         15: 16 12 11
+//   violet   5: 27 19      19: 12 6 0      15: 32 29 21 17   14: 9 2
 //
-// Tiles 18, 19, 28, 30 and 38 are given. If the setter ever makes another puzzle from this address,
+// Tiles 4, 25, 27 and 32 are given. If the setter ever makes another puzzle from this address,
 // people's links break too, so these tests are meant to fail then.
 import test_tabs { BrowserTab, css, open_tab, wait }
 
 pub const answer = [
-  0, 0, 8, 7, 3, 1, 1, 8, 1, 0, 3, 2, 9, 4, 3, 0, 0, 4, 9, 6,
-  2, 7, 2, 7, 1, 1, 6, 0, 6, 9, 7, 0, 4, 8, 1, 8, 0, 6, 9,
+  9, 1, 6, 3, 5, 0, 2, 1, 2, 8, 3, 2, 8, 0, 0, 0, 5, 4,
+  1, 2, 1, 2, 9, 4, 0, 6, 7, 3, 7, 6, 0, 7, 3, 0, 2, 4,
 ]
 
 pub fn open_puzzle(address: Str = "/?level=gentle&patch=1") -> BrowserTab {

@@ -35,22 +35,21 @@ pub fn course(tiles: [Tile], family: Family) -> List<Point> {
 // A whole ribbon's path, from rim to rim.
 pub fn thread(tiles: [Tile], family: Family) -> Text {
   edges = course(tiles, family)
-  "{curve(edges[0], edges)} L{spelled(edges[edges.size - 1..])}"
+  "{curve(edges[0], edges, tiles)} L{spelled(edges[edges.size - 1..])}"
 }
 
 // A stretch's path, from its tag to the middle of the tile at its far end.
 pub fn band(stretch: Stretch, tag: Tag, patch: Patch) -> Text {
-  edges = course(stretch.pick(patch.tiles), stretch.family)
-  curve(tag.center, if tag.is_at_start { edges } else { edges.reversed() })
+  tiles = stretch.pick(patch.tiles)
+  edges = course(tiles, stretch.family)
+  if tag.is_at_start { return curve(tag.center, edges, tiles) }
+  curve(tag.center, edges.reversed(), tiles.reversed())
 }
 
-// Bends at each edge but the last, and passes through the middle of each tile between them.
-fn curve(start: Point, edges: [Point]) -> Text {
+// Bends at the edge before each tile, and passes through the tile's middle.
+fn curve(start: Point, edges: [Point], tiles: [Tile]) -> Text {
   var path = "M{spelled([start])}"
-  for at in 1..edges.size {
-    path.add(" Q{spelled([edges[at - 1], edges[at - 1].halfway_to(edges[at])])}")
-  }
-
+  for at, tile in tiles { path.add(" Q{spelled([edges[at], tile.center()])}") }
   path
 }
 

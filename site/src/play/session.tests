@@ -20,10 +20,10 @@ test "two tabs on one puzzle keep each other's digits, and Undo can't erase the 
   (first, second) = (open_puzzle(), open_puzzle())
   write(first, 8, 1)
   wait(100ms)
-  write(second, 4, 3)
+  write(second, 3, 3)
   wait(100ms)
   for tab in [first, second] {
-    expect shown_on(tab, 8) == ["1"] and shown_on(tab, 4) == ["3"]
+    expect shown_on(tab, 8) == ["1"] and shown_on(tab, 3) == ["3"]
   }
 
   expect first.is_disabled("Undo") and not second.is_disabled("Undo")
@@ -44,7 +44,7 @@ test "starting over can be undone" {
   expect tab.is_disabled("Start over")
   write(tab, 8, 1)
   tab.click("Start over")
-  expect shown_on(tab, 8).is_empty() and shown_on(tab, 18) == ["9"]
+  expect shown_on(tab, 8).is_empty() and shown_on(tab, 25) == ["6"]
   tab.click("Undo")
   tab.reload()
   wait(100ms)
@@ -58,7 +58,7 @@ test "play goes on when the saved games can't be read, or nothing can be saved" 
   wait(100ms)
   tab.set_storage_full(true)
   write(tab, 8, 1)
-  write(tab, 4, 3)
+  write(tab, 3, 3)
   wait(100ms)
-  expect shown_on(tab, 8) == ["1"] and shown_on(tab, 4) == ["3"]
+  expect shown_on(tab, 8) == ["1"] and shown_on(tab, 3) == ["3"]
 }

@@ -1,9 +1,10 @@
 import ../setting/setter { set_puzzle }
 
-// playing.tests lists this puzzle's stretches. Tile 8 shares one with 7 and with 4, but not with 2.
+// playing.tests lists this puzzle's stretches. Tile 8 shares one with 1 and with 10, but not
+// with 2.
 fn sample_puzzle() -> Puzzle { set_puzzle(:gentle, 1) }
 
-type TileNumber = Int where 0 <= it < 39
+type TileNumber = Int where 0 <= it < 36
 
 test "a digit covers the notes, and erasing takes the digit first and the notes next" {
   sample = sample_puzzle()
@@ -22,9 +23,9 @@ test "a digit covers the notes, and erasing takes the digit first and the notes 
 test "a digit leaves the notes of its own two stretches, and no others" {
   sample = sample_puzzle()
   var sheet = Sheet {}
-  for tile in [7, 4, 2] { sheet.make(:pencil(3), tile, sample) }
+  for tile in [1, 10, 2] { sheet.make(:pencil(3), tile, sample) }
   sheet.make(:write(3), 8, sample)
-  expect [7, 4, 2].map(tile => sheet.at(tile).notes.has(3)) == [false, false, true]
+  expect [1, 10, 2].map(tile => sheet.at(tile).notes.has(3)) == [false, false, true]
 }
 
 test "no move marks a given or a blocked tile" (moves: List<(Move, TileNumber)>) {
@@ -32,6 +33,6 @@ test "no move marks a given or a blocked tile" (moves: List<(Move, TileNumber)>)
   sample = sample_puzzle()
   var sheet = Sheet {}
   for (move, tile) in moves { sheet.make(move, tile, sample) }
-  for tile in [0, 1, 9, 18, 19, 38] { expect not sheet.marks.has(tile) }
+  for tile in [4, 5, 13, 25, 32, 33] { expect not sheet.marks.has(tile) }
   expect json.try_decode<Sheet>(json.encode(sheet)) == sheet
 }

@@ -3,7 +3,7 @@ import random { Rng }
 import ./fit { are_apart, is_rim, rim_of }
 import ./pentagrid { Pentagrid }
 import ./ribbon { Ribbon, trace_ribbons }
-import ./tile { Point, Tile }
+import ./tile { Point, Tile, edge_length }
 
 pub type Patch {
   pub readonly tiles: List<Tile>,
@@ -40,9 +40,22 @@ pub fn Patch.of(tiles: [Tile]) -> Patch? {
 
 // Now and then the circle cuts off a tile that only touches the rest at a corner, and this is none.
 pub fn Patch.random(radius: Int, edit rng: Rng) -> Patch? {
-  var tiles = without_spikes(Pentagrid.random(edit rng).tiles_within(radius))
+  var tiles = without_spikes(cut_circle(radius, edit rng))
   tiles.sort_by(tile => (tile.center().y, tile.center().x))
   Patch.of(tiles)
+}
+
+// The origin is always a corner, and only a few hundred patches are centered on a corner. So the
+// tiling is slid a little before the circle is cut.
+fn cut_circle(radius: Int, edit rng: Rng) -> List<Tile> {
+  tiles = Pentagrid.random(edit rng).tiles_within(radius + 2 * edge_length)
+  slide = Point {
+    x: rng.between(-edge_length, edge_length),
+    y: rng.between(-edge_length, edge_length),
+  }
+
+  slid = tiles.map(tile => Tile { ..tile, corner: tile.corner.plus(slide) })
+  slid.filter(tile => tile.center().length_squared() <= radius * radius)
 }
 
 // Drops the tiles that are alone on one of their ribbons, since they could never hold a digit.

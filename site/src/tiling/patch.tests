@@ -70,3 +70,12 @@ test "nearly every seed gives a patch at the first try" {
 
   expect made >= 36
 }
+
+test "even small patches seldom come twice" {
+  outlines = List.filled_by(100, seed => {
+    tiles = sample_patch(seed, 3200).tiles
+    tiles.map(tile => Tile { ..tile, corner: tile.corner.minus(tiles[0].corner) })
+  })
+
+  expect Set.of(outlines).size >= 97
+}

@@ -15,15 +15,15 @@ test "only the right last digit finishes the puzzle, which then stays finished" 
   set_time_limit(120s)
   tab = open_puzzle()
   fill_all_but(tab, 8)
-  write(tab, 8, 2)
-  expect not tab.is_visible(cheer) and tab.texts(css(".total.broken")) == ["16", "4"]
   write(tab, 8, 1)
-  expect tab.is_visible(cheer) and tab.count(css(".board.solved .total.met")) == 20
-  expect tab.is_visible("You solved 20 stretches, on 12 ribbons, across 39 tiles.")
+  expect not tab.is_visible(cheer) and tab.texts(css(".total.broken")) == ["3", "19"]
+  write(tab, 8, 2)
+  expect tab.is_visible(cheer) and tab.count(css(".board.solved .total.met")) == 21
+  expect tab.is_visible("You solved 21 stretches, on 12 ribbons, across 36 tiles.")
 
   // A stray key doesn't spoil it.
   write(tab, 8, 5)
-  expect shown_on(tab, 8) == ["1"] and tab.is_disabled("Nudge")
+  expect shown_on(tab, 8) == ["2"] and tab.is_disabled("Nudge")
   tab.reload()
   wait(100ms)
   expect tab.is_visible(cheer)
@@ -33,7 +33,7 @@ test "only the right last digit finishes the puzzle, which then stays finished" 
 test "nudges alone finish a puzzle, and the next level is offered" {
   set_time_limit(120s)
   tab = open_puzzle()
-  for _ in 0..26 {
+  for _ in 0..25 {
     tab.click("Nudge")
     tab.click("Show me how")
     tab.click(css(".nudge > button:last-child"))

@@ -31,5 +31,5 @@ test "help that's opened while the tiles are being laid stays open" {
   expect tab.is_visible("Laying the tiles…")
   tab.click("How to play")
   wait(100ms)
-  expect tab.count(css(".tile")) == 39 and tab.count(css("dialog")) == 1
+  expect tab.count(css(".tile")) == 36 and tab.count(css("dialog")) == 1
 }

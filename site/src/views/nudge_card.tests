@@ -4,36 +4,36 @@ import ../playing { answer, open_puzzle, shown_on, tiles_that_are, touch, write 
 with test_tabs
 
 test "a nudge points to a tile, explains it when asked, and can write it in" {
-  // Blue 16 has a given 9, which leaves 7 for its other tile.
+  // Green 7 has a given 6, which leaves 1 for its other tile.
   tab = open_puzzle()
   tab.click("Nudge")
-  expect tiles_that_are(tab, "selected") == [23] and shown_on(tab, 23) == ["A"]
-  expect tab.texts(css(".nudge .stretch-name")) == ["16 in 2, blue"]
-  expect tab.texts(css(".total.cited")) == ["16"] and tab.count(css(".finding")) == 0
+  expect tiles_that_are(tab, "selected") == [18] and shown_on(tab, 18) == ["A"]
+  expect tab.texts(css(".nudge .stretch-name")) == ["7 in 2, green"]
+  expect tab.texts(css(".total.cited")) == ["7"] and tab.count(css(".finding")) == 0
   tab.click("Show me how")
-  expect tab.texts(css(".finding")) == ["A is 7"]
+  expect tab.texts(css(".finding")) == ["A is 1"]
 
   touch(tab, 8)
   tab.click("Pencil")
-  tab.click("Write 7 on A")
-  expect shown_on(tab, 23) == ["7"] and shown_on(tab, 8).is_empty()
+  tab.click("Write 1 on A")
+  expect shown_on(tab, 18) == ["1"] and shown_on(tab, 8).is_empty()
   expect tab.count(css(".nudge")) == 0
 }
 
 test "a nudge finds a wrong digit that breaks no rule yet" {
   tab = open_puzzle()
-  write(tab, 7, 7)
+  write(tab, 9, 9)
   write(tab, 11, answer[11])
   expect tab.count(css(".broken")) == 0
   tab.press("n")
-  expect tab.count(css("#bead-7.nudged")) == 1 and tab.count(css(".nudged")) == 1
+  expect tab.count(css("#bead-9.nudged")) == 1 and tab.count(css(".nudged")) == 1
   tab.click("Erase it")
-  expect shown_on(tab, 7).is_empty() and shown_on(tab, 11) == ["2"]
+  expect shown_on(tab, 9).is_empty() and shown_on(tab, 11) == ["2"]
 }
 
 test "a nudge stays while notes are made, and goes when any digit changes" {
   tab = open_puzzle()
-  write(tab, 8, 1)
+  write(tab, 8, 2)
   tab.click("Nudge")
   tab.press("p")
   write(tab, 7, 8)
@@ -47,9 +47,9 @@ test "asking twice explains, and a dismissed nudge starts again from the pointer
   tab = open_puzzle()
   tab.press("n")
   tab.press("n")
-  expect tab.is_visible("Write 7 on A")
+  expect tab.is_visible("Write 1 on A")
   tab.click("Dismiss the nudge")
-  expect shown_on(tab, 23).is_empty()
+  expect shown_on(tab, 18).is_empty()
   tab.click("Nudge")
   expect tab.is_visible("Show me how")
 }

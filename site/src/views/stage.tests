@@ -18,10 +18,10 @@ test "the zoomed board follows the selection out of sight" {
     wait(1s)
   }
 
-  expect not is_in_sight(tab, "#bead-23", ".stage")
+  expect not is_in_sight(tab, "#bead-18", ".stage")
   tab.click("Nudge")
   wait(1s)
-  expect is_in_sight(tab, "#bead-23", ".stage")
+  expect is_in_sight(tab, "#bead-18", ".stage")
 }
 
 test "dragging the zoomed board pans it, and selects nothing" {

@@ -19,11 +19,11 @@ test "a digit goes on the selected tile, from the keypad or the keyboard" {
 
 test "a given or a blocked tile takes no digit" {
   tab = open_puzzle()
-  write(tab, 18, 2)
+  write(tab, 25, 2)
   tab.press("delete")
-  expect shown_on(tab, 18) == ["9"] and tab.is_disabled("Erase")
-  write(tab, 0, 2)
-  expect shown_on(tab, 0).is_empty() and tab.is_disabled("Undo")
+  expect shown_on(tab, 25) == ["6"] and tab.is_disabled("Erase")
+  write(tab, 15, 2)
+  expect shown_on(tab, 15).is_empty() and tab.is_disabled("Undo")
 }
 
 test "the pencil makes notes, and a second press takes one away" {
@@ -34,8 +34,8 @@ test "the pencil makes notes, and a second press takes one away" {
   expect shown_on(tab, 8) == ["13", "79"]
   expect tab.texts(css(".keypad [aria-pressed=true]")) == ["1", "3", "7", "9"]
   tab.click("Pencil")
-  write(tab, 7, 9)
-  expect shown_on(tab, 7) == ["9"] and shown_on(tab, 8) == ["137"]
+  write(tab, 10, 9)
+  expect shown_on(tab, 10) == ["9"] and shown_on(tab, 8) == ["137"]
 }
 
 test "undo and redo go a move at a time, and bring back the notes that a digit rubbed out" {
@@ -44,21 +44,21 @@ test "undo and redo go a move at a time, and bring back the notes that a digit r
   tab.press("p")
   tab.press("1")
   tab.press("p")
-  write(tab, 7, 1)
-  write(tab, 7, 1)
+  write(tab, 10, 1)
+  write(tab, 10, 1)
   tab.press("ctrl+z")
-  expect shown_on(tab, 7).is_empty() and shown_on(tab, 8) == ["1"]
+  expect shown_on(tab, 10).is_empty() and shown_on(tab, 8) == ["1"]
   tab.click("Redo")
-  expect shown_on(tab, 7) == ["1"] and shown_on(tab, 8).is_empty() and tab.is_disabled("Redo")
+  expect shown_on(tab, 10) == ["1"] and shown_on(tab, 8).is_empty() and tab.is_disabled("Redo")
 }
 
 test "a total is marked when it's met or out of reach, and so is a repeated digit" {
   tab = open_puzzle()
-  write(tab, 4, 3)
-  write(tab, 8, 1)
-  expect tab.texts(css(".total.met")) == ["4"] and tab.count(css(".total.broken")) == 0
-  write(tab, 13, 1)
-  expect tab.texts(css(".total.broken")) == ["16"]
+  write(tab, 1, 1)
+  write(tab, 8, 2)
+  expect tab.texts(css(".total.met")) == ["3"] and tab.count(css(".total.broken")) == 0
+  write(tab, 10, 2)
+  expect tab.texts(css(".total.broken")) == ["19"]
   expect tab.count(css(".repeated")) == 2 and tab.count(css("#bead-8.repeated")) == 1
 }
 
