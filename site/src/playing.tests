@@ -37,3 +37,9 @@ pub fn write(tab: BrowserTab, tile: Int, digit: Int) {
 
 // The digit or the rows of notes that a tile shows.
 pub fn shown_on(tab: BrowserTab, tile: Int) -> List<Text> { tab.texts(css("#bead-{tile} text")) }
+
+// Where a bead or a total is drawn, as "x,y".
+pub fn place_of(tab: BrowserTab, id: Str) -> Text {
+  transform = tab.attribute(css(id), "transform") else ""
+  transform.replace("translate(", "").replace(")", "").replace(" ", ",")
+}

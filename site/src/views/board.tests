@@ -1,5 +1,5 @@
-import test_tabs { BrowserTab, css }
-import ../playing { open_puzzle, tiles_that_are, touch }
+import test_tabs { css }
+import ../playing { open_puzzle, place_of, tiles_that_are, touch }
 
 with test_tabs
 
@@ -46,7 +46,9 @@ test "a band starts at its own total, and passes through the middle of each of i
   expect stops == middles or stops == middles.reversed()
 }
 
-fn place_of(tab: BrowserTab, id: Str) -> Text {
-  transform = tab.attribute(css(id), "transform") else ""
-  transform.replace("translate(", "").replace(")", "").replace(" ", ",")
+test "a lit ribbon's thread passes through each of its open tiles, beyond the stretch too" {
+  tab = open_puzzle()
+  touch(tab, 8)
+  path = tab.attribute(css(".thread.family-blue"), "d") else ""
+  expect [26, 18, 10, 8, 4, 0].all(tile => path.contains(" {place_of(tab, "#bead-{tile}")} "))
 }

@@ -53,3 +53,18 @@ test "asking twice explains, and a dismissed nudge starts again from the pointer
   tab.click("Nudge")
   expect tab.is_visible("Show me how")
 }
+
+test "a longer explanation letters each tile that it speaks of, on the board too" {
+  set_time_limit(120s)
+  tab = open_puzzle("/?level=steady&patch=1")
+  for _ in 0..40 {
+    tab.press("n")
+    expect tab.texts(css(".letter")) == ["A"]
+    tab.press("n")
+    if tab.count(css(".nudge li")) > 2 { break }
+    tab.click(css(".nudge > button:last-child"))
+  }
+
+  spoken_of = Set.of(tab.texts(css(".finding b"))).keys().sorted()
+  expect spoken_of.size > 1 and tab.texts(css(".letter")).sorted() == spoken_of
+}

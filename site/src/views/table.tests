@@ -1,5 +1,5 @@
-import test_tabs { css }
-import ../playing { open_puzzle, shown_on, tiles_that_are, touch, write }
+import test_tabs { BrowserTab, css }
+import ../playing { open_puzzle, place_of, shown_on, tiles_that_are, touch, write }
 
 with test_tabs
 
@@ -70,6 +70,36 @@ test "the arrows move the selection, and Escape clears it" {
   expect first.size == 1 and tiles_that_are(tab, "selected") != first
   tab.press("escape")
   expect tiles_that_are(tab, "lit").is_empty()
+}
+
+test "each arrow key moves its own way" {
+  (key, dx, dy) = each(("up", 0, -1), ("down", 0, 1), ("left", -1, 0), ("right", 1, 0))
+  tab = open_puzzle()
+  tab.press(key)
+  (x, y) = selected_place(tab)
+  tab.press(key)
+  (new_x, new_y) = selected_place(tab)
+  expect (new_x - x) * dx + (new_y - y) * dy > 300
+}
+
+fn selected_place(tab: BrowserTab) -> (Int, Int) {
+  place = place_of(tab, "#bead-{tiles_that_are(tab, "selected")[0]}")
+  [x, y] = place.split(',').list().filter_map(part => part.to_int()) else panic("not a point")
+  (x, y)
+}
+
+test "a held digit is penciled once, and the keys undo and redo it" {
+  tab = open_puzzle()
+  touch(tab, 8)
+  tab.press("p")
+  tab.key_down("2")
+  for _ in 0..each(1, 2) { tab.key_repeat("2") }
+  tab.key_up("2")
+  expect shown_on(tab, 8) == ["2"]
+  tab.press("ctrl+z")
+  expect shown_on(tab, 8).is_empty()
+  tab.press("ctrl+shift+z")
+  expect shown_on(tab, 8) == ["2"]
 }
 
 test "the keys still work when nothing has the focus" {
