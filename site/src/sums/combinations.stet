@@ -43,7 +43,6 @@ proof fn set_matches_filling(entries: [Entry]) {
   last = entries.last() else return
   rest = entries[..entries.size - 1]
   set_matches_filling(rest)
-  prove not rest.has(last)
   one_digit_more(set_of(rest), last)
 }
 
