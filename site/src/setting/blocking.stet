@@ -33,11 +33,7 @@ fn cut_greedily(ribbons: [Ribbon], level: Level, edit rng: Rng) -> List<Ribbon>?
 
 fn runs_to_cut(runs: [Ribbon], level: Level) -> List<Ribbon> {
   long = runs.filter(run => run.tiles.size > level.usual)
-  if long.size > level.long_count {
-    long
-  } else {
-    long.filter(run => run.tiles.size > level.longest)
-  }
+  if long.size > level.longer { long } else { long.filter(run => run.tiles.size > level.longest) }
 }
 
 // A good block leaves many tiles open, and shortens both of its runs if both are too long.

@@ -31,7 +31,7 @@ test "runs have a good length, and each open tile is in two" {
   var rng = random.new(each(0..6))
   (patch, runs) = sample_layout(level, edit rng)
   expect runs.all(run => 2 <= run.tiles.size <= level.longest)
-  expect runs.count(run => run.tiles.size > level.usual) <= level.long_count
+  expect runs.count(run => run.tiles.size > level.usual) <= level.longer
   for tile in 0..patch.tiles.size { expect runs.count(run => run.tiles.has(tile)) is 0 | 2 }
   expect open_tiles(runs) * 4 >= patch.tiles.size * 3
 }

@@ -26,7 +26,7 @@ fn try_to_set(level: Level, edit rng: Rng) -> Puzzle? {
   var answer = try random_answer(runs, patch.tiles.size, edit rng)
   tune(edit answer, runs, tuning_trials, edit rng)
   totals = clues_for(runs, answer, List.filled(answer.size, Entry(blank)))
-  givens = needed_givens(totals, answer, level.foresight, edit rng)
+  givens = needed_givens(totals, answer, level.rounds, edit rng)
   Puzzle.of(patch, clues_for(runs, answer, givens))
 }
 

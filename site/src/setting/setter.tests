@@ -33,13 +33,13 @@ test "a level's foresight solves its puzzles, and every given digit is needed fo
   level = each(Level.gentle, Level.steady, Level.tricky, Level.knotty)
   puzzle = set_puzzle(level, 20270109)
   (clues, answer) = (puzzle.clues, puzzle.answer)
-  expect solve_with_foresight(clues, clues.givens, level.foresight) == answer
+  expect solve_with_foresight(clues, clues.givens, level.rounds) == answer
   expect clues.givens.count(given => given != blank) * 5 < answer.size
   for tile, given in clues.givens {
     if given == blank { continue }
     var fewer = copy clues.givens
     fewer[tile] = blank
-    expect solve_with_foresight(clues, fewer, level.foresight) != answer
+    expect solve_with_foresight(clues, fewer, level.rounds) != answer
   }
 }
 
