@@ -69,3 +69,10 @@ test "clues with a wrong total, or too little to go on, make no puzzle" {
   expect Puzzle.of(patch, Clues(clues.givens, stretches)) is none
   expect Puzzle.of(patch, Clues(clues.givens, clues.stretches[..3])) is none
 }
+
+test "a stretch that's out of order, or named for another family, makes no puzzle" {
+  puzzle = set_puzzle(:gentle, 1)
+  var stretches = copy puzzle.clues.stretches
+  if each(true, false) { stretches[0].tiles.swap(1, 2) } else { stretches[0].family = :blue }
+  expect Puzzle.of(puzzle.patch, Clues(puzzle.clues.givens, stretches)) is none
+}

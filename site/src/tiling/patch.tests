@@ -79,3 +79,12 @@ test "even small patches seldom come twice" {
 
   expect Set.of(outlines).size >= 97
 }
+
+test "a ribbon that's backward, cut short, broken or of the wrong family isn't traced" {
+  expect Ribbon { family: :gold, tiles: [0, 1] }.is_traced(star())
+  for tiles in [[1, 0][..], [0][..], [1][..], [0, 2][..], [0, 1, 7][..]] {
+    expect not (Ribbon { family: :gold, tiles }).is_traced(star())
+  }
+
+  expect not (Ribbon { family: :rose, tiles: [0, 1] }).is_traced(star())
+}
