@@ -1,4 +1,4 @@
-import test_tabs { css, wait }
+import test_tabs { css, open_blank_tab, wait }
 import ../playing { open_puzzle, shown_on, touch, write }
 
 with test_tabs
@@ -61,4 +61,20 @@ test "play goes on when the saved games can't be read, or nothing can be saved" 
   write(tab, 3, 3)
   wait(100ms)
   expect shown_on(tab, 8) == ["1"] and shown_on(tab, 3) == ["3"]
+}
+
+test "a game that the published page saved still opens with its digits and notes" {
+  saved = concat([
+    `{"games":[{"id":{"level":"gentle","number":1},`,
+    `"totals":[17,7,24,6,3,13,3,10,4,11,19,7,14,8,19,13,15,5,19,15,14],"sheet":{"marks":`,
+    `[[8,{"digit":2,"notes":{"bits":0}}],[7,{"digit":0,"notes":{"bits":528}}]]},`,
+    `"percent_full":4,"is_solved":false}]}`,
+  ])
+
+  tab = open_blank_tab()
+  tab.store(:local, "shelf", saved.utf8_lossy())
+  tab.visit("/")
+  wait(100ms)
+  expect tab.is_visible("Gentle, patch 1")
+  expect shown_on(tab, 8) == ["2"] and shown_on(tab, 7) == ["49"]
 }
