@@ -11,13 +11,22 @@ pub type Puzzle {
   pub readonly answer: List<Entry>,
 }
   claim @clues.givens.size == @patch.tiles.size
-  // No stretch is longer than the supply of digits, and each is an unbroken piece of a ribbon.
+  // No stretch is longer than the supply of digits.
+  claim every stretch in @clues.stretches { 2 <= stretch.tiles.size <= digit_supply }
+  // Each is an unbroken piece of a ribbon, which only ends at a blocked tile or the rim.
   claim every stretch in @clues.stretches {
-    2 <= stretch.tiles.size <= digit_supply and lies_along_a_ribbon(stretch, @patch)
+    any ribbon in @patch.ribbons { is_whole_run(stretch, ribbon, @answer) }
   }
   // A tile that takes a digit is in two stretches, and a blocked one is in none.
   claim every tile, entry in @answer {
     stretch_count(tile, @clues) == if entry == blank { 0 } else { 2 }
+  }
+  // One of those two is on each of its ribbons.
+  claim every ribbon in @patch.ribbons {
+    every tile in ribbon.tiles {
+      @answer.get(tile) == blank
+        or @clues.stretches.count(it => it.family == ribbon.family and it.tiles.has(tile)) == 1
+    }
   }
   // The answer makes every total exactly, and repeats no digit in a stretch.
   claim solves(@answer, @clues)
@@ -32,18 +41,38 @@ pub type Puzzle {
     }
   }
 
+spec fn is_whole_run(stretch: Stretch, ribbon: Ribbon, answer: [Entry]) -> Bool {
+  stretch.family == ribbon.family and any start in 0..ribbon.tiles.size {
+    end = start + stretch.tiles.size
+    end <= ribbon.tiles.size
+      and ribbon.tiles[start..end] == stretch.tiles
+      and (start == 0 or answer.get(ribbon.tiles[start - 1]) == blank)
+      and (end == ribbon.tiles.size or answer.get(ribbon.tiles[end]) == blank)
+  }
+}
+
 // This is the only way to make a puzzle. It's none if the clues break any of the promises above.
 pub fn Puzzle.of(take patch: Patch, take clues: Clues) -> Puzzle? {
   if clues.givens.size != patch.tiles.size { return none }
   for stretch in clues.stretches {
     if not 2 <= stretch.tiles.size <= digit_supply { return none }
-    if not lies_along_a_ribbon(stretch, patch) { return none }
   }
 
   answer = settled_digits(clues)
   if not clues.are_solved_by(answer) { return none }
   for tile, entry in answer {
     if stretch_count(tile, clues) != (if entry == blank { 0 } else { 2 }) { return none }
+  }
+
+  for stretch in clues.stretches {
+    if not patch.ribbons.any(ribbon => spans_a_run(stretch, ribbon, answer)) { return none }
+  }
+
+  for ribbon in patch.ribbons {
+    for tile in ribbon.tiles {
+      along = clues.stretches.count(it => it.family == ribbon.family and it.tiles.has(tile))
+      if answer[tile] != blank and along != 1 { return none }
+    }
   }
 
   Puzzle { patch, clues, answer }
@@ -63,14 +92,13 @@ fn stretch_count(tile: Int, clues: Clues) -> Int {
   clues.stretches.count(stretch => stretch.tiles.has(tile))
 }
 
-fn lies_along_a_ribbon(stretch: Stretch, patch: Patch) -> Bool {
-  patch.ribbons.any(
-    ribbon => ribbon.family == stretch.family and is_piece_of(stretch.tiles, ribbon)
-  )
-}
+fn spans_a_run(stretch: Stretch, ribbon: Ribbon, answer: [Entry]) -> Bool {
+  claim if result { is_whole_run(stretch, ribbon, answer) }
 
-fn is_piece_of(tiles: [Int], ribbon: Ribbon) -> Bool {
-  first = tiles.first() else return false
+  if stretch.family != ribbon.family { return false }
+  first = stretch.tiles.first() else return false
   start = ribbon.tiles.find(first) else return false
-  ribbon.tiles[start..].strip_prefix(tiles) is not none
+  beyond = ribbon.tiles[start..].strip_prefix(stretch.tiles) else return false
+  (start == 0 or answer[ribbon.tiles[start - 1]] == blank)
+    and (beyond.is_empty() or answer[beyond[0]] == blank)
 }

@@ -1,4 +1,6 @@
+import ../sums/clues { Stretch }
 import ../sums/digits { Digit }
+import ../tiling/patch { star }
 
 // Counts solutions by trying digits in turn, which shares nothing with the setter's deduction.
 fn count_solutions(clues: Clues, edit entries: List<Entry>, empty: [Int]) -> Int {
@@ -75,4 +77,19 @@ test "a stretch that's out of order, or named for another family, makes no puzzl
   var stretches = copy puzzle.clues.stretches
   if each(true, false) { stretches[0].tiles.swap(1, 2) } else { stretches[0].family = :blue }
   expect Puzzle.of(puzzle.patch, Clues(puzzle.clues.givens, stretches)) is none
+}
+
+test "a stretch that stops between two open tiles makes no puzzle" {
+  puzzle = set_puzzle(:gentle, 1)
+  var stretches = copy puzzle.clues.stretches
+  expect stretches[0] == Stretch { family: :rose, tiles: [3, 6, 4, 1, 2], total: 17 }
+  stretches[0] = Stretch { family: :rose, tiles: [3, 6], total: 5 }
+  stretches.push(Stretch { family: :rose, tiles: [4, 1, 2], total: 12 })
+  expect Puzzle.of(puzzle.patch, Clues(puzzle.clues.givens, stretches)) is none
+}
+
+test "a tile whose two stretches are on the same ribbon makes no puzzle" {
+  patch = Patch.of(star()) else panic("the star was refused")
+  gold = Stretch { family: :gold, tiles: [0, 1], total: 3 }
+  expect Puzzle.of(patch, Clues([1, 0, 0, 0, 0], [gold, gold])) is none
 }

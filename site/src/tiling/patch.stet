@@ -19,6 +19,15 @@ pub type Patch {
   // Each ribbon steps across parallel edges from rim to rim, and every tile is on exactly two.
   claim every ribbon in @ribbons { ribbon.is_traced(@tiles) }
   claim every tile in 0..@tiles.size { @ribbons.count(ribbon => ribbon.tiles.has(tile)) == 2 }
+  claim every ribbon in @ribbons {
+    every tile in ribbon.tiles { 0 <= tile < @tiles.size }
+  }
+  // Those two cross it, one over each pair of its parallel edges.
+  claim every at, tile in @tiles {
+    every family in [tile.family, tile.second_family()] {
+      any ribbon in @ribbons { ribbon.family == family and ribbon.tiles.has(at) }
+    }
+  }
 
 // This is the only way to make a patch. It's none if the tiles don't fit together as one.
 pub fn Patch.of(tiles: [Tile]) -> Patch? {
@@ -31,8 +40,11 @@ pub fn Patch.of(tiles: [Tile]) -> Patch? {
   rim = try rim_of(tiles)
   ribbons = trace_ribbons(tiles)
   if not ribbons.all(ribbon => ribbon.is_traced(tiles)) { return none }
-  for tile in 0..tiles.size {
-    if ribbons.count(ribbon => ribbon.tiles.has(tile)) != 2 { return none }
+  for at, tile in tiles {
+    if ribbons.count(ribbon => ribbon.tiles.has(at)) != 2 { return none }
+    for family in [tile.family, tile.second_family()] {
+      if not ribbons.any(ribbon => ribbon.family == family and ribbon.tiles.has(at)) { return none }
+    }
   }
 
   Patch { tiles, rim, ribbons }

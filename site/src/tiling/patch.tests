@@ -4,7 +4,7 @@ import ./tile { Family }
 const origin = Point { x: 0, y: 0 }
 
 // Five fat tiles round one corner.
-fn star() -> List<Tile> {
+pub fn star() -> List<Tile> {
   Family.all.map(family => Tile { corner: origin, family, shape: :fat })
 }
 
