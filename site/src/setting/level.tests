@@ -21,7 +21,7 @@ fn is_solved_within(rounds: Int, puzzle: Puzzle) -> Bool {
 test "no puzzle is harder than its level, or has a given digit that it could do without" {
   set_time_limit(120s)
   level = each(Level.all)
-  (puzzle, rounds) = (set_puzzle(level, each(101..=108)), promise_of(level).rounds)
+  (puzzle, rounds) = (set_puzzle(level, each(0, 100) + each(1..=8)), promise_of(level).rounds)
   expect is_solved_within(rounds, puzzle)
   for tile, given in puzzle.clues.givens {
     if given == blank { continue }
