@@ -1,6 +1,6 @@
 // What the digits on the board say about each stretch. None of this looks at the answer.
-import ../sums/clues { Clues, Stretch, meets, solves }
-import ../sums/combinations { remaining_combinations, set_of }
+import ../sums/clues { Clues, Stretch, are_peers, meets, solves }
+import ../sums/combinations { are_different, is_filling, remaining_combinations, set_of }
 import ../sums/deduction { starting_options }
 import ../sums/digits { Digits, Entry, all_digits, blank }
 
@@ -12,10 +12,37 @@ spec fn leads_to(entries: [Entry], solution: [Entry]) -> Bool {
     and every tile, entry in entries { entry == blank or entry == solution[tile] }
 }
 
+// These digits, one for each of the stretch's tiles, make its total and keep what's placed in it.
+spec fn completes(filling: [Entry], stretch: Stretch, entries: [Entry]) -> Bool {
+  require every tile in stretch.tiles { 0 <= tile < entries.size }
+
+  filling.size == stretch.tiles.size
+    and are_different(filling)
+    and filling.sum() == stretch.total
+    and every at, tile in stretch.tiles {
+      filling[at] != blank and (entries[tile] == blank or entries[tile] == filling[at])
+    }
+}
+
+// Another tile in one of this tile's stretches has this digit.
+spec fn is_taken(digit: Entry, tile: Int, clues: Clues, entries: [Entry]) -> Bool {
+  any other, entry in entries { entry == digit and are_peers(tile, other, clues) }
+}
+
+// It also gives no empty tile a digit that a crossing stretch has.
+spec fn fits(filling: [Entry], stretch: Stretch, clues: Clues, entries: [Entry]) -> Bool {
+  require every tile in stretch.tiles { 0 <= tile < entries.size }
+
+  completes(filling, stretch, entries) and every at, tile in stretch.tiles {
+    entries[tile] != blank or not is_taken(filling[at], tile, clues, entries)
+  }
+}
+
 // A stretch is broken once its own digits leave no way to reach its total.
 pub fn standing_of(stretch: Stretch, entries: [Entry]) -> Standing {
   require every tile in stretch.tiles { 0 <= tile < entries.size }
   claim (result == :met) == meets(entries, stretch)
+  claim (result != :broken) == any filling: List<Entry> { completes(filling, stretch, entries) }
 
   // A player who's on the way to a solution is never told otherwise.
   claim every solution: List<Entry> {
@@ -24,11 +51,18 @@ pub fn standing_of(stretch: Stretch, entries: [Entry]) -> Standing {
 
   if stretch.is_met_by(entries) { return :met }
   options = starting_options(stretch.pick(entries))
+  prove every filling: List<Entry> {
+    completes(filling, stretch, entries) == is_filling(filling, options, stretch.total)
+  }
+
   if remaining_combinations(options, stretch.total).is_empty() { :broken } else { :open }
 }
 
 // Whether another tile in one of this tile's stretches has the same digit.
 pub fn is_repeated(tile: Int, clues: Clues, entries: [Entry]) -> Bool {
+  require 0 <= tile < entries.size and entries.size == clues.givens.size
+  claim result == (entries[tile] != blank and is_taken(entries[tile], tile, clues, entries))
+
   entries[tile] != blank and clues.peers_of(tile).any(other => entries[other] == entries[tile])
 }
 
@@ -38,6 +72,15 @@ pub fn combinations_left(at: Int, clues: Clues, entries: [Entry]) -> List<Digits
   claim every set in result {
     set.size() == clues.stretches[at].tiles.size and set.sum() == clues.stretches[at].total
   }
+
+  // The list has just the combinations that can still be laid out, and has each of them once.
+  claim every set: Digits {
+    result.has(set) == any filling: List<Entry> {
+      fits(filling, clues.stretches[at], clues, entries) and set_of(filling) == set
+    }
+  }
+
+  claim result.all_distinct(set => set.bits)
 
   // While the player has made no mistake, the right combination is on the list.
   claim every solution: List<Entry> {
@@ -59,8 +102,26 @@ fn options_at(tile: Int, clues: Clues, entries: [Entry]) -> Digits {
     }
   }
 
+  claim every digit: Entry {
+    result.has(digit)
+      == if entries[tile] == blank {
+        digit != blank and not is_taken(digit, tile, clues, entries)
+      } else {
+        digit == entries[tile]
+      }
+  }
+
   if entries[tile] != blank { return Digits.only(entries[tile]) }
   var options = all_digits
-  for other in clues.peers_of(tile) { options = options.without(entries[other]) }
+  peers = clues.peers_of(tile)
+  for done, other in peers {
+    invariant every digit: Entry {
+      options.has(digit)
+        == (digit != blank and every peer in peers[..done] { entries[peer] != digit })
+    }
+
+    options = options.without(entries[other])
+  }
+
   options
 }

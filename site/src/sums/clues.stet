@@ -78,6 +78,9 @@ pub fn Clues.stretches_at(self, tile: Int) -> List<Int> {
 // The other tiles of a tile's stretches, none of which may have its digit.
 pub fn Clues.peers_of(self, tile: Int) -> List<Int> {
   claim every other in result { 0 <= other < @givens.size and are_peers(tile, other, self) }
+  claim every other in 0..@givens.size {
+    if are_peers(tile, other, self) { result.has(other) }
+  }
 
   var peers = List<Int>()
   for stretch in @stretches {

@@ -58,6 +58,7 @@ type SumTable { rows: List<List<Digits>> }
   claim every total, sets in @rows {
     every set: Digits { sets.has(set) == (set.sum() == total) }
   }
+  claim every sets in @rows { sets.all_distinct(set => set.bits) }
 
 const sum_table = SumTable.new()
 
@@ -67,9 +68,11 @@ fn SumTable.new() -> SumTable {
 
 fn sets_that_make(total: Int) -> List<Digits> {
   claim every set: Digits { result.has(set) == (set.sum() == total) }
+  claim result.all_distinct(set => set.bits)
 
   sets = List.filled_by(512, number => Digits.numbered(u16(number)))
   prove every set: Digits { sets[set.bits >> 1] == set and sets.has(set) }
+  prove sets.all_distinct(set => set.bits)
   sets.filter(set => set.sum() == total).sorted_by(set => set.list())
 }
 
@@ -77,6 +80,25 @@ pub fn remaining_combinations(options: [Digits], total: Int) -> List<Digits> {
   claim every set in result { set.size() == options.size and set.sum() == total }
   claim every entries: List<Entry> {
     if is_filling(entries, options, total) { result.has(set_of(entries)) }
+  }
+
+  // Nothing else is listed, and nothing is listed twice.
+  claim every set in result {
+    any entries: List<Entry> {
+      is_filling(entries, options, total) and set_of(entries) == set
+    }
+  }
+
+  claim result.all_distinct(set => set.bits)
+
+  prove every entries: List<Entry> {
+    every set: Digits {
+      if deals_from(entries, set, options) and set.size() == options.size {
+        set_of(entries) == set and entries.sum() == set.sum()
+      }
+    }
+  } by {
+    deal_uses_all(entries, set, options)
   }
 
   prove every entries: List<Entry> {
@@ -95,12 +117,25 @@ spec fn deals_from(entries: [Entry], set: Digits, options: [Digits]) -> Bool {
   is_deal(entries, options) and every entry in entries { set.has(entry) }
 }
 
+proof fn deal_uses_all(entries: [Entry], set: Digits, options: [Digits]) {
+  require deals_from(entries, set, options) and set.size() == options.size
+  claim set_of(entries) == set and entries.sum() == set.sum()
+
+  set_matches_filling(entries)
+  part_is_no_larger(set_of(entries), set)
+}
+
 // Whether each tile can be given a different digit of the set, from among its options.
 fn can_deal(set: Digits, options: [Digits]) -> Bool {
   claim every entries: List<Entry> {
     if deals_from(entries, set, options) { result }
   }
 
+  claim if result {
+    any entries: List<Entry> { deals_from(entries, set, options) }
+  }
+
+  prove if options.is_empty() { deals_from([], set, options) }
   last = options.last() else return true
   if is_hopeless(set, options) { return false }
   others = options[..options.size - 1]
@@ -116,7 +151,13 @@ fn can_deal(set: Digits, options: [Digits]) -> Bool {
       if deals_from(entries, set, options) { entries[others.size] >= digit }
     }
 
-    if choices.has(digit) and can_deal(set.without(digit), others) { return true }
+    if choices.has(digit) and can_deal(set.without(digit), others) {
+      prove every rest: List<Entry> {
+        if deals_from(rest, set.without(digit), others) { deals_from(rest + [digit], set, options) }
+      }
+
+      return true
+    }
   }
 
   false
@@ -158,6 +199,14 @@ proof fn part_is_no_larger(part: Digits, whole: Digits) {
   }
 
   claim part.size() <= whole.size()
+  claim if part.size() == whole.size() { part == whole }
+}
+
+// Some way of filling the stretch has this digit at this place.
+pub spec fn can_take(at: Int, digit: Entry, options: [Digits], total: Int) -> Bool {
+  any entries: List<Entry> {
+    is_filling(entries, options, total) and entries.get(at) == digit
+  }
 }
 
 // Keeps only the options that some way of filling the stretch uses.
@@ -167,7 +216,21 @@ pub fn narrowed(options: [Digits], total: Int) -> List<Digits> {
     if is_filling(entries, options, total) { is_filling(entries, result, total) }
   }
 
+  claim every at, kept in result {
+    every digit: Digit {
+      if kept.has(digit) { can_take(at, digit, options, total) }
+    }
+  }
+
   combinations = remaining_combinations(options, total)
+  prove every set in combinations {
+    every entries: List<Entry> {
+      if deals_from(entries, set, options) { is_filling(entries, options, total) }
+    }
+  } by {
+    deal_uses_all(entries, set, options)
+  }
+
   List.filled_by(options.size, at => usable_digits(at, options, combinations))
 }
 
@@ -175,6 +238,14 @@ fn usable_digits(at: Int, options: [Digits], combinations: [Digits]) -> Digits {
   require 0 <= at < options.size
   claim every entries: List<Entry> {
     if is_deal(entries, options) and combinations.has(set_of(entries)) { result.has(entries[at]) }
+  }
+
+  claim every digit: Digit {
+    if result.has(digit) {
+      any set in combinations {
+        any entries: List<Entry> { deals_from(entries, set, options) and entries[at] == digit }
+      }
+    }
   }
 
   var usable = no_digits
@@ -200,6 +271,12 @@ fn with_placed(digit: Digit, at: Int, options: [Digits]) -> List<Digits> {
   require 0 <= at < options.size
   claim every entries: List<Entry> {
     if is_deal(entries, options) and entries[at] == digit { is_deal(entries, result) }
+  }
+
+  claim every entries: List<Entry> {
+    if is_deal(entries, result) and options[at].has(digit) {
+      is_deal(entries, options) and entries[at] == digit
+    }
   }
 
   List.filled_by(options.size, other => {
