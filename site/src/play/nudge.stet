@@ -17,6 +17,16 @@ pub data Lead { tile: Int, digit: Digit, steps: List<Step> }
 pub data Step { stretch: Int, findings: List<Finding> }
 pub data Finding { tile: Int, options: Digits }
 
+// The step speaks only of its own stretch's tiles, and never rules out one of their true digits.
+spec fn is_true_of(step: Step, solution: [Entry], clues: Clues) -> Bool {
+  require solution.size == clues.givens.size
+
+  0 <= step.stretch < clues.stretches.size and every finding in step.findings {
+    clues.stretches[step.stretch].tiles.has(finding.tile)
+      and finding.options.has(solution[finding.tile])
+  }
+}
+
 // It's none when there's nothing left to find.
 pub fn nudge_for(puzzle: Puzzle, entries: [Entry]) -> Nudge? {
   require entries.size == puzzle.answer.size
@@ -24,9 +34,19 @@ pub fn nudge_for(puzzle: Puzzle, entries: [Entry]) -> Nudge? {
     0 <= tile < entries.size and entries[tile] != blank and entries[tile] != puzzle.answer[tile]
   }
 
+  // If any digit is wrong, that's what it's about.
+  claim (result is some(:mistake(_)))
+    == any tile, entry in entries { entry != blank and entry != puzzle.answer[tile] }
+
   // A nudge never leads to a wrong digit.
   claim if result is some(:lead(lead)) {
     0 <= lead.tile < entries.size and puzzle.answer[lead.tile] == lead.digit
+  }
+
+  // Its tile is still empty, and all that it says on the way is true.
+  claim if result is some(:lead(lead)) {
+    entries[lead.tile] == blank
+      and every step in lead.steps { is_true_of(step, puzzle.answer, puzzle.clues) }
   }
 
   for tile, entry in entries {
@@ -56,8 +76,13 @@ fn follow(chain: [Int], clues: Clues, entries: [Entry]) -> List<Digits> {
 
 // One of the tiles that take the fewest rounds to settle, and a chain that settles it.
 fn shortest_chain(clues: Clues, entries: [Entry]) -> (Int, List<Int>)? {
+  require entries.size == clues.givens.size
+  claim if result is some((tile, _)) { 0 <= tile < entries.size and entries[tile] == blank }
+
   var options = starting_options(entries), rounds = 0, settled = List<Int>()
   while settled.is_empty() {
+    invariant every tile in settled { 0 <= tile < entries.size and entries[tile] == blank }
+
     next = next_round(clues, options)
     if next == options { return none }
     options = next
@@ -98,8 +123,22 @@ fn trimmed(take chain: List<Int>, tile: Int, clues: Clues, entries: [Entry]) -> 
 }
 
 fn explain(chain: [Int], goal: Int, clues: Clues, entries: [Entry]) -> List<Step> {
+  require entries.size == clues.givens.size
+  claim every solution: List<Entry> {
+    if solves(solution, clues) and allows(starting_options(entries), solution) {
+      every step in result { is_true_of(step, solution, clues) }
+    }
+  }
+
   var options = starting_options(entries), steps = List<Step>()
   for link, stretch in chain {
+    invariant options.size == entries.size
+    invariant every solution: List<Entry> {
+      if solves(solution, clues) and allows(starting_options(entries), solution) {
+        allows(options, solution) and every step in steps { is_true_of(step, solution, clues) }
+      }
+    }
+
     changed = narrow(edit options, clues.stretches[stretch])
     later = chain[link + 1..].filter(at => at != stretch).flat_map(at => clues.stretches[at].tiles)
     useful = changed.filter(tile => tile == goal or later.has(tile))

@@ -1,5 +1,7 @@
+import random
 import ../setting/level { Level }
 import ../setting/setter { set_puzzle }
+import ../sums/by_hand { pencil_for, usable_by_hand }
 import ../sums/examples { square }
 
 fn spelled(step: Step) -> Text {
@@ -21,7 +23,22 @@ test "a wrong digit is pointed out before anything else" {
   expect nudge_for(sample, entries) == some(:mistake(8))
 }
 
-test "nudges alone lead to the end, and each explanation ends in its digit" {
+// Reads the steps as a player would, who knows only the board and what the earlier steps have said.
+fn expect_each_step_to_follow(lead: Lead, clues: Clues, entries: [Entry]) {
+  var known = pencil_for(entries)
+  for step in lead.steps {
+    stretch = clues.stretches[step.stretch]
+    usable = usable_by_hand(stretch.tiles.map(tile => known[tile]), stretch.total)
+    for finding in step.findings {
+      at = stretch.tiles.find(finding.tile) else panic("the tile isn't in the step's stretch")
+      expect finding.options.list().map(digit => Int(digit)) == usable[at]
+      expect usable[at] != known[finding.tile]
+      known[finding.tile] = usable[at]
+    }
+  }
+}
+
+test "nudges alone lead to the end, and each explanation goes step by step to its digit" {
   set_time_limit(120s)
   level = each(Level.gentle, Level.steady, Level.tricky, Level.knotty)
   sample = set_puzzle(level, each(1, 2))
@@ -31,12 +48,29 @@ test "nudges alone lead to the end, and each explanation ends in its digit" {
     expect lead.steps.all(step => not step.findings.is_empty())
     expect lead.steps.last()?.findings
       == [Finding { tile: lead.tile, options: Digits.only(lead.digit) }]
+    expect_each_step_to_follow(lead, sample.clues, entries)
     expect lead.letter_of(lead.tile) == "A"
     if level == :gentle { expect lead.steps.size <= 2 }
     entries[lead.tile] = lead.digit
   }
 
   expect entries == sample.answer
+}
+
+// A player needn't fill the tiles in the order that the nudges would.
+test "a nudge can be followed from boards that are filled in any order" {
+  set_time_limit(120s)
+  sample = set_puzzle(each(Level.all), each(3, 4))
+  empty = sample.open_tiles().filter(tile => sample.is_writable(tile))
+  var rng = random.new(1)
+  for _ in 0..20 {
+    var entries = copy sample.clues.givens
+    for tile in rng.sample(empty, rng.below(empty.size / 4)) { entries[tile] = sample.answer[tile] }
+    some(:lead(lead)) = nudge_for(sample, entries) else panic("there was no lead")
+    expect_each_step_to_follow(lead, sample.clues, entries)
+    expect lead.steps.last()?.findings
+      == [Finding { tile: lead.tile, options: Digits.only(lead.digit) }]
+  }
 }
 
 test "a finding is put in the shorter of two ways" {

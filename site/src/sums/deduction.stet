@@ -19,6 +19,7 @@ pub fn starting_options(entries: [Entry]) -> List<Digits> {
 pub fn narrow(edit options: List<Digits>, stretch: Stretch) -> ignorable List<Int> {
   require every tile in stretch.tiles { 0 <= tile < options.size }
   claim options.size == old options.size
+  claim every tile in result { stretch.tiles.has(tile) }
   claim every entries: List<Entry> {
     if allows(old options, entries) and meets(entries, stretch) { allows(options, entries) }
   }
