@@ -1,7 +1,7 @@
 // A finished puzzle. Its claims are the promises that the page makes about every one.
 import ../sums/clues { Clues, Stretch, solves }
-import ../sums/deduction { settled_digits }
-import ../sums/digits { Entry, blank, digit_supply }
+import ../sums/deduction { is_dead_end, settled_digits }
+import ../sums/digits { Digits, Entry, blank, digit_supply }
 import ../tiling/patch { Patch }
 import ../tiling/ribbon { Ribbon }
 
@@ -32,6 +32,12 @@ pub type Puzzle {
   claim solves(@answer, @clues)
   // Deduction alone finds it.
   claim settled_digits(@clues) == @answer
+  // It does so in whatever order the stretches are looked at, so nobody is ever left to guess.
+  claim every end: List<Digits> {
+    if is_dead_end(end, @clues) {
+      every tile, entry in @answer { entry == blank or end[tile].size() <= 1 }
+    }
+  }
   // There's no other solution.
   claim every entries: List<Entry> {
     if solves(entries, @clues) {

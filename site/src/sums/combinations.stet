@@ -217,9 +217,7 @@ pub fn narrowed(options: [Digits], total: Int) -> List<Digits> {
   }
 
   claim every at, kept in result {
-    every digit: Digit {
-      if kept.has(digit) { can_take(at, digit, options, total) }
-    }
+    every digit: Digit { kept.has(digit) == can_take(at, digit, options, total) }
   }
 
   combinations = remaining_combinations(options, total)

@@ -1,13 +1,74 @@
 // Solving by deduction: look at one stretch at a time, and cross out the options that no way of
 // filling it uses. Nothing is ever guessed, so no solution is ever crossed out.
 import ./clues { Clues, Stretch, meets, solves }
-import ./combinations { is_filling, narrowed }
-import ./digits { Digits, Entry, all_digits, blank }
+import ./combinations { can_take, is_filling, narrowed }
+import ./digits { Digit, Digits, Entry, all_digits, blank }
 
 // None of these entries has been crossed out.
 pub spec fn allows(options: [Digits], entries: [Entry]) -> Bool {
   options.size == entries.size
     and every tile, entry in entries { entry == blank or options[tile].has(entry) }
+}
+
+// Every option that's in `fewer` is in `more` too.
+pub spec fn is_within(fewer: [Digits], more: [Digits]) -> Bool {
+  fewer.size == more.size and every tile, options in fewer {
+    every digit: Digit {
+      if options.has(digit) { more[tile].has(digit) }
+    }
+  }
+}
+
+// A look at this stretch wouldn't cross out this digit for the tile at this place in it.
+pub spec fn is_usable(digit: Digit, at: Int, stretch: Stretch, options: [Digits]) -> Bool {
+  require every tile in stretch.tiles { 0 <= tile < options.size }
+
+  can_take(at, digit, stretch.tiles.map(tile => options[tile]), stretch.total)
+}
+
+// A look at this stretch would cross out nothing.
+pub spec fn is_spent(stretch: Stretch, options: [Digits]) -> Bool {
+  require every tile in stretch.tiles { 0 <= tile < options.size }
+
+  every at, tile in stretch.tiles {
+    every digit: Digit {
+      if options[tile].has(digit) { is_usable(digit, at, stretch, options) }
+    }
+  }
+}
+
+// Someone who has used the given digits is left with these options, and no stretch helps them.
+pub spec fn is_dead_end(options: [Digits], clues: Clues) -> Bool {
+  options.size == clues.givens.size
+    and (every tile, given in clues.givens {
+      every digit: Digit {
+        if given != blank and options[tile].has(digit) { digit == given }
+      }
+    })
+    and every stretch in clues.stretches { is_spent(stretch, options) }
+}
+
+pub proof fn stays_usable(
+  digit: Digit,
+  at: Int,
+  stretch: Stretch,
+  fewer: [Digits],
+  more: [Digits],
+) {
+  require fewer.size == more.size and every tile in stretch.tiles { 0 <= tile < more.size }
+  require every tile in stretch.tiles {
+    every other: Digit {
+      if fewer[tile].has(other) { more[tile].has(other) }
+    }
+  }
+
+  claim if is_usable(digit, at, stretch, fewer) { is_usable(digit, at, stretch, more) }
+
+  prove every entries: List<Entry> {
+    if is_filling(entries, stretch.tiles.map(tile => fewer[tile]), stretch.total) {
+      is_filling(entries, stretch.tiles.map(tile => more[tile]), stretch.total)
+    }
+  }
 }
 
 // The options before any reasoning, when a tile has either its digit or all of them.
@@ -24,7 +85,23 @@ pub fn narrow(edit options: List<Digits>, stretch: Stretch) -> ignorable List<In
     if allows(old options, entries) and meets(entries, stretch) { allows(options, entries) }
   }
 
+  claim every end: List<Digits> {
+    if is_within(end, old options) and is_spent(stretch, end) { is_within(end, options) }
+  }
+
   kept = narrowed(stretch.pick(options), stretch.total)
+  prove every end: List<Digits> {
+    every at, tile in stretch.tiles {
+      every digit: Digit {
+        if is_within(end, options) and is_spent(stretch, end) and end[tile].has(digit) {
+          kept[at].has(digit)
+        }
+      }
+    }
+  } by {
+    stays_usable(digit, at, stretch, end, options)
+  }
+
   var changed = List<Int>()
   for at, tile in stretch.tiles {
     if options[tile] != kept[at] { changed.push(tile) }
@@ -39,6 +116,11 @@ pub fn deduce(clues: Clues) -> List<Digits> {
   claim result.size == clues.givens.size
   claim every entries: List<Entry> {
     if solves(entries, clues) { allows(result, entries) }
+  }
+
+  // The order of the looks doesn't matter, since no other order stops sooner.
+  claim every end: List<Digits> {
+    if is_dead_end(end, clues) { is_within(end, result) }
   }
 
   var options = starting_options(clues.givens)
@@ -66,6 +148,12 @@ pub fn settled_digits(clues: Clues) -> List<Entry> {
       every tile, digit in result {
         digit == blank or entries[tile] == blank or entries[tile] == digit
       }
+    }
+  }
+
+  claim every end: List<Digits> {
+    if is_dead_end(end, clues) {
+      every tile, digit in result { digit == blank or end[tile].size() <= 1 }
     }
   }
 

@@ -2,16 +2,69 @@
 //
 // In the first round, each tile is narrowed by its own two stretches and the digits already placed.
 // Each further round builds on the options that the last one left, as pencil marks would.
-import ./clues { Clues }
+import ./clues { Clues, Stretch, solves }
 import ./combinations { narrowed }
-import ./deduction { starting_options }
-import ./digits { Digits, Entry, blank }
+import ./deduction { allows, is_usable, starting_options }
+import ./digits { Digit, Digits, Entry, blank }
+
+// None of these stretches would cross out this digit for this tile.
+pub spec fn is_spared(digit: Digit, tile: Int, stretches: [Stretch], options: [Digits]) -> Bool {
+  require every stretch in stretches {
+    every own in stretch.tiles { 0 <= own < options.size }
+  }
+
+  every stretch in stretches {
+    every at, own in stretch.tiles { own != tile or is_usable(digit, at, stretch, options) }
+  }
+}
+
+pub spec fn is_round(before: [Digits], after: [Digits], clues: Clues) -> Bool {
+  before.size == clues.givens.size and after.size == before.size and every tile, left in after {
+    every digit: Digit {
+      left.has(digit)
+        == (before[tile].has(digit) and is_spared(digit, tile, clues.stretches, before))
+    }
+  }
+}
 
 pub fn next_round(clues: Clues, options: [Digits]) -> List<Digits> {
+  require options.size == clues.givens.size
+  claim is_round(options, result, clues)
+  claim every entries: List<Entry> {
+    if solves(entries, clues) and allows(options, entries) { allows(result, entries) }
+  }
+
   var next: List<Digits> = options
-  for stretch in clues.stretches {
+  for done, stretch in clues.stretches {
+    invariant next.size == options.size and every tile, left in next {
+      every digit: Digit {
+        left.has(digit)
+          == (options[tile].has(digit) and is_spared(digit, tile, clues.stretches[..done], options))
+      }
+    }
+
     kept = narrowed(stretch.pick(options), stretch.total)
-    for at, tile in stretch.tiles { next[tile] = next[tile].shared_with(kept[at]) }
+    prove every tile in 0..options.size {
+      every digit: Digit {
+        is_spared(digit, tile, clues.stretches[..done + 1], options)
+          == (is_spared(digit, tile, clues.stretches[..done], options)
+            and every at, own in stretch.tiles { own != tile or kept[at].has(digit) })
+      }
+    }
+
+    spec before = next
+    for at, tile in stretch.tiles {
+      invariant next.size == options.size and every other, left in next {
+        every digit: Digit {
+          left.has(digit)
+            == (before[other].has(digit) and every earlier in 0..at {
+              stretch.tiles[earlier] != other or kept[earlier].has(digit)
+            })
+        }
+      }
+
+      next[tile] = next[tile].shared_with(kept[at])
+    }
   }
 
   next
