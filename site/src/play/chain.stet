@@ -1,8 +1,12 @@
 // Finds a short run of reasoning that settles one more tile.
 import ../sums/clues { Clues, solves }
+import ../sums/combinations { part_is_no_larger }
 import ../sums/deduction { allows, is_spent, is_within, narrow, starting_options }
 import ../sums/digits { Digit, Digits, Entry, blank }
 import ../sums/foresight { next_round }
+import ./reach {
+  are_rounds, keeps_up, link_keeps_up, reaches, reaches_a_round_more, share_a_tile, tile_keeps_up,
+}
 
 // Explanations are compared for this many tiles, and the shortest is used.
 const tiles_compared = 5
@@ -16,8 +20,35 @@ pub fn follow(chain: [Int], clues: Clues, entries: [Entry]) -> List<Digits> {
     }
   }
 
+  claim result.size == entries.size
+
+  // It learns at least what the rounds that it reaches do.
+  claim every history: List<List<Digits>> {
+    if are_rounds(history, clues) and history[0] == starting_options(entries) {
+      keeps_up(result, chain, history, clues)
+    }
+  }
+
   var options = starting_options(entries)
-  for at in chain { narrow(edit options, clues.stretches[at]) }
+  for link, at in chain {
+    invariant options.size == entries.size
+    invariant every history: List<List<Digits>> {
+      if are_rounds(history, clues) and history[0] == starting_options(entries) {
+        keeps_up(options, chain[..link], history, clues)
+      }
+    }
+
+    spec before = options
+    narrow(edit options, clues.stretches[at])
+    prove every history: List<List<Digits>> {
+      if are_rounds(history, clues) and history[0] == starting_options(entries) {
+        keeps_up(options, chain[..link + 1], history, clues)
+      }
+    } by {
+      link_keeps_up(before, options, chain, link, history, clues)
+    }
+  }
+
   options
 }
 
@@ -53,9 +84,15 @@ pub fn shortest_chain(clues: Clues, entries: [Entry]) -> (Int, List<Int>)? {
     any options: List<Digits> { is_stuck(options, clues, entries) }
   }
 
-  var options = starting_options(entries), rounds = 0
+  claim if result is some((tile, chain)) { settles(chain, tile, clues, entries) }
+
+  var options = starting_options(entries)
+  var history: List<List<Digits>> = [options]
   while newly_settled(options, entries).is_empty() {
     invariant is_progress(options, clues, entries)
+    invariant are_rounds(history, clues)
+      and history[0] == starting_options(entries)
+      and history[history.size - 1] == options
     invariant every tile, entry in entries {
       entry != blank
         or options[tile].size() != 1
@@ -65,14 +102,40 @@ pub fn shortest_chain(clues: Clues, entries: [Entry]) -> (Int, List<Int>)? {
     next = next_round(clues, options)
     if next == options { return none }
     options = next
-    rounds += 1
+    history.push(options)
   }
 
   var settled = newly_settled(options, entries)
   settled.truncate(tiles_compared)
-  chains =
-    settled.map(tile => (tile, trimmed(full_chain(tile, rounds, clues), tile, clues, entries)))
+  chains = settled.map(tile => (tile, chain_to(tile, history, clues, entries)))
   chains.min_by(((_, chain)) => chain.size)
+}
+
+// Following the chain leaves this tile no choice.
+pub spec fn settles(chain: [Int], tile: Int, clues: Clues, entries: [Entry]) -> Bool {
+  require entries.size == clues.givens.size and 0 <= tile < entries.size
+
+  if follow(chain, clues, entries) returns options { options[tile].size() <= 1 }
+}
+
+// The history has the options after each round, and its last round has settled this tile.
+fn chain_to(tile: Int, history: [List<Digits>], clues: Clues, entries: [Entry]) -> List<Int> {
+  require entries.size == clues.givens.size and 0 <= tile < entries.size
+  proved require are_rounds(history, clues) and history[0] == starting_options(entries)
+  proved require any stretch in clues.stretches { stretch.tiles.has(tile) }
+  proved require history[history.size - 1][tile].size() == 1
+  claim settles(result, tile, clues, entries)
+
+  rounds = history.size - 1
+  chain = full_chain(clues.stretches_at(tile), rounds, clues)
+  prove every options: List<Digits> {
+    if keeps_up(options, chain, history, clues) { options[tile].size() <= 1 }
+  } by {
+    tile_keeps_up(tile, rounds, options, chain, history, clues)
+    part_is_no_larger(options[tile], history[rounds][tile])
+  }
+
+  trimmed(chain, tile, clues, entries)
 }
 
 // The empty tiles that have one option left.
@@ -88,21 +151,47 @@ fn newly_settled(options: [Digits], entries: [Entry]) -> List<Int> {
     .filter(tile => entries[tile] == blank and options[tile].size() == 1)
 }
 
-// Every stretch that could bear on a tile within this many rounds, with the farthest first.
-fn full_chain(tile: Int, rounds: Int, clues: Clues) -> List<Int> {
-  var chain = List<Int>(), reach = clues.stretches_at(tile)
-  for _ in 0..rounds {
-    chain = reach + chain
-    crossing =
-      reach.flat_map(at => clues.stretches[at].tiles).flat_map(it => clues.stretches_at(it))
-    reach = Set.of(crossing).keys()
+// Every stretch that could bear on these within this many rounds, with the farthest first.
+fn full_chain(near: [Int], rounds: Int, clues: Clues) -> List<Int> {
+  claim every at in near { reaches(result, at, rounds, clues) }
+
+  if rounds <= 0 { return [] }
+  farther = full_chain(crossing(near, clues), rounds - 1, clues)
+  prove every at in near { reaches(farther + near, at, rounds, clues) } by {
+    reaches_a_round_more(farther, near, at, rounds, clues)
   }
 
-  chain
+  farther + near
+}
+
+// These stretches, and all that cross them.
+fn crossing(near: [Int], clues: Clues) -> List<Int> {
+  claim every at in near {
+    every other in 0..clues.stretches.size {
+      if share_a_tile(at, other, clues) { result.has(other) }
+    }
+  }
+
+  tiles = near.flat_map(at => clues.stretches[at].tiles)
+  found = tiles.flat_map(tile => clues.stretches_at(tile))
+  prove every at in near {
+    every tile in clues.stretches[at].tiles { tiles.has(tile) }
+  }
+
+  prove every tile in tiles {
+    every other, stretch in clues.stretches {
+      if stretch.tiles.has(tile) { found.has(other) }
+    }
+  }
+
+  Set.of(found).keys()
 }
 
 // Drops each link that the tile can be settled without.
 fn trimmed(take chain: List<Int>, tile: Int, clues: Clues, entries: [Entry]) -> List<Int> {
+  require entries.size == clues.givens.size and 0 <= tile < entries.size
+  claim if settles(old chain, tile, clues, entries) { settles(result, tile, clues, entries) }
+
   var at = 0
   while at < chain.size {
     shorter = chain[..at] + chain[at + 1..]

@@ -57,8 +57,7 @@ pub fn nudge_for(puzzle: Puzzle, entries: [Entry]) -> Nudge? {
 
   clues = puzzle.clues
   (tile, chain) = try shortest_chain(clues, entries)
-  digit = Digit.of(follow(chain, clues, entries)[tile].sole_digit())
-    else panic("the chain left its tile open")
+  digit = try Digit.of(follow(chain, clues, entries)[tile].sole_digit())
   :lead(Lead { tile, digit, steps: explain(chain, tile, clues, entries) })
 }
 

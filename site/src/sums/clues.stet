@@ -67,6 +67,11 @@ pub fn Clues.are_solved_by(self, entries: [Entry]) -> Bool {
 
 // The places in `stretches` of those that a tile is in.
 pub fn Clues.stretches_at(self, tile: Int) -> List<Int> {
+  claim every at in result { 0 <= at < @stretches.size and @stretches[at].tiles.has(tile) }
+  claim every at, stretch in @stretches {
+    if stretch.tiles.has(tile) { result.has(at) }
+  }
+
   var found = List<Int>()
   for at, stretch in @stretches {
     if stretch.tiles.has(tile) { found.push(at) }

@@ -193,7 +193,7 @@ fn is_hopeless(set: Digits, options: [Digits]) -> Bool {
   wanted.size() < options.size
 }
 
-proof fn part_is_no_larger(part: Digits, whole: Digits) {
+pub proof fn part_is_no_larger(part: Digits, whole: Digits) {
   require every entry: Entry {
     if part.has(entry) { whole.has(entry) }
   }

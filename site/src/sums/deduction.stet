@@ -89,6 +89,13 @@ pub fn narrow(edit options: List<Digits>, stretch: Stretch) -> ignorable List<In
     if is_within(end, old options) and is_spent(stretch, end) { is_within(end, options) }
   }
 
+  claim is_within(options, old options)
+  claim every at, tile in stretch.tiles {
+    every digit: Digit {
+      if options[tile].has(digit) { is_usable(digit, at, stretch, old options) }
+    }
+  }
+
   kept = narrowed(stretch.pick(options), stretch.total)
   prove every end: List<Digits> {
     every at, tile in stretch.tiles {
@@ -105,7 +112,7 @@ pub fn narrow(edit options: List<Digits>, stretch: Stretch) -> ignorable List<In
   var changed = List<Int>()
   for at, tile in stretch.tiles {
     if options[tile] != kept[at] { changed.push(tile) }
-    options[tile] = kept[at]
+    options[tile] = options[tile].shared_with(kept[at])
   }
 
   changed
