@@ -1,0 +1,101 @@
+#!/usr/bin/env node
+// Opens the built site in Chromium. Page tests fake the worker, so only this runs the real one, and
+// only this can refuse it its files.
+import assert from "node:assert/strict";
+import { spawn } from "node:child_process";
+import { once } from "node:events";
+import { mkdtempSync, readFileSync, rmSync } from "node:fs";
+import { createServer } from "node:http";
+import { tmpdir } from "node:os";
+import { extname, join } from "node:path";
+import { setTimeout as sleep } from "node:timers/promises";
+
+const failure = "The setter couldn't be loaded. Check your connection, and then reload the page.";
+const gentleTotals = "17 7 24 6 3 13 3 10 4 11 19 7 14 8 19 13 15 5 19 15 14";
+const knottyTotals =
+  "29 7 35 19 15 13 17 19 11 16 30 12 21 21 35 28 9 20 16 26 23 29 17 35 16 22 23 45 15 33 12 6 " +
+  "16 26 21 21 42 7 8 10 14 12 31 9 6 45 27 29 10 19 35 35 8 29 11 20";
+const types = {
+  ".html": "text/html",
+  ".css": "text/css",
+  ".js": "text/javascript",
+  ".mjs": "text/javascript",
+  ".svg": "image/svg+xml",
+  ".wasm": "application/wasm",
+};
+
+// The site is served from a folder, since it's meant to work in any.
+let isRefused = () => false;
+const server = createServer((request, response) => {
+  const name = request.url.split("?")[0].replace("/puzzles/", "") || "index.html";
+  if (isRefused(request)) return request.socket.destroy();
+  try {
+    const body = readFileSync(join(process.env.SITE, name));
+    const type = types[extname(name)] ?? "application/octet-stream";
+    response.writeHead(200, { "content-type": type, "cache-control": "no-store" }).end(body);
+  } catch {
+    response.writeHead(404).end();
+  }
+}).listen(0, "127.0.0.1").unref();
+await once(server, "listening");
+
+const profile = mkdtempSync(join(tmpdir(), "ribbons-"));
+const flags = ["--headless", "--remote-debugging-pipe", `--user-data-dir=${profile}`];
+if (process.getuid() === 0) flags.push("--no-sandbox"); // Root can't have one.
+const chromium = spawn(process.env.CHROME_PATH ?? "chromium", flags, {
+  stdio: ["ignore", "ignore", "ignore", "pipe", "pipe"],
+  timeout: 300_000,
+});
+
+// Chromium's debugging protocol is JSON, with a zero byte after each message.
+const waiting = new Map();
+let unread = "";
+chromium.stdio[4].setEncoding("utf8").on("data", chunk => {
+  const messages = (unread + chunk).split("\0");
+  unread = messages.pop();
+  for (const reply of messages.map(text => JSON.parse(text))) waiting.get(reply.id)?.(reply);
+});
+
+async function send(method, params, sessionId) {
+  const id = waiting.size + 1;
+  chromium.stdio[3].write(JSON.stringify({ id, method, params, sessionId }) + "\0");
+  return (await new Promise(resolve => waiting.set(id, resolve))).result;
+}
+
+// The totals, or else the message that the page settles on in their place.
+async function open(level, patch) {
+  const url = `http://127.0.0.1:${server.address().port}/puzzles/?level=${level}&patch=${patch}`;
+  const { targetId } = await send("Target.createTarget", { url });
+  const { sessionId } = await send("Target.attachToTarget", { targetId, flatten: true });
+  const expression = `[...document.querySelectorAll(".total, .waiting")]
+    .map(element => element.textContent).join(" ")`;
+  let shown = "";
+  for (let tries = 0; tries < 600 && ["", "Laying the tiles…"].includes(shown); tries++) {
+    await sleep(100);
+    shown = (await send("Runtime.evaluate", { expression }, sessionId))?.result.value ?? "";
+  }
+
+  await send("Target.closeTarget", { targetId });
+  return shown;
+}
+
+try {
+  assert.equal(await open("gentle", 1), gentleTotals);
+  assert.equal(await open("knotty", 1), knottyTotals);
+
+  // The page says so if either of the setter's files can't be had, and works once it can.
+  for (const refusal of [
+    request => request.headers["sec-fetch-dest"] === "worker",
+    request => request.url.endsWith(".wasm"),
+  ]) {
+    isRefused = refusal;
+    assert.equal(await open("gentle", 1), failure);
+    isRefused = () => false;
+    assert.equal(await open("gentle", 1), gentleTotals);
+  }
+} finally {
+  send("Browser.close");
+  await once(chromium, "exit");
+  server.close();
+  rmSync(profile, { recursive: true, force: true, maxRetries: 5 });
+}
