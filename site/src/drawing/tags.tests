@@ -1,7 +1,7 @@
 import ../setting/level { Level }
 import ../setting/setter { set_puzzle }
 
-fn expect_clear_tags(puzzle: Puzzle) {
+pub fn expect_clear_tags(puzzle: Puzzle) {
   tags = place_tags(puzzle)
   expect tags.size == puzzle.clues.stretches.size
   for at, tag in tags {
@@ -18,6 +18,20 @@ test "no tag covers another tag or a digit" {
   for seed in 0..150 { expect_clear_tags(set_puzzle(:gentle, seed)) }
   for seed in 0..15 { expect_clear_tags(set_puzzle(:steady, seed)) }
   for level in [Level.tricky, :knotty] { expect_clear_tags(set_puzzle(level, 1)) }
+}
+
+// Of the first 2,000 patches of each level, these are where a tag comes closest to another, or to a
+// digit.
+test "the tags are clear on the most crowded patches" {
+  (level, number) = each(
+    (Level.knotty, 1208),
+    (Level.knotty, 1322),
+    (Level.knotty, 1042),
+    (Level.tricky, 1008),
+    (Level.tricky, 1027),
+    (Level.steady, 163),
+  )
+  expect_clear_tags(set_puzzle(level, number))
 }
 
 test "a tag is outside one end of its own stretch" {

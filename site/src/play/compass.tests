@@ -1,14 +1,16 @@
 import ../setting/level { Level }
 import ../setting/setter { set_puzzle }
 
-fn expect_all_reachable(sample: Puzzle) {
+pub fn expect_all_reachable(sample: Puzzle) {
+  leads = List.filled_by(
+    sample.answer.size,
+    tile => Heading.all.filter_map(heading => step(tile, heading, sample)),
+  )
   for start in sample.open_tiles() {
     var reached: List<Int> = [start], done = 0
     while done < reached.size {
-      for heading in Heading.all {
-        if step(reached[done], heading, sample) is some(next) and not reached.has(next) {
-          reached.push(next)
-        }
+      for next in leads[reached[done]] {
+        if not reached.has(next) { reached.push(next) }
       }
 
       done += 1
