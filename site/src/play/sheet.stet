@@ -1,6 +1,7 @@
 // What the player has written. It's kept apart from the puzzle, so that it can be saved and undone.
 import json { Json }
 import ../setting/puzzle { Puzzle }
+import ../sums/clues { are_peers }
 import ../sums/digits { Digit, Digits, Entry, blank, no_digits }
 
 // The notes are pencil marks, which show while the tile has no digit.
@@ -41,6 +42,25 @@ pub fn percent_full(entries: [Entry], puzzle: Puzzle) -> Int {
 }
 
 pub fn Sheet.make(edit self, move: Move, tile: Int, puzzle: Puzzle) {
+  require 0 <= tile < puzzle.answer.size
+  spec is_players = puzzle.answer[tile] != blank and puzzle.clues.givens[tile] == blank
+  claim if is_players and move is :write(digit) { @at(tile).digit == digit }
+
+  // A move changes no other tile's digit.
+  claim every other: Int {
+    other == tile or @at(other).digit == (old self).at(other).digit
+  }
+
+  // A written digit leaves the notes in its two stretches, and no other tile's note ever changes.
+  claim every other in 0..puzzle.answer.size {
+    every note: Digit {
+      is_rubbed_out = is_players and move == :write(note) and are_peers(tile, other, puzzle.clues)
+      other == tile
+        or @at(other).notes.has(note)
+          == ((old self).at(other).notes.has(note) and not is_rubbed_out)
+    }
+  }
+
   if not puzzle.is_writable(tile) { return }
   mark = copy @at(tile)
   match move {
@@ -59,7 +79,18 @@ pub fn Sheet.make(edit self, move: Move, tile: Int, puzzle: Puzzle) {
 
 // A digit can't go anywhere else in its two stretches, so it leaves the notes there.
 fn Sheet.rub_out_note(edit self, digit: Digit, tile: Int, puzzle: Puzzle) {
-  for other in puzzle.clues.peers_of(tile) {
+  peers = puzzle.clues.peers_of(tile)
+  for done, other in peers {
+    invariant every number: Int {
+      was = (old self).at(number)
+      @at(number)
+        == if peers[..done].has(number) {
+          Mark { ..was, notes: was.notes.without(digit) }
+        } else {
+          was
+        }
+    }
+
     mark = copy @at(other)
     @set(other, Mark { ..mark, notes: mark.notes.without(digit) })
   }
@@ -67,5 +98,9 @@ fn Sheet.rub_out_note(edit self, digit: Digit, tile: Int, puzzle: Puzzle) {
 
 // Empty marks aren't kept, so two sheets that look the same are equal.
 fn Sheet.set(edit self, tile: Int, mark: Mark) {
+  claim every other: Int {
+    @at(other) == if other == tile { mark } else { (old self).at(other) }
+  }
+
   if mark == (Mark {}) { _ = @marks.swap_remove(tile) } else { @marks[tile] = mark }
 }

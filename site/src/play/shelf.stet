@@ -28,6 +28,23 @@ pub fn Shelf.find(self, id: PuzzleId, totals: [Int]) -> SavedGame {
 
 // When the shelf is full, the oldest solved game goes, or failing that the oldest of all.
 pub fn Shelf.put(edit self, take game: SavedGame) {
+  spec others = (old @games).filter(other => other.id != (old game).id)
+  claim @games.size > 0 and identical(@games[0], old game)
+  claim if old @games.size <= 50 { @games.size <= 50 }
+  claim if others.size < 50 { identical(@games[1..], others) }
+  claim if others.size >= 50 {
+    any lost in 0..others.size {
+      identical(@games[1..], others[..lost] + others[lost + 1..])
+        and (others[lost].is_solved or lost == others.size - 1)
+        and every later in lost + 1..others.size { not others[later].is_solved }
+    }
+  }
+
+  // No unfinished game is forgotten while a solved one could go in its place.
+  claim if others.any(other => other.is_solved) {
+    @games[1..].count(other => not other.is_solved) == others.count(other => not other.is_solved)
+  }
+
   @games.retain(other => other.id != game.id)
   if @games.size >= shelf_room {
     _ = @games.remove(@games.find_last_where(other => other.is_solved) else @games.size - 1)
