@@ -1,12 +1,9 @@
 // Finds a short run of reasoning that settles one more tile.
 import ../sums/clues { Clues, solves }
-import ../sums/combinations { part_is_no_larger }
 import ../sums/deduction { allows, is_spent, is_within, narrow, starting_options }
 import ../sums/digits { Digit, Digits, Entry, blank }
 import ../sums/foresight { next_round }
-import ./reach {
-  are_rounds, keeps_up, link_keeps_up, reaches, reaches_a_round_more, share_a_tile, tile_keeps_up,
-}
+import ./reach { are_rounds, keeps_up, link_keeps_up, reaches, share_a_tile, tile_keeps_up }
 
 // Explanations are compared for this many tiles, and the shortest is used.
 const tiles_compared = 5
@@ -31,7 +28,6 @@ pub fn follow(chain: [Int], clues: Clues, entries: [Entry]) -> List<Digits> {
 
   var options = starting_options(entries)
   for link, at in chain {
-    invariant options.size == entries.size
     invariant every history: List<List<Digits>> {
       if are_rounds(history, clues) and history[0] == starting_options(entries) {
         keeps_up(options, chain[..link], history, clues)
@@ -132,7 +128,6 @@ fn chain_to(tile: Int, history: [List<Digits>], clues: Clues, entries: [Entry]) 
     if keeps_up(options, chain, history, clues) { options[tile].size() <= 1 }
   } by {
     tile_keeps_up(tile, rounds, options, chain, history, clues)
-    part_is_no_larger(options[tile], history[rounds][tile])
   }
 
   trimmed(chain, tile, clues, entries)
@@ -157,10 +152,7 @@ fn full_chain(near: [Int], rounds: Int, clues: Clues) -> List<Int> {
 
   if rounds <= 0 { return [] }
   farther = full_chain(crossing(near, clues), rounds - 1, clues)
-  prove every at in near { reaches(farther + near, at, rounds, clues) } by {
-    reaches_a_round_more(farther, near, at, rounds, clues)
-  }
-
+  prove every at in near { reaches(farther + near, at, rounds, clues) }
   farther + near
 }
 

@@ -71,7 +71,6 @@ fn explain(chain: [Int], goal: Int, clues: Clues, entries: [Entry]) -> List<Step
 
   var options = starting_options(entries), steps = List<Step>()
   for link, stretch in chain {
-    invariant options.size == entries.size
     invariant every solution: List<Entry> {
       if solves(solution, clues) and allows(starting_options(entries), solution) {
         allows(options, solution) and every step in steps { is_true_of(step, solution, clues) }

@@ -28,33 +28,6 @@ pub spec fn reaches(chain: [Int], at: Int, rounds: Int, clues: Clues) -> Bool {
   }
 }
 
-pub proof fn still_reaches(chain: [Int], more: [Int], at: Int, rounds: Int, clues: Clues) {
-  require reaches(chain, at, rounds, clues)
-  claim reaches(chain + more, at, rounds, clues)
-
-  prove every link in 0..chain.size {
-    (chain + more)[..link] == chain[..link] and (chain + more)[link] == chain[link]
-  }
-}
-
-pub proof fn reaches_a_round_more(chain: [Int], more: [Int], at: Int, rounds: Int, clues: Clues) {
-  require more.has(at) and rounds > 0
-  require every other in 0..clues.stretches.size {
-    if share_a_tile(at, other, clues) { reaches(chain, other, rounds - 1, clues) }
-  }
-
-  claim reaches(chain + more, at, rounds, clues)
-
-  place = more.find(at) else return
-  prove (chain + more)[chain.size + place] == at
-  prove (chain + more)[..chain.size + place] == chain + more[..place]
-  prove every other in 0..clues.stretches.size {
-    if share_a_tile(at, other, clues) { reaches(chain + more[..place], other, rounds - 1, clues) }
-  } by {
-    still_reaches(chain, more[..place], other, rounds - 1, clues)
-  }
-}
-
 // These options lack all that this stretch would cross out of the earlier ones.
 pub spec fn has_heeded(options: [Digits], at: Int, earlier: [Digits], clues: Clues) -> Bool {
   require 0 <= at < clues.stretches.size
@@ -114,6 +87,7 @@ pub proof fn tile_keeps_up(
   prove is_round(history[round - 1], history[round], clues)
 }
 
+// One more look keeps the options up with all that the longer chain reaches.
 pub proof fn link_keeps_up(
   before: [Digits],
   after: [Digits],
@@ -129,11 +103,6 @@ pub proof fn link_keeps_up(
   require is_within(after, before) and has_heeded(after, chain[link], before, clues)
   claim keeps_up(after, chain[..link + 1], history, clues)
 
-  prove every earlier in 0..=link {
-    chain[..link + 1][..earlier] == chain[..earlier]
-      and chain[..link][..earlier] == chain[..earlier]
-  }
-
   prove every at in 0..clues.stretches.size {
     every round in 1..history.size {
       if reaches(chain[..link + 1], at, round, clues) {
@@ -141,13 +110,8 @@ pub proof fn link_keeps_up(
       }
     }
   } by {
-    if reaches(chain[..link], at, round, clues) {
-      prove has_heeded(before, at, history[round - 1], clues)
-    } else {
-      prove at == chain[link] and every other in 0..clues.stretches.size {
-        if share_a_tile(at, other, clues) { reaches(chain[..link], other, round - 1, clues) }
-      }
-
+    // Only the stretch that this link looks at can have been reached for a further round.
+    if not reaches(chain[..link], at, round, clues) {
       prove every tile in clues.stretches[at].tiles {
         every digit: Digit {
           if before[tile].has(digit) { history[round - 1][tile].has(digit) }

@@ -72,7 +72,6 @@ fn sets_that_make(total: Int) -> List<Digits> {
 
   sets = List.filled_by(512, number => Digits.numbered(u16(number)))
   prove every set: Digits { sets[set.bits >> 1] == set and sets.has(set) }
-  prove sets.all_distinct(set => set.bits)
   sets.filter(set => set.sum() == total).sorted_by(set => set.list())
 }
 
@@ -193,7 +192,7 @@ fn is_hopeless(set: Digits, options: [Digits]) -> Bool {
   wanted.size() < options.size
 }
 
-pub proof fn part_is_no_larger(part: Digits, whole: Digits) {
+proof fn part_is_no_larger(part: Digits, whole: Digits) {
   require every entry: Entry {
     if part.has(entry) { whole.has(entry) }
   }
