@@ -51,6 +51,23 @@ test "a gap is refused, and so are tiles that only touch at a corner" {
   expect Patch.of([]) is none
 }
 
+// Four thin tiles curl round a triangular gap, until a corner of the last rests on a side of the
+// first. All their bare sides make one loop. In most directions, rounding leaves a hair between
+// them.
+test "a gap is refused when it's shut in by a corner that rests on a side" {
+  first = each(Family.all)
+  (second, third) = (first.next().next(), first.next().next().next().next())
+  tiles = [
+    Tile { corner: origin, family: first, shape: :thin },
+    Tile { corner: origin, family: second, shape: :thin },
+    Tile { corner: third.edge(), family: second, shape: :thin },
+    Tile { corner: third.edge(), family: third, shape: :thin },
+  ]
+
+  expect Patch.of(tiles[..3]) is not none
+  expect Patch.of(tiles) is none
+}
+
 test "a point inside the rim is on exactly one tile, and one outside is on none" (seed: u32) {
   patch = sample_patch(seed, 3000)
   var rng = random.new(seed)
