@@ -1,5 +1,5 @@
 // What it means for tiles to meet without gaps or overlaps.
-import ./tile { Family, Point, Tile }
+import ./tile { Family, Point, Tile, edge_length }
 
 // Whether a straight line can be drawn with one tile on each side of it.
 pub fn are_apart(a: Tile, b: Tile) -> Bool {
@@ -29,7 +29,7 @@ pub fn bare_sides(tiles: [Tile]) -> List<Side> {
 }
 
 // The corners round the outside of the tiles. A gap would have bare sides of its own, so this is
-// none unless all the bare sides make one loop, which never touches itself.
+// none unless all the bare sides make one loop, which has no corner twice.
 pub fn rim_of(tiles: [Tile]) -> List<Point>? {
   claim if result is some(rim) { is_rim(rim, tiles) }
 
@@ -49,6 +49,23 @@ pub fn is_rim(rim: [Point], tiles: [Tile]) -> Bool {
   rim.all(corner => rim.count(other => other == corner) == 1)
     and bare.all(side => loop_sides.has(side))
     and loop_sides.all(side => bare.has(side))
+}
+
+// One loop can still shut in a gap, where a corner rests on the middle of a side, or is a hair from
+// it after rounding. In a true tiling, a corner is over half an edge from any side but its own.
+pub fn keeps_clear_of_itself(rim: [Point]) -> Bool {
+  sides_of(rim).all(side => {
+    rim.all(corner => corner == side.from or corner == side.to or not side.passes_near(corner))
+  })
+}
+
+// Whether the point is in a box that reaches a quarter of an edge beyond this side, all round.
+fn Side.passes_near(self, point: Point) -> Bool {
+  (way, offset) = (@to.minus(@from), point.minus(@from))
+  along = way.x * offset.x + way.y * offset.y
+  aside = way.x * offset.y - way.y * offset.x
+  reach = edge_length * edge_length / 4
+  -reach < along < way.length_squared() + reach and -reach < aside < reach
 }
 
 // Whether a point is inside a tile, and not just on its outline.

@@ -1,6 +1,6 @@
 // A roundish piece of a Penrose tiling, with its ribbons.
 import random { Rng }
-import ./fit { are_apart, is_rim, rim_of }
+import ./fit { are_apart, is_rim, keeps_clear_of_itself, rim_of }
 import ./pentagrid { Pentagrid }
 import ./ribbon { Ribbon, trace_ribbons }
 import ./tile { Point, Tile, edge_length }
@@ -14,8 +14,10 @@ pub type Patch {
   claim every later in 0..@tiles.size {
     every earlier in 0..later { are_apart(@tiles[earlier], @tiles[later]) }
   }
-  // There are no gaps, since each side of a tile meets another tile or is part of the one rim.
+  // There are no gaps, since each side of a tile meets another tile or is part of the one rim, and
+  // that never touches itself.
   claim is_rim(@rim, @tiles)
+  claim keeps_clear_of_itself(@rim)
   // Each ribbon steps across parallel edges from rim to rim, and every tile is on exactly two.
   claim every ribbon in @ribbons { ribbon.is_traced(@tiles) }
   claim every tile in 0..@tiles.size { @ribbons.count(ribbon => ribbon.tiles.has(tile)) == 2 }
