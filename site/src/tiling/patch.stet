@@ -40,6 +40,7 @@ pub fn Patch.of(tiles: [Tile]) -> Patch? {
   }
 
   rim = try rim_of(tiles)
+  if not keeps_clear_of_itself(rim) { return none }
   ribbons = trace_ribbons(tiles)
   if not ribbons.all(ribbon => ribbon.is_traced(tiles)) { return none }
   for at, tile in tiles {
