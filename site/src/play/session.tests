@@ -1,7 +1,24 @@
-import test_tabs { css, open_blank_tab, wait }
+import json
+import test_tabs { BrowserTab, css, open_blank_tab, wait }
 import ../playing { open_puzzle, shown_on, touch, write }
+import ./sheet { Mark }
 
 with test_tabs
+
+// Has another tab save this many Knotty games, each with one digit, in place of whatever was saved.
+fn shelve_unfinished(tab: BrowserTab, count: Int) {
+  sheet = Sheet { marks: Map.of([8], tile => (tile, Mark { digit: 1 })) }
+  games = List.filled_by(count, at => {
+    SavedGame { id: PuzzleId { level: :knotty, number: at + 1 }, totals: [], sheet }
+  })
+
+  tab.store(:local, shelf_key, json.encode(Shelf { games }))
+}
+
+fn count_unfinished(tab: BrowserTab) -> Int {
+  tab.click("New puzzle")
+  tab.count(css(".unfinished li"))
+}
 
 test "digits and notes outlast a reload, and belong to one puzzle" {
   tab = open_puzzle()
@@ -49,6 +66,25 @@ test "starting over can be undone" {
   tab.reload()
   wait(100ms)
   expect shown_on(tab, 8) == ["1"]
+}
+
+test "a key that writes nothing costs no other game its place on a full shelf" {
+  tab = open_puzzle()
+  shelve_unfinished(tab, 50)
+  touch(tab, 8)
+  tab.press("backspace")
+  expect count_unfinished(tab) == 50
+}
+
+test "a board that was cleared gives up its place before an unfinished game does" {
+  tab = open_puzzle()
+  shelve_unfinished(tab, 49)
+  write(tab, 8, 1)
+  tab.click("Start over")
+  other = open_puzzle("/?level=gentle&patch=2")
+  other.press("down")
+  other.press("5")
+  expect other.texts(css(".bead:not(.given) text")) == ["5"] and count_unfinished(other) == 50
 }
 
 test "play goes on when the saved games can't be read, or nothing can be saved" {
