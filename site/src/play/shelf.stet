@@ -18,6 +18,8 @@ pub data SavedGame {
 
 SavedGame is Json
 
+fn SavedGame.is_blank(self) -> Bool { @sheet.marks.is_empty() }
+
 // The game that was changed last comes first.
 pub data Shelf { games: List<SavedGame> = [] }
 pub Shelf is Json
@@ -45,6 +47,11 @@ pub fn Shelf.put(edit self, take game: SavedGame) {
     @games[1..].count(other => not other.is_solved) == others.count(other => not other.is_solved)
   }
 
+  // Nothing that was written is forgotten for the sake of a blank board.
+  claim if (old game).is_blank() or others.any(other => other.is_blank()) {
+    every other in others { other.is_blank() or @games.has(other) }
+  }
+
   @games.retain(other => other.id != game.id)
   if @games.size >= shelf_room {
     _ = @games.remove(@games.find_last_where(other => other.is_solved) else @games.size - 1)
@@ -54,7 +61,7 @@ pub fn Shelf.put(edit self, take game: SavedGame) {
 }
 
 pub fn Shelf.unfinished(self) -> List<SavedGame> {
-  @games.filter(game => not game.is_solved and not game.sheet.marks.is_empty())
+  @games.filter(game => not game.is_solved and not game.is_blank())
 }
 
 test "a full shelf forgets a solved game before an unfinished one" {
