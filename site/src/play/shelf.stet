@@ -1,7 +1,7 @@
 // The puzzles that someone has worked on, as they're saved in the browser.
 import json { Json }
 import ./puzzle_id { PuzzleId }
-import ./sheet { Sheet }
+import ./sheet { Mark, Sheet }
 
 pub const shelf_key = "shelf"
 const shelf_room = 50
@@ -20,6 +20,8 @@ SavedGame is Json
 
 fn SavedGame.is_blank(self) -> Bool { @sheet.marks.is_empty() }
 
+fn SavedGame.is_unfinished(self) -> Bool { not @is_solved and not @is_blank() }
+
 // The game that was changed last comes first.
 pub data Shelf { games: List<SavedGame> = [] }
 pub Shelf is Json
@@ -28,23 +30,29 @@ pub fn Shelf.find(self, id: PuzzleId, totals: [Int]) -> SavedGame {
   @games.first_where(game => game.id == id and game.totals == totals) else SavedGame { id, totals }
 }
 
-// When the shelf is full, the oldest solved game goes, or failing that the oldest of all.
+// When the shelf is full, the oldest blank game goes, or else the oldest solved one, or failing
+// that the oldest of all. A blank game is only kept where there's room. It tells another tab on the
+// same puzzle that the board was cleared.
 pub fn Shelf.put(edit self, take game: SavedGame) {
   spec others = (old @games).filter(other => other.id != (old game).id)
-  claim @games.size > 0 and identical(@games[0], old game)
+  spec is_left_off = (old game).is_blank() and others.size >= 50
+  claim if is_left_off {
+    identical(@games, others)
+  } else {
+    @games.size > 0 and identical(@games[0], old game)
+  }
+
   claim if old @games.size <= 50 { @games.size <= 50 }
   claim if others.size < 50 { identical(@games[1..], others) }
-  claim if others.size >= 50 {
+  claim if others.size >= 50 and not is_left_off {
     any lost in 0..others.size {
-      identical(@games[1..], others[..lost] + others[lost + 1..])
-        and (others[lost].is_solved or lost == others.size - 1)
-        and every later in lost + 1..others.size { not others[later].is_solved }
+      identical(@games[1..], others[..lost] + others[lost + 1..]) and goes_first(lost, others)
     }
   }
 
   // No unfinished game is forgotten while a solved one could go in its place.
   claim if others.any(other => other.is_solved) {
-    @games[1..].count(other => not other.is_solved) == others.count(other => not other.is_solved)
+    every other in others { not other.is_unfinished() or @games.has(other) }
   }
 
   // Nothing that was written is forgotten for the sake of a blank board.
@@ -54,15 +62,28 @@ pub fn Shelf.put(edit self, take game: SavedGame) {
 
   @games.retain(other => other.id != game.id)
   if @games.size >= shelf_room {
-    _ = @games.remove(@games.find_last_where(other => other.is_solved) else @games.size - 1)
+    if game.is_blank() { return }
+    lost = @games.find_last_where(other => other.is_blank())
+      else @games.find_last_where(other => other.is_solved)
+      else @games.size - 1
+    _ = @games.remove(lost)
   }
 
   @games.insert(0, game)
 }
 
-pub fn Shelf.unfinished(self) -> List<SavedGame> {
-  @games.filter(game => not game.is_solved and not game.is_blank())
+spec fn goes_first(lost: Int, games: [SavedGame]) -> Bool {
+  require 0 <= lost < games.size
+
+  if games.any(game => game.is_blank()) {
+    games[lost].is_blank() and every later in lost + 1..games.size { not games[later].is_blank() }
+  } else {
+    (games[lost].is_solved or lost == games.size - 1)
+      and every later in lost + 1..games.size { not games[later].is_solved }
+  }
 }
+
+pub fn Shelf.unfinished(self) -> List<SavedGame> { @games.filter(game => game.is_unfinished()) }
 
 test "a full shelf forgets a solved game before an unfinished one" {
   var games = Shelf {}
@@ -70,6 +91,7 @@ test "a full shelf forgets a solved game before an unfinished one" {
     games.put(SavedGame {
       id: PuzzleId { level: :gentle, number },
       totals: [],
+      sheet: Sheet { marks: Map.of([8], tile => (tile, Mark { digit: 1 })) },
       is_solved: number == 9,
     })
   }
