@@ -15,6 +15,14 @@ fn shelve_unfinished(tab: BrowserTab, count: Int) {
   tab.store(:local, shelf_key, json.encode(Shelf { games }))
 }
 
+fn visit_another_and_return(tab: BrowserTab) {
+  tab.click("New puzzle")
+  tab.click("Today's patch")
+  wait(100ms)
+  tab.back()
+  wait(100ms)
+}
+
 fn count_unfinished(tab: BrowserTab) -> Int {
   tab.click("New puzzle")
   tab.count(css(".unfinished li"))
@@ -96,6 +104,34 @@ test "play goes on when the saved games can't be read, or nothing can be saved" 
   write(tab, 8, 1)
   write(tab, 3, 3)
   wait(100ms)
+  expect shown_on(tab, 8) == ["1"] and shown_on(tab, 3) == ["3"]
+}
+
+test "the board keeps its digits when another tab's saves push its game off the shelf" {
+  tab = open_puzzle()
+  write(tab, 8, 1)
+  shelve_unfinished(tab, 50)
+  wait(100ms)
+  expect shown_on(tab, 8) == ["1"] and not tab.is_disabled("Undo")
+}
+
+test "digits that couldn't be saved are still there after a look at another puzzle" {
+  tab = open_puzzle()
+  tab.set_storage_full(true)
+  write(tab, 8, 1)
+  visit_another_and_return(tab)
+  expect shown_on(tab, 8) == ["1"]
+}
+
+test "a move keeps the digits from a save that this tab hasn't heard of" {
+  tab = open_puzzle()
+  write(tab, 8, 1)
+  saved = tab.stored(:local, shelf_key)
+  tab.store(:local, shelf_key, none)
+  tab.reload()
+  wait(100ms)
+  tab.store(:local, shelf_key, saved, is_heard: false)
+  write(tab, 3, 3)
   expect shown_on(tab, 8) == ["1"] and shown_on(tab, 3) == ["3"]
 }
 
