@@ -135,6 +135,52 @@ test "a move keeps the digits from a save that this tab hasn't heard of" {
   expect shown_on(tab, 8) == ["1"] and shown_on(tab, 3) == ["3"]
 }
 
+type Mishap = other_tab | unheard_tab | pushed_off | damaged | removed | storage_full
+type Reaction = nothing | undo_and_redo | start_over_and_undo
+
+// Returns whether it also put a 3 on tile 3.
+fn suffer(mishap: Mishap, tab: BrowserTab) -> Bool {
+  match mishap {
+    :other_tab | :unheard_tab => {
+      var saved = json.decode<Shelf>(tab.stored(:local, shelf_key) else "")
+      saved.games[0].sheet.marks[3] = Mark { digit: 3 }
+      tab.store(:local, shelf_key, json.encode(saved), is_heard: mishap == :other_tab)
+    }
+    :pushed_off => shelve_unfinished(tab, 50)
+    :damaged => tab.store(:local, shelf_key, "\{")
+    :removed => tab.store(:local, shelf_key, none)
+    :storage_full => {
+      tab.set_storage_full(true)
+      write(tab, 3, 3)
+      visit_another_and_return(tab)
+      tab.set_storage_full(false)
+    }
+  }
+
+  wait(100ms)
+  mishap is :other_tab | :unheard_tab | :storage_full
+}
+
+test "whatever befalls the saved games, every digit stays on the board and is in the next save" {
+  set_time_limit(120s)
+  tab = open_puzzle()
+  write(tab, 8, 1)
+  has_third = suffer(each(Mishap.all), tab)
+  match each(Reaction.all) {
+    :nothing => {}
+    :undo_and_redo => for key in ["ctrl+z", "ctrl+shift+z"] { tab.press(key) }
+    :start_over_and_undo => for button in ["Start over", "Undo"] { tab.press_in(button, "enter") }
+  }
+
+  write(tab, 9, 8)
+  for _ in 0..2 {
+    expect shown_on(tab, 8) == ["1"] and shown_on(tab, 9) == ["8"]
+    expect shown_on(tab, 3).join("") == if has_third { "3" } else { "" }
+    tab.reload()
+    wait(100ms)
+  }
+}
+
 test "a game that the published page saved still opens with its digits and notes" {
   saved = concat([
     `{"games":[{"id":{"level":"gentle","number":1},`,
