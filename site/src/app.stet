@@ -1,11 +1,10 @@
 // The address names the puzzle. This file sets that puzzle, and puts it on the table.
 import router
 import site
-import storage
 import worker
 import widgets/toasts
 import ./play/puzzle_id { PuzzleId, todays_number }
-import ./play/shelf { Shelf, shelf_key }
+import ./play/saving
 import ./setting/puzzle { Puzzle }
 import ./setting/in_wasm
 import ./views/masthead { Masthead, Star }
@@ -13,7 +12,6 @@ import ./views/table { Table }
 
 const config = site.Config { base: "./", wasm: ["site/src/setting/in_wasm"] }
 
-live store = storage.slot(shelf_key, Shelf {})
 live wanted = PuzzleId.parse(router.query("level") else "", router.query("patch") else "")
 var shown: (PuzzleId, Puzzle)? = none
 var has_failed = false
@@ -39,7 +37,7 @@ fn go_to_default() {
   }
 
   today = PuzzleId { level: :gentle, number: todays_number() }
-  router.replace((@store.value.unfinished().first()?.id else today).address())
+  router.replace((saving.shelf.unfinished().first()?.id else today).address())
 }
 
 view Page() {

@@ -1,5 +1,4 @@
 // The state of one puzzle while it's on the screen.
-import storage
 import extra/undo
 import ../setting/puzzle { Puzzle }
 import ../sums/digits { Digit, Entry }
@@ -8,15 +7,16 @@ import ./compass { Heading, middle_tile, step }
 import ./hints { Standing, standing_of }
 import ./nudge { Nudge, nudge_for }
 import ./puzzle_id { PuzzleId }
+import ./saving
 import ./sheet { Move, Sheet, percent_full }
-import ./shelf { SavedGame, Shelf, shelf_key }
+import ./shelf { SavedGame }
 
 pub helper session(id: PuzzleId, shown: Puzzle) {
-  live store = storage.slot(shelf_key, Shelf {}, on.outside_change: follow_other_tab())
   live totals = shown.clues.stretches.map(stretch => stretch.total)
+  live saved: Sheet? = saving.shelf.find(id, @totals)?.sheet
 
   pub live puzzle: Puzzle = shown
-  pub var sheet: Sheet = @store.value.find(id, @totals).sheet
+  pub var sheet: Sheet = @saved else Sheet {}
   var history = undo.History<Sheet>.new()
   pub var selected: Int? = none
   pub var is_penciling = false
@@ -66,6 +66,7 @@ pub helper session(id: PuzzleId, shown: Puzzle) {
   }
 
   pub fn make(move: Move) {
+    catch_up()
     tile = @selected else return
     if not @can_write { return }
     @history.change(edit @sheet, it => it.make(move, tile, shown))
@@ -74,15 +75,18 @@ pub helper session(id: PuzzleId, shown: Puzzle) {
   }
 
   pub fn start_over() {
+    catch_up()
     @history.change(edit @sheet, it => it.marks.clear())
     save()
   }
 
   pub fn undo_move() {
+    catch_up()
     if @history.undo(edit @sheet) { save() }
   }
 
   pub fn redo_move() {
+    catch_up()
     if @history.redo(edit @sheet) { save() }
   }
 
@@ -110,22 +114,28 @@ pub helper session(id: PuzzleId, shown: Puzzle) {
   }
 
   fn save() {
-    game = SavedGame {
+    saving.save(SavedGame {
       id,
       totals: @totals,
       sheet: @sheet,
       percent_full: percent_full(@entries, shown),
       is_solved: @is_solved,
-    }
-
-    @store.change(it => it.put(copy game))
+    })
   }
 
-  // The history goes too, or Undo would wipe out what the other tab wrote. If this tab's last save
-  // failed, what's stored is older than what's on the board, and is ignored.
-  fn follow_other_tab() {
-    theirs = @store.value.find(id, @totals).sheet
-    if theirs == @sheet or @store.has_failed { return }
+  task follow_other_tabs {
+    restart on @saved
+
+    catch_up()
+  }
+
+  // A save replaces the whole sheet, so every change begins with this. The history goes too, or
+  // Undo would wipe out what the other tab wrote. A game that has left the shelf stays on the
+  // board.
+  fn catch_up() {
+    saving.catch_up()
+    theirs = @saved else return
+    if theirs == @sheet { return }
     @sheet = theirs
     @history.clear()
   }

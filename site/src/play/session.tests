@@ -1,7 +1,9 @@
 import json
 import test_tabs { BrowserTab, css, open_blank_tab, wait }
 import ../playing { open_puzzle, shown_on, touch, write }
+import ./saving { shelf_key }
 import ./sheet { Mark }
+import ./shelf { Shelf }
 
 with test_tabs
 
@@ -121,6 +123,30 @@ test "digits that couldn't be saved are still there after a look at another puzz
   write(tab, 8, 1)
   visit_another_and_return(tab)
   expect shown_on(tab, 8) == ["1"]
+}
+
+test "a tab whose save failed keeps its digits, and doesn't save over another tab's" {
+  (first, second) = (open_puzzle(), open_puzzle())
+  first.set_storage_full(true)
+  write(first, 8, 1)
+  first.set_storage_full(false)
+  write(second, 3, 3)
+  wait(100ms)
+  write(first, 9, 8)
+  wait(100ms)
+  expect shown_on(first, 8) == ["1"] and shown_on(first, 9) == ["8"]
+  expect first.is_visible("Your changes couldn't be saved on this device.")
+  expect shown_on(second, 3) == ["3"]
+}
+
+test "starting over clears the board in another tab too" {
+  (first, second) = (open_puzzle(), open_puzzle())
+  write(first, 8, 1)
+  wait(100ms)
+  expect shown_on(second, 8) == ["1"]
+  first.click("Start over")
+  wait(100ms)
+  expect shown_on(second, 8).is_empty()
 }
 
 test "a move keeps the digits from a save that this tab hasn't heard of" {

@@ -3,7 +3,6 @@ import json { Json }
 import ./puzzle_id { PuzzleId }
 import ./sheet { Mark, Sheet }
 
-pub const shelf_key = "shelf"
 const shelf_room = 50
 
 // The totals are a fingerprint. If a later setter made another puzzle from the same id, they
@@ -26,8 +25,8 @@ fn SavedGame.is_unfinished(self) -> Bool { not @is_solved and not @is_blank() }
 pub data Shelf { games: List<SavedGame> = [] }
 pub Shelf is Json
 
-pub fn Shelf.find(self, id: PuzzleId, totals: [Int]) -> SavedGame {
-  @games.first_where(game => game.id == id and game.totals == totals) else SavedGame { id, totals }
+pub fn Shelf.find(self, id: PuzzleId, totals: [Int]) -> SavedGame? {
+  @games.first_where(game => game.id == id and game.totals == totals)
 }
 
 // When the shelf is full, the oldest blank game goes, or else the oldest solved one, or failing
@@ -104,5 +103,5 @@ test "a full shelf forgets a solved game before an unfinished one" {
 test "digits that were saved for other totals aren't used" {
   id = PuzzleId { level: :gentle, number: 1 }
   games = Shelf { games: [SavedGame { id, totals: [3, 4], percent_full: 50 }] }
-  expect games.find(id, [3, 4]).percent_full == 50 and games.find(id, [3, 5]).percent_full == 0
+  expect games.find(id, [3, 4])?.percent_full == 50 and games.find(id, [3, 5]) is none
 }

@@ -1,9 +1,8 @@
 // The dialog for starting a puzzle, or going back to one.
 import router
-import storage
 import widgets/dialog
 import ../play/puzzle_id { PuzzleId, todays_number }
-import ../play/shelf { Shelf, shelf_key }
+import ../play/saving
 import ../setting/level { Level }
 
 table description(level: Level) -> Str {
@@ -14,8 +13,7 @@ table description(level: Level) -> Str {
 }
 
 pub view Chooser(current: Level, on.close) {
-  live store = storage.slot(shelf_key, Shelf {})
-  live unfinished = @store.value.unfinished()
+  live unfinished = saving.shelf.unfinished()
   var level = current
 
   fn open(id: PuzzleId) {
