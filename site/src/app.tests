@@ -58,6 +58,16 @@ test "keys pressed in the chooser don't reach the board, and Cancel changes noth
   expect tab.is_visible("Gentle, patch 1") and shown_on(tab, 8) == ["1"]
 }
 
+test "a level that's chosen while the tiles are being laid stays chosen" {
+  tab = open_tab("/?level=gentle&patch=1")
+  tab.click("New puzzle")
+  tab.click("Steady")
+  expect tab.is_visible("Laying the tiles…")
+  wait(100ms)
+  tab.click("Today's patch")
+  expect tab.address() == "/?level=steady&patch=20270301"
+}
+
 test "the copied link opens the same puzzle" {
   tab = open_puzzle()
   tab.click("Copy link")
