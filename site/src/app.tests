@@ -68,6 +68,25 @@ test "a level that's chosen while the tiles are being laid stays chosen" {
   expect tab.address() == "/?level=steady&patch=20270301"
 }
 
+test "a puzzle that arrives behind a dialog changes nothing in it, and doesn't move the focus" {
+  (opener, choice) =
+    each(("New puzzle", "Tricky"), ("How to play", "Keys"), ("How to play", "The tiling"))
+
+  tab = open_tab("/?level=gentle&patch=1")
+  tab.click(opener)
+  tab.click(choice)
+  expect tab.is_visible("Laying the tiles…") and tab.is_focused(choice)
+  before = tab.texts(css("dialog, [aria-selected=true], dialog [aria-pressed=true]"))
+  wait(100ms)
+  expect tab.texts(css("dialog, [aria-selected=true], dialog [aria-pressed=true]")) == before
+  expect tab.count(css(".tile")) == 36 and tab.is_focused(choice)
+
+  // The keys reach the board once it's closed.
+  tab.press("escape")
+  tab.press("down")
+  expect tab.count(css(".tile.selected")) == 1
+}
+
 test "the copied link opens the same puzzle" {
   tab = open_puzzle()
   tab.click("Copy link")
