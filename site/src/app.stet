@@ -7,7 +7,7 @@ import ./play/puzzle_id { PuzzleId, todays_number }
 import ./play/saving
 import ./setting/puzzle { Puzzle }
 import ./setting/in_wasm
-import ./views/masthead { Masthead, Star }
+import ./views/masthead { Dialogs, Masthead, Star }
 import ./views/table { Table }
 
 const config = site.Config { base: "./", wasm: ["site/src/setting/in_wasm"] }
@@ -55,5 +55,6 @@ view Page() {
       </main>
     </div>
   }
+  if @wanted is some(id) { <Dialogs level={id.level}/> }
   <toasts.ToastList/>
 }

@@ -4,12 +4,12 @@ import icons { Icon }
 import router
 import widgets/toasts
 import ../play/puzzle_id { PuzzleId }
+import ../setting/level { Level }
 import ../tiling/tile { Family, Point, Tile }
 import ../drawing/outlines { spelled }
 import ./chooser { Chooser }
 import ./help { Help }
 
-// These outlast the view, which is drawn afresh when a puzzle arrives, perhaps behind a dialog.
 var is_choosing = false
 var is_helping = false
 
@@ -30,9 +30,13 @@ pub view Masthead(id: PuzzleId) {
       <Icon name={icons.plus}/><span class="wide-only">"New puzzle"</span>
     </button>
   </header>
+}
+
+// The masthead is drawn afresh when a puzzle arrives, so its dialogs are drawn apart from it.
+pub view Dialogs(level: Level) {
   if @is_helping { <Help on.close={@is_helping = false}/> }
   if @is_choosing {
-    <Chooser current={id.level} on.close={@is_choosing = false}/>
+    <Chooser current={level} on.close={@is_choosing = false}/>
   }
 }
 
