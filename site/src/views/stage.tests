@@ -1,5 +1,5 @@
 import test_tabs { BrowserTab, css, wait }
-import ../playing { open_puzzle, shown_on, tiles_that_are }
+import ../playing { open_puzzle, shown_on, tiles_that_are, write }
 
 with test_tabs
 
@@ -47,4 +47,18 @@ test "the whole board and the keypad fit on a phone, either way up, and take tap
   for part in [".stage", ".keypad", ".tools", ".panel > footer"] {
     expect is_in_sight(tab, part, ".page")
   }
+}
+
+test "on a phone that's held sideways, the zoom buttons hide no total" {
+  tab = open_puzzle("/?level=steady&patch=2")
+  tab.resize(667, 375)
+  expect not tab.bounding_box(css("#total-25")).overlaps(tab.bounding_box(css(".zoomable-buttons")))
+}
+
+test "the notice that offers Undo doesn't hide it" {
+  tab = open_puzzle()
+  write(tab, 8, 1)
+  tab.click("Start over")
+  wait(1s)
+  expect not tab.bounding_box(css(".toast")).overlaps(tab.bounding_box("Undo"))
 }
