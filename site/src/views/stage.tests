@@ -62,3 +62,21 @@ test "the notice that offers Undo doesn't hide it" {
   wait(1s)
   expect not tab.bounding_box(css(".toast")).overlaps(tab.bounding_box("Undo"))
 }
+
+// Another patch may use the corners that this one leaves empty, so its whole frame has to be clear.
+test "in any window, no zoom button lies over the patch, and no notice over a control" {
+  set_time_limit(120s)
+  tab = open_puzzle()
+  write(tab, 8, 1)
+  tab.click("Start over")
+  wait(1s)
+  for (long, short) in [(568, 320), (667, 375), (760, 390), (700, 690), (1180, 834), (1280, 800)] {
+    for (width, height) in [(long, short), (short, long)] {
+      tab.resize(width, height)
+      patch = tab.bounding_box(css("#board > rect"))
+      expect not tab.bounding_box(css(".zoomable-buttons")).overlaps(patch)
+      notice = tab.bounding_box(css(".toast"))
+      expect not tab.bounding_boxes(css(".page :is(button, label)")).any(it => it.overlaps(notice))
+    }
+  }
+}
