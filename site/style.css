@@ -39,24 +39,37 @@ dialog h2 { font-size: 1.5rem }
 .waiting polygon { animation: glow 1.25s calc(var(--turn) * 0.25s - 1.25s) infinite }
 @keyframes glow { to { opacity: 0.15 } }
 
+/* A notice lies over the title, where there's nothing to press. */
+.toasts { --toasts-inset: 0.5rem auto auto 0.5rem }
+
 dialog { background: var(--sheet) }
 dialog.chooser, dialog.help { width: 36rem; max-width: calc(100vw - 1.5rem) }
 
 .table { display: grid; grid-template: minmax(0, 1fr) / minmax(0, 1fr) 23rem; gap: 1.5rem; padding: 0.5rem 1.5rem 1rem }
-.stage { position: relative; min-height: 0 }
+.stage { --zoom-margins: 3rem 3rem; position: relative; min-height: 0; container-type: size }
+
+/* The zoom buttons have a margin to themselves, on whichever side the patch has room to spare.
+   On a large screen, another one opposite keeps the patch in the middle. */
+@container (orientation: portrait) { .stage .board { padding-block: var(--zoom-margins) } }
+@container (orientation: landscape) {
+  .stage .board { padding-inline: var(--zoom-margins) }
+  .stage .zoomable-buttons { display: flex; flex-direction: column }
+}
 
 /* The advice changes with every touch, so it has a fixed share and the keypad never moves. */
 .panel { display: flex; flex-direction: column; gap: 0.6rem; align-self: center; height: min(100%, 46rem) }
 .panel > footer { display: flex; align-items: center; justify-content: space-between; gap: 0.5rem }
 .advice { flex: 1; min-height: 0; margin: -2px; padding: 2px; overflow-y: auto }
 
-/* On a small screen the zoom buttons stand in a column, which fits in the corner beside the patch. */
 @media (max-width: 820px), (max-height: 520px) {
-  .stage .zoomable-buttons { inset: auto 0.3rem 0 auto; display: flex; flex-direction: column; gap: 2px }
+  .stage { --zoom-margins: 0 2.2rem }
+  .stage .zoomable-buttons { inset: auto 0.3rem 0 auto; gap: 2px }
   .stage button { width: 1.8rem; min-width: 0; height: 1.8rem; min-height: 0; padding: 0 }
 }
 
 @media (max-width: 820px) and (orientation: portrait) {
+  /* Here the title is too narrow for a notice, so it lies over the advice, just above the keypad. */
+  .toasts { --toasts-inset: auto 1rem 9.5rem auto }
   .table { grid-template: minmax(17rem, 1fr) auto / minmax(0, 1fr); gap: 0.25rem; padding: 0 0 0.6rem }
   .panel { height: auto; gap: 0.4rem; padding-inline: 0.6rem }
   .advice { flex: none; height: clamp(9.9rem, 24dvh, 14rem) }
