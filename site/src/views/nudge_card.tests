@@ -68,3 +68,12 @@ test "a longer explanation letters each tile that it speaks of, on the board too
   spoken_of = Set.of(tab.texts(css(".finding b"))).keys().sorted()
   expect spoken_of.size > 1 and tab.texts(css(".letter")).sorted() == spoken_of
 }
+
+test "a wrong digit is told apart from the right one that it repeats" {
+  tab = open_puzzle()
+  write(tab, 18, 6)
+  tab.press("n")
+  expect tab.count(css(".repeated")) == 2
+  expect tab.texts(css(".nudge p")) == ["The 6 on tile A isn't part of the solution."]
+  expect shown_on(tab, 18) == ["6", "A"] and shown_on(tab, 25) == ["6"]
+}

@@ -80,3 +80,17 @@ test "in any window, no zoom button lies over the patch, and no notice over a co
     }
   }
 }
+
+test "a nudge brings its tile into sight, even if it was selected already" {
+  tab = open_puzzle()
+  write(tab, 18, 2)
+  for _ in 0..2 {
+    tab.click("Zoom in")
+    wait(1s)
+  }
+
+  expect not is_in_sight(tab, "#bead-18", ".stage")
+  tab.click("Nudge")
+  wait(1s)
+  expect is_in_sight(tab, "#bead-18", ".stage")
+}
