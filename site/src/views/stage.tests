@@ -94,3 +94,22 @@ test "a nudge brings its tile into sight, even if it was selected already" {
   wait(1s)
   expect is_in_sight(tab, "#bead-18", ".stage")
 }
+
+test "whatever a nudge is about, it speaks of tile A, and just that tile shows an A, in sight" {
+  set_time_limit(120s)
+
+  // The tile that's touched and the digit for it, if any, and then the tile that the nudge is for.
+  (touched, digit, nudged) =
+    each((18, 0, 18), (3, 0, 18), (18, 6, 18), (3, 9, 3), (35, 1, 35), (3, 3, 18))
+  tab = open_puzzle()
+  write(tab, touched, digit)
+  for _ in 0..each(0, 2) {
+    tab.click("Zoom in")
+    wait(1s)
+  }
+
+  tab.click("Nudge")
+  wait(1s)
+  expect tab.has_text(css(".nudge p"), "tile A") and tab.texts(css(".letter")) == ["A"]
+  expect is_in_sight(tab, "#bead-{nudged} .letter", ".stage")
+}
