@@ -107,10 +107,13 @@ pub helper session(id: PuzzleId, shown: Puzzle) {
     make(if made is :lead(lead) { :write(lead.digit) } else { :erase })
   }
 
-  // Until it's explained, a nudge only names the tile that it settles.
+  // Until it's explained, a nudge only names the tile that it's about.
   pub fn letter_of(tile: Int) -> Text? {
-    some(:lead(lead)) = @nudge else return none
-    if @is_explaining or tile == lead.tile { lead.letter_of(tile) } else { none }
+    match @nudge {
+      some(:mistake(wrong)) if tile == wrong => "A"
+      some(:lead(lead)) if @is_explaining or tile == lead.tile => lead.letter_of(tile)
+      else => none
+    }
   }
 
   fn save() {

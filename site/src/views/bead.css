@@ -6,12 +6,12 @@ text { text-anchor: middle; dominant-baseline: central; fill: var(--ink) }
 .given circle { fill: var(--given-bead) }
 .given .digit { font-weight: 800 }
 
-.repeated circle { stroke: var(--alarm); stroke-width: 44; stroke-dasharray: 80 45 }
+.repeated > circle { stroke: var(--alarm); stroke-width: 44; stroke-dasharray: 80 45 }
 .repeated .digit { fill: var(--alarm) }
 
 .nudged > circle { stroke: var(--ink); stroke-width: 70 }
 
-/* A letter fills its bead, unless there are notes to read. Then it moves to the bead's shoulder. */
+/* A letter fills its bead, unless there's a digit or notes to read. Then it moves to the bead's shoulder. */
 .letter circle { fill: var(--ink); stroke: none }
 .letter text { fill: var(--bead); font: italic 600 330px var(--font-heading) }
 .letter.aside { translate: -210px -230px; scale: 0.55 }

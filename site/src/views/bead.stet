@@ -1,4 +1,4 @@
-// The disc in the middle of an open tile, with its digit, its pencil marks or a nudge's letter.
+// The disc in the middle of an open tile, with its digit or its pencil marks, and a nudge's letter.
 import ../drawing/tags { bead_radius }
 import ../play/hints { is_repeated }
 import ../play/session { session }
@@ -23,12 +23,12 @@ pub view Bead(game: session, number: Int) {
       <text class="digit">"{@entry}"</text>
     } else {
       <Notes digits={@notes}/>
-      if @letter is some(letter) {
-        <g class="letter" class.aside={not @notes.is_empty()}>
-          <circle r={bead_radius}/>
-          <text>{letter}</text>
-        </g>
-      }
+    }
+    if @letter is some(letter) {
+      <g class="letter" class.aside={@entry != blank or not @notes.is_empty()}>
+        <circle r={bead_radius}/>
+        <text>{letter}</text>
+      </g>
     }
   </g>
 }

@@ -10,8 +10,8 @@ pub view NudgeCard(game: session, nudge: Nudge) {
       <Icon name={icons.x}/>
     </button>
     match nudge {
-      :mistake(_) => {
-        <p>"The digit with a ring round it isn't part of the solution."</p>
+      :mistake(tile) => {
+        <p>"The {game.entries[tile]} on tile " <b>"A"</b> " isn't part of the solution."</p>
         <button class="small" on.click={game.accept_nudge()}>"Erase it"</button>
       }
       :lead(lead) => if game.is_explaining {

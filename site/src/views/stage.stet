@@ -8,11 +8,20 @@ import ./keys { keyboard }
 pub view Stage(game: session, keys: keyboard) {
   var zoom = Zoom.new()
 
-  // An arrow key or a nudge can select a tile that has been zoomed out of sight.
+  // An arrow key can select a tile that has been zoomed out of sight, and a nudge can be about one.
   task follow_selection {
     restart on game.selected
 
-    number = game.selected else return
+    if game.selected is some(number) { bring_into_sight(number) }
+  }
+
+  task follow_nudge {
+    restart on game.nudge
+
+    if game.nudge is some(nudge) { bring_into_sight(nudge.tile()) }
+  }
+
+  fn bring_into_sight(number: Int) {
     if @zoom.scale == 1.0 { return }
     (some(frame), some(board), some(tile)) =
       (page.rect(".stage"), page.rect("#board"), page.rect("#tile-{number}")) else return

@@ -100,7 +100,7 @@ test "whatever a nudge is about, it speaks of tile A, and just that tile shows a
 
   // The tile that's touched and the digit for it, if any, and then the tile that the nudge is for.
   (touched, digit, nudged) =
-    each((18, 0, 18), (3, 0, 18), (18, 6, 18), (3, 9, 3), (35, 1, 35), (3, 3, 18))
+    each((18, 0, 18), (3, 0, 18), (18, 6, 18), (3, 9, 3), (35, 1, 35), (3, 3, 7))
   tab = open_puzzle()
   write(tab, touched, digit)
   for _ in 0..each(0, 2) {
