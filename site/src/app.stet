@@ -26,8 +26,11 @@ task set_wanted_puzzle {
     return
   }
 
-  made = await worker.run(() => in_wasm.set_parts(id.level, id.number).assemble())
-  if made is some(some(puzzle)) { @shown = (id, puzzle) } else { @has_failed = true }
+  made = await worker.run(() => {
+    in_wasm.set_parts(id.level, id.number).assemble() else panic("the setter checked this puzzle")
+  })
+
+  if made is some(puzzle) { @shown = (id, puzzle) } else { @has_failed = true }
 }
 
 // With no puzzle in the address, carry on with the last one, or else start today's.
