@@ -1,6 +1,6 @@
 #!/usr/bin/env node
 // Opens the built site in Chromium. Page tests fake the worker, so only this runs the real one, and
-// only this can refuse it its files.
+// only this can refuse it its files, or kill the browser.
 import assert from "node:assert/strict";
 import { spawn } from "node:child_process";
 import { once } from "node:events";
@@ -42,19 +42,29 @@ await once(server, "listening");
 const profile = mkdtempSync(join(tmpdir(), "ribbons-"));
 const flags = ["--headless", "--remote-debugging-pipe", `--user-data-dir=${profile}`];
 if (process.getuid() === 0) flags.push("--no-sandbox"); // Root can't have one.
-const chromium = spawn(process.env.CHROME_PATH ?? "chromium", flags, {
-  stdio: ["ignore", "ignore", "ignore", "pipe", "pipe"],
-  timeout: 300_000,
-});
-
-// Chromium's debugging protocol is JSON, with a zero byte after each message.
 const waiting = new Map();
-let unread = "";
-chromium.stdio[4].setEncoding("utf8").on("data", chunk => {
-  const messages = (unread + chunk).split("\0");
-  unread = messages.pop();
-  for (const reply of messages.map(text => JSON.parse(text))) waiting.get(reply.id)?.(reply);
-});
+let chromium;
+
+function startChromium() {
+  chromium = spawn(process.env.CHROME_PATH ?? "chromium", flags, {
+    stdio: ["ignore", "ignore", "ignore", "pipe", "pipe"],
+    timeout: 300_000,
+    detached: true, // Its processes form a group, which can be killed as one.
+  });
+
+  // Chromium's debugging protocol is JSON, with a zero byte after each message.
+  let unread = "";
+  chromium.stdio[4].setEncoding("utf8").on("data", chunk => {
+    const messages = (unread + chunk).split("\0");
+    unread = messages.pop();
+    for (const reply of messages.map(text => JSON.parse(text))) waiting.get(reply.id)?.(reply);
+  });
+}
+
+async function crashChromium() {
+  process.kill(-chromium.pid, "SIGKILL");
+  await once(chromium, "exit");
+}
 
 async function send(method, params, sessionId) {
   const id = waiting.size + 1;
@@ -62,23 +72,44 @@ async function send(method, params, sessionId) {
   return (await new Promise(resolve => waiting.set(id, resolve))).result;
 }
 
-// The totals, or else the message that the page settles on in their place.
-async function open(level, patch) {
+async function openTab(level, patch) {
   const url = `http://127.0.0.1:${server.address().port}/puzzles/?level=${level}&patch=${patch}`;
   const { targetId } = await send("Target.createTarget", { url });
   const { sessionId } = await send("Target.attachToTarget", { targetId, flatten: true });
-  const expression = `[...document.querySelectorAll(".total, .waiting")]
-    .map(element => element.textContent).join(" ")`;
-  let shown = "";
-  for (let tries = 0; tries < 600 && ["", "Laying the tiles…"].includes(shown); tries++) {
-    await sleep(100);
-    shown = (await send("Runtime.evaluate", { expression }, sessionId))?.result.value ?? "";
+  const run = async expression =>
+    (await send("Runtime.evaluate", { expression }, sessionId))?.result.value;
+
+  // The text of these elements once it passes the test, or else as it is after a minute.
+  async function read(selector, isSettled) {
+    let shown = "";
+    for (let tries = 0; tries < 600 && !isSettled(shown); tries++) {
+      await sleep(100);
+      shown = await run(`[...document.querySelectorAll("${selector}")]
+        .map(element => element.textContent).join(" ")`) ?? "";
+    }
+
+    return shown;
   }
 
-  await send("Target.closeTarget", { targetId });
+  async function write(tile, digit) {
+    await read(".total", shown => shown !== "");
+    await run(`document.querySelector("#tile-${tile}").dispatchEvent(new MouseEvent("click"))`);
+    await send("Input.dispatchKeyEvent", { type: "keyDown", key: digit }, sessionId);
+    assert.equal(await read(`#bead-${tile}`, shown => shown === digit), digit);
+  }
+
+  return { read, write, close: () => send("Target.closeTarget", { targetId }) };
+}
+
+// The totals, or else the message that the page settles on in their place.
+async function open(level, patch) {
+  const tab = await openTab(level, patch);
+  const shown = await tab.read(".total, .waiting", it => !["", "Laying the tiles…"].includes(it));
+  await tab.close();
   return shown;
 }
 
+startChromium();
 try {
   assert.equal(await open("gentle", 1), gentleTotals);
   assert.equal(await open("knotty", 1), knottyTotals);
@@ -93,6 +124,18 @@ try {
     isRefused = () => false;
     assert.equal(await open("gentle", 1), gentleTotals);
   }
+
+  // Digits outlast a browser that's killed. Chromium writes its plain storage to disk five seconds
+  // after the first change, and then not for a minute, so the second digit is the one at risk.
+  const before = await openTab("gentle", 1);
+  await before.write(8, "2");
+  await sleep(7_000);
+  await before.write(3, "3");
+  await sleep(10_000);
+  await crashChromium();
+  startChromium();
+  const after = await openTab("gentle", 1);
+  assert.equal(await after.read("#bead-3, #bead-8", shown => shown === "3 2"), "3 2");
 } finally {
   send("Browser.close");
   await once(chromium, "exit");
