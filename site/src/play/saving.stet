@@ -5,7 +5,10 @@ import ./shelf { SavedGame, Shelf }
 
 pub const shelf_key = "shelf"
 
-live store = storage.slot(shelf_key, Shelf {})
+// Only `:unsent` outlasts a browser that's killed. Players may still have games in the ordinary
+// area, which stand in until the first save here, and are part of that.
+live earlier = storage.slot(shelf_key, Shelf {})
+live store = storage.slot(shelf_key, @earlier.value, area: :unsent)
 pub live shelf: Shelf = @store.value
 
 pub fn save(game: SavedGame) { @store.change(it => it.put(copy game)) }

@@ -14,7 +14,7 @@ fn shelve_unfinished(tab: BrowserTab, count: Int) {
     SavedGame { id: PuzzleId { level: :knotty, number: at + 1 }, totals: [], sheet }
   })
 
-  tab.store(:local, shelf_key, json.encode(Shelf { games }))
+  tab.store(:unsent, shelf_key, json.encode(Shelf { games }))
 }
 
 fn visit_another_and_return(tab: BrowserTab) {
@@ -99,7 +99,7 @@ test "a board that was cleared gives up its place before an unfinished game does
 
 test "play goes on when the saved games can't be read, or nothing can be saved" {
   tab = open_puzzle()
-  tab.store(:local, shelf_key, "\{\"games\": 3")
+  tab.store(:unsent, shelf_key, "\{\"games\": 3")
   tab.reload()
   wait(100ms)
   tab.set_storage_full(true)
@@ -152,11 +152,11 @@ test "starting over clears the board in another tab too" {
 test "a move keeps the digits from a save that this tab hasn't heard of" {
   tab = open_puzzle()
   write(tab, 8, 1)
-  saved = tab.stored(:local, shelf_key)
-  tab.store(:local, shelf_key, none)
+  saved = tab.stored(:unsent, shelf_key)
+  tab.store(:unsent, shelf_key, none)
   tab.reload()
   wait(100ms)
-  tab.store(:local, shelf_key, saved, is_heard: false)
+  tab.store(:unsent, shelf_key, saved, is_heard: false)
   write(tab, 3, 3)
   expect shown_on(tab, 8) == ["1"] and shown_on(tab, 3) == ["3"]
 }
@@ -168,13 +168,13 @@ type Reaction = nothing | undo_and_redo | start_over_and_undo
 fn suffer(mishap: Mishap, tab: BrowserTab) -> Bool {
   match mishap {
     :other_tab | :unheard_tab => {
-      var saved = json.decode<Shelf>(tab.stored(:local, shelf_key) else "")
+      var saved = json.decode<Shelf>(tab.stored(:unsent, shelf_key) else "")
       saved.games[0].sheet.marks[3] = Mark { digit: 3 }
-      tab.store(:local, shelf_key, json.encode(saved), is_heard: mishap == :other_tab)
+      tab.store(:unsent, shelf_key, json.encode(saved), is_heard: mishap == :other_tab)
     }
     :pushed_off => shelve_unfinished(tab, 50)
-    :damaged => tab.store(:local, shelf_key, "\{")
-    :removed => tab.store(:local, shelf_key, none)
+    :damaged => tab.store(:unsent, shelf_key, "\{")
+    :removed => tab.store(:unsent, shelf_key, none)
     :storage_full => {
       tab.set_storage_full(true)
       write(tab, 3, 3)
@@ -220,5 +220,14 @@ test "a game that the published page saved still opens with its digits and notes
   tab.visit("/")
   wait(100ms)
   expect tab.is_visible("Gentle, patch 1")
+  expect shown_on(tab, 8) == ["2"] and shown_on(tab, 7) == ["49"]
+
+  // It's still there once another game has been saved.
+  other = open_puzzle("/?level=gentle&patch=2")
+  other.press("down")
+  other.press("5")
+  expect count_unfinished(other) == 2
+  tab.reload()
+  wait(100ms)
   expect shown_on(tab, 8) == ["2"] and shown_on(tab, 7) == ["49"]
 }
