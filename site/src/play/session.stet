@@ -133,8 +133,7 @@ pub helper session(id: PuzzleId, shown: Puzzle) {
   }
 
   // A save replaces the whole sheet, so every change begins with this. The history goes too, or
-  // Undo would wipe out what the other tab wrote. A game that has left the shelf stays on the
-  // board.
+  // Undo would wipe out what the other tab wrote. A game that's off the shelf stays on the board.
   fn catch_up() {
     saving.catch_up()
     theirs = @saved else return
