@@ -10,6 +10,11 @@ fn reload(tab: BrowserTab) {
   wait(100ms)
 }
 
+fn visit(tab: BrowserTab, address: Str) {
+  tab.visit(address)
+  wait(100ms)
+}
+
 test "once there's room, a move saves what couldn't be saved, beside another tab's game" {
   first = open_puzzle()
   write(first, 8, 1)
@@ -25,4 +30,48 @@ test "once there's room, a move saves what couldn't be saved, beside another tab
   for tab in [first, second] { reload(tab) }
   expect [8, 3, 9].flat_map(tile => shown_on(first, tile)) == ["1", "3", "8"]
   expect shown_on(second, 0) == ["4"]
+}
+
+const addresses: List<Text> = [
+  "/?level=gentle&patch=1", "/?level=gentle&patch=20270301", "/?level=gentle&patch=3",
+]
+
+// Goes from the first of those puzzles to the second, writes there, and comes back.
+fn write_on_todays(tab: BrowserTab, tile: Int, digit: Int) {
+  tab.click("New puzzle")
+  tab.click("Today's patch")
+  wait(100ms)
+  write(tab, tile, digit)
+  tab.back()
+  wait(100ms)
+}
+
+test "with room, a move saves all but what both tabs changed, and the page warns of just that" {
+  set_time_limit(120s)
+
+  // The puzzles on which this tab can't save a 1, and those on which the other then saves a 4.
+  ours = each<List<Int>>([0], [1], [0, 1])
+  theirs = each<List<Int>>([], [0], [1], [2], [1, 2])
+  (tab, other) = (open_puzzle(), open_puzzle())
+  tab.set_storage_full(true)
+  if ours.has(0) { write(tab, 8, 1) }
+  if ours.has(1) { write_on_todays(tab, 8, 1) }
+  expect tab.is_visible(warning)
+  tab.set_storage_full(false)
+  for at in theirs {
+    visit(other, addresses[at])
+    write(other, 3, 4)
+  }
+
+  wait(100ms)
+  write(tab, 9, 8)
+  expect tab.is_visible(warning) == ours.any(at => theirs.has(at))
+  expect shown_on(tab, 8).is_empty() == not ours.has(0) and shown_on(tab, 9) == ["8"]
+  for at, address in addresses {
+    is_kept = not (ours.has(at) and theirs.has(at))
+    visit(other, address)
+    expect shown_on(other, 3).join("") == if theirs.has(at) { "4" } else { "" }
+    expect shown_on(other, 8).join("") == if ours.has(at) and is_kept { "1" } else { "" }
+    expect shown_on(other, 9).join("") == if at == 0 and is_kept { "8" } else { "" }
+  }
 }
