@@ -8,6 +8,7 @@ import ./play/saving
 import ./setting/puzzle { Puzzle }
 import ./setting/in_wasm
 import ./views/masthead { Dialogs, Masthead, Star }
+import ./views/save_warning { SaveWarning }
 import ./views/table { Table }
 
 const config = site.Config { base: "./", wasm: ["site/src/setting/in_wasm"] }
@@ -50,6 +51,7 @@ view Page() {
     <div class="page">
       <Masthead id={id}/>
       <main class="waiting" role="status">
+        <SaveWarning/>
         if @has_failed {
           "The setter couldn't be loaded. Check your connection, and then reload the page."
         } else {

@@ -9,6 +9,7 @@ import ./keypad { Keypad }
 import ./keys { keyboard }
 import ./masthead { Masthead }
 import ./nudge_card { NudgeCard }
+import ./save_warning { SaveWarning }
 import ./stage { Stage }
 
 // The masthead is drawn in here so that the keys work wherever the focus is.
@@ -28,6 +29,7 @@ pub view Table(id: PuzzleId, puzzle: Puzzle) {
       <aside class="panel">
         // The key scrolls it back to the top for a new nudge.
         <div class="advice" key={@game.nudge is none}>
+          <SaveWarning/>
           if @game.nudge is some(nudge) { <NudgeCard game={@game} nudge={nudge}/> }
           if @game.is_solved {
             <Finish level={id.level} puzzle={puzzle}/>

@@ -1,0 +1,96 @@
+// The games that this tab has changed and the browser hasn't saved.
+import ./sheet { Sheet }
+import ./shelf { SavedGame, Shelf }
+
+// `began_as` is what was saved for the puzzle when this tab's changes began.
+data Held { game: SavedGame, began_as: Sheet }
+
+fn saved_sheet(game: SavedGame, saved: Shelf) -> Sheet {
+  saved.find(game.id, game.totals)?.sheet else Sheet {}
+}
+
+fn Held.is_on(self, saved: Shelf) -> Bool { saved_sheet(@game, saved) == @game.sheet }
+
+// Whether another tab has saved other work on the same puzzle since.
+fn Held.clashes_with(self, saved: Shelf) -> Bool {
+  saved.find(@game.id, @game.totals) is some(theirs)
+    and theirs.sheet != @began_as
+    and theirs.sheet != @game.sheet
+}
+
+// The game that was changed last comes last.
+pub type Backlog { held: List<Held> }
+  claim every later in 0..@held.size {
+    every earlier in 0..later { @held[earlier].game.id != @held[later].game.id }
+  }
+
+pub fn Backlog.new() -> Backlog { Backlog { held: [] } }
+
+pub fn Backlog.is_empty(self) -> Bool { @held.is_empty() }
+
+pub fn Backlog.add(edit self, take game: SavedGame, saved: Shelf) {
+  earlier = copy @held.first_where(it => it.game.id == game.id and not it.is_on(saved))
+  began_as = earlier?.began_as else saved_sheet(game, saved)
+  @held.retain(it => it.game.id != game.id)
+  @held.push(Held { game, began_as })
+}
+
+// The games as this tab shows them, with its own work in place of any other tab's.
+pub fn Backlog.laid_over(self, saved: Shelf) -> Shelf {
+  var shelf = copy saved
+  for it in @held { shelf.put(it.game) }
+  shelf
+}
+
+// The games as they're to be saved, with another tab's work in place of any that clashes with it.
+pub fn Backlog.merged_with(self, saved: Shelf) -> Shelf {
+  // A game only replaces a sheet that this tab began from, or one that's the same as its own.
+  claim every game in result.games {
+    saved.games.has(game) or any it in @held {
+      theirs = saved.find(game.id, game.totals)?.sheet
+      it.game == game and (theirs is none or theirs == it.began_as or theirs == game.sheet)
+    }
+  }
+
+  // While the shelf has room, no other game is lost, and all that don't clash are added.
+  claim if saved.games.size + @held.size <= 50 {
+    every game in saved.games {
+      @held.any(it => it.game.id == game.id and not it.clashes_with(saved))
+        or result.games.has(game)
+    }
+  }
+
+  claim if saved.games.size + @held.size <= 50 {
+    every it in @held { it.clashes_with(saved) or result.games.has(it.game) }
+  }
+
+  var shelf = copy saved
+  for done, it in @held {
+    invariant shelf.games.size <= saved.games.size + done
+    invariant every game in shelf.games {
+      saved.games.has(game) or any put in @held { put.game == game and not put.clashes_with(saved) }
+    }
+
+    invariant if saved.games.size + @held.size <= 50 {
+      every game in saved.games {
+        @held.any(put => put.game.id == game.id and not put.clashes_with(saved))
+          or shelf.games.has(game)
+      }
+    }
+
+    invariant if saved.games.size + @held.size <= 50 {
+      every at in 0..done {
+        @held[at].clashes_with(saved) or shelf.games.has(@held[at].game)
+      }
+    }
+
+    if not it.clashes_with(saved) { shelf.put(it.game) }
+  }
+
+  shelf
+}
+
+// Follows a try at writing what `merged_with(saved)` gave.
+pub fn Backlog.settle(edit self, saved: Shelf, was_written: Bool) {
+  @held.retain(it => if was_written { it.clashes_with(saved) } else { not it.is_on(saved) })
+}
