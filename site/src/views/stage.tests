@@ -113,3 +113,22 @@ test "whatever a nudge is about, it speaks of tile A, and just that tile shows a
   expect tab.has_text(css(".nudge p"), "tile A") and tab.texts(css(".letter")) == ["A"]
   expect is_in_sight(tab, "#bead-{nudged} .letter", ".stage")
 }
+
+fn patch_width(tab: BrowserTab, width: Int, height: Int) -> F64 {
+  tab.resize(width, height)
+  tab.bounding_box(css("#board > rect")).width
+}
+
+test "on an upright tablet the patch is as large as at 820 pixels, and the keypad is in sight" {
+  set_time_limit(120s)
+  tab = open_puzzle("/?level=knotty&patch=1")
+  for (width, height) in [(834, 1194), (912, 1368), (960, 1080), (1024, 1366)] {
+    narrow = patch_width(tab, 820, height)
+    expect patch_width(tab, width, height) >= narrow
+    for part in [".stage", ".keypad", ".tools"] { expect is_in_sight(tab, part, ".page") }
+    covers = tab.bounding_boxes(css(".masthead, .panel, .zoomable-buttons"))
+    for total in tab.bounding_boxes(css(".total")) {
+      expect not covers.any(cover => cover.overlaps(total))
+    }
+  }
+}
