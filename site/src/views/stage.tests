@@ -132,3 +132,18 @@ test "on an upright tablet the patch is as large as at 820 pixels, and the keypa
     }
   }
 }
+
+// Patch 6 is wider than it's tall, and 9 is taller. At a height of about 1260 the stage is square.
+test "no upright window that's wider than 820 pixels has a smaller patch, or hides a control" {
+  set_time_limit(120s)
+  tab = open_puzzle("/?level=gentle&patch={each(6, 9)}")
+  for height in [860, 1080, 1240, 1260, 1280, 1920] {
+    narrow = patch_width(tab, 820, height)
+    for width in [821, 834, 850, (820 + height) / 2, height] {
+      expect patch_width(tab, width, height) >= narrow
+      for part in [".stage", ".panel"] { expect is_in_sight(tab, part, ".page") }
+      patch = tab.bounding_box(css("#board > rect"))
+      expect not tab.bounding_box(css(".zoomable-buttons")).overlaps(patch)
+    }
+  }
+}
