@@ -61,18 +61,24 @@ dialog.chooser, dialog.help { width: 36rem; max-width: calc(100vw - 1.5rem) }
 .panel > footer { display: flex; align-items: center; justify-content: space-between; gap: 0.5rem }
 .advice { flex: 1; min-height: 0; margin: -2px; padding: 2px; overflow-y: auto }
 
-@media (max-width: 820px), (max-height: 520px) {
+@media (max-width: 820px), (max-height: 520px), (orientation: portrait) {
   .stage { --zoom-margins: 0 2.2rem }
   .stage .zoomable-buttons { inset: auto 0.3rem 0 auto; gap: 2px }
   .stage button { width: 1.8rem; min-width: 0; height: 1.8rem; min-height: 0; padding: 0 }
 }
 
-@media (max-width: 820px) and (orientation: portrait) {
-  /* Here the title is too narrow for a notice, so it lies over the advice, just above the keypad. */
+@media (orientation: portrait) {
+  /* On a phone the title is too narrow for a notice, so it lies over the advice, just above the keypad. */
   .toasts { --toasts-inset: auto 1rem 9.5rem auto }
   .table { grid-template: minmax(17rem, 1fr) auto / minmax(0, 1fr); gap: 0.25rem; padding: 0 0 0.6rem }
   .panel { height: auto; gap: 0.4rem; padding-inline: 0.6rem }
   .advice { flex: none; height: clamp(9.9rem, 24dvh, 14rem) }
+
+  /* A tall stage keeps the zoom buttons below as it widens, or their margin would shrink a wide patch. */
+  @container (min-height: 820px) {
+    .stage .board { padding-inline: 0; padding-block: var(--zoom-margins) }
+    .stage .zoomable-buttons { flex-direction: row }
+  }
 }
 
 @media (max-height: 520px) and (orientation: landscape) {

@@ -10,7 +10,7 @@ div { display: flex; gap: 0.5rem; margin-top: 0.4rem }
 }
 @keyframes unfold { from { rotate: -144deg; scale: 0.2 } }
 
-@media (max-width: 820px), (max-height: 520px) {
+@media (max-width: 820px), (max-height: 520px), (orientation: portrait) {
   .finish :global(.star) { display: none }
   h2 { font-size: 1.35rem }
 }

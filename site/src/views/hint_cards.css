@@ -18,7 +18,7 @@
 
 .hint-switch { font-size: 0.9rem; color: var(--muted-foreground) }
 
-@media (max-width: 820px), (max-height: 520px) {
+@media (max-width: 820px), (max-height: 520px), (orientation: portrait) {
   .cards { gap: 0.35rem }
   .note, .stretch { gap: 0.25rem; padding: 0.4rem 0.6rem; font-size: 0.9rem }
   .note h2 { font-size: 1.05rem }

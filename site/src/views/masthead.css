@@ -6,7 +6,7 @@ hgroup p { margin: 0; font-size: 0.85rem; color: var(--muted-foreground) }
 .star { flex: none; width: 2.8rem; height: 2.8rem }
 .star polygon { fill: var(--ribbon); stroke: var(--paper); stroke-width: 130; stroke-linejoin: round }
 
-@media (max-width: 820px), (max-height: 520px) {
+@media (max-width: 820px), (max-height: 520px), (orientation: portrait) {
   .masthead { gap: 0.1rem; padding: 0.4rem 0.6rem 0 }
   .masthead .star { width: 2rem }
   .masthead button { padding-inline: 0.55rem }
