@@ -1,6 +1,6 @@
 #!/usr/bin/env node
 // Opens the built site in Chromium. Page tests fake the worker, so only this runs the real one, and
-// only this can refuse it its files, or kill the browser.
+// only this can refuse it its files, kill the browser, or type on other keyboards.
 import assert from "node:assert/strict";
 import { spawn } from "node:child_process";
 import { once } from "node:events";
@@ -15,6 +15,7 @@ const gentleTotals = "17 7 24 6 3 13 3 10 4 11 19 7 14 8 19 13 15 5 19 15 14";
 const knottyTotals =
   "29 7 35 19 15 13 17 19 11 16 30 12 21 21 35 28 9 20 16 26 23 29 17 35 16 22 23 45 15 33 12 6 " +
   "16 26 21 21 42 7 8 10 14 12 31 9 6 45 27 29 10 19 35 35 8 29 11 20";
+const shift = 8; // The debugging protocol's bit for that key.
 const types = {
   ".html": "text/html",
   ".css": "text/css",
@@ -91,14 +92,27 @@ async function openTab(level, patch) {
     return shown;
   }
 
-  async function write(tile, digit) {
+  async function touch(tile) {
     await read(".total", shown => shown !== "");
     await run(`document.querySelector("#tile-${tile}").dispatchEvent(new MouseEvent("click"))`);
-    await send("Input.dispatchKeyEvent", { type: "keyDown", key: digit }, sessionId);
+  }
+
+  // `key` is what the keyboard reports, and `code` is the physical key.
+  const press = (key, code, modifiers) =>
+    send("Input.dispatchKeyEvent", { type: "keyDown", key, code, modifiers }, sessionId);
+
+  async function write(tile, digit) {
+    await touch(tile);
+    await press(digit);
     assert.equal(await read(`#bead-${tile}`, shown => shown === digit), digit);
   }
 
-  return { read, write, close: () => send("Target.closeTarget", { targetId }) };
+  // What a screen reader says is on the selected tile.
+  async function selected() {
+    return (await run(`document.querySelector(".tile.selected").ariaLabel`)).split(", ")[1];
+  }
+
+  return { read, touch, press, write, selected, close: () => send("Target.closeTarget", { targetId }) };
 }
 
 // The totals, or else the message that the page settles on in their place.
@@ -124,6 +138,15 @@ try {
     isRefused = () => false;
     assert.equal(await open("gentle", 1), gentleTotals);
   }
+
+  // Shift makes a note on the number pad, but not on a top row that needs it for digits.
+  const typist = await openTab("gentle", 1);
+  await typist.touch(0);
+  await typist.press("4", "Numpad4", shift);
+  assert.equal(await typist.selected(), "notes 4");
+  await typist.press("9", "Digit9", shift);
+  assert.equal(await typist.selected(), "9");
+  await typist.close();
 
   // Digits outlast a browser that's killed. Chromium writes its plain storage to disk five seconds
   // after the first change, and then not for a minute, so the second digit is the one at risk.
