@@ -146,6 +146,24 @@ try {
   assert.equal(await typist.selected(), "notes 4");
   await typist.press("9", "Digit9", shift);
   assert.equal(await typist.selected(), "9");
+
+  // Every way of typing every digit: on a US top row, on a French one, and on the number pad.
+  await typist.touch(1);
+  for (const [at, digit] of [..."123456789"].entries()) {
+    for (const [key, place, modifiers, expected] of [
+      [digit, "Digit", 0, digit],
+      ["!@#$%^&*("[at], "Digit", shift, `notes ${digit}`],
+      [digit, "Digit", shift, digit],
+      [`&é"'(-è_ç`[at], "Digit", 0, "empty"],
+      [digit, "Numpad", 0, digit],
+      [digit, "Numpad", shift, `notes ${digit}`],
+    ]) {
+      await typist.press(key, place + digit, modifiers);
+      assert.equal(await typist.selected(), expected, `${key} on ${place}, with ${modifiers}`);
+      await typist.press("Delete", "Delete");
+    }
+  }
+
   await typist.close();
 
   // Digits outlast a browser that's killed. Chromium writes its plain storage to disk five seconds
