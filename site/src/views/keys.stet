@@ -32,7 +32,11 @@ pub helper keyboard(game: session) {
     if heading_of(key.key) is some(heading) {
       game.go(heading)
     } else if digit_of(key.key) is some(digit) {
-      if not key.repeat { game.enter(digit) }
+      // Some keyboards need Shift for their top row's digits, so there it doesn't make a note.
+      is_note = key.shift and key.code.starts_with("Numpad")
+      if not key.repeat {
+        if is_note { game.make(:pencil(digit)) } else { game.enter(digit) }
+      }
     } else if key.shift and digit_of(key.code.strip_prefix("Digit") else "") is some(digit) {
       if not key.repeat { game.make(:pencil(digit)) }
     } else if key.key == "Delete" {
