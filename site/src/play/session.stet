@@ -1,7 +1,7 @@
 // The state of one puzzle while it's on the screen.
 import extra/undo
 import ../setting/puzzle { Puzzle }
-import ../sums/digits { Digit, Entry }
+import ../sums/digits { Digit, Entry, blank }
 import ../tiling/ribbon { Ribbon }
 import ./compass { Heading, middle_tile, step }
 import ./hints { Standing, standing_of }
@@ -47,6 +47,7 @@ pub helper session(id: PuzzleId, shown: Puzzle) {
   }
 
   pub live can_write = @selected is some(tile) and @puzzle.is_writable(tile) and not @is_solved
+  pub live can_pencil = @can_write and @selected is some(tile) and @entries[tile] == blank
   pub live can_undo = @history.can_undo()
   pub live can_redo = @history.can_redo()
 

@@ -46,6 +46,16 @@ pub fn Sheet.make(edit self, move: Move, tile: Int, puzzle: Puzzle) {
   spec is_players = puzzle.answer[tile] != blank and puzzle.clues.givens[tile] == blank
   claim if is_players and move is :write(digit) { @at(tile).digit == digit }
 
+  // Making a note never changes or removes a digit. On a filled tile it does nothing at all, and on
+  // an empty one it puts just that note in or takes it out.
+  claim if move is :pencil(_) { @at(tile).digit == (old self).at(tile).digit }
+  claim if move is :pencil(_) and (old self).at(tile).digit != blank { identical(self, old self) }
+  claim if is_players and move is :pencil(digit) and (old self).at(tile).digit == blank {
+    every note: Digit {
+      @at(tile).notes.has(note) == ((old self).at(tile).notes.has(note) != (note == digit))
+    }
+  }
+
   // A move changes no other tile's digit.
   claim every other: Int {
     other == tile or @at(other).digit == (old self).at(other).digit
@@ -68,7 +78,8 @@ pub fn Sheet.make(edit self, move: Move, tile: Int, puzzle: Puzzle) {
       @set(tile, Mark { ..mark, digit })
       @rub_out_note(digit, tile, puzzle)
     }
-    :pencil(digit) if mark.digit == blank and mark.notes.has(digit) => {
+    :pencil(_) if mark.digit != blank => {}
+    :pencil(digit) if mark.notes.has(digit) => {
       @set(tile, Mark { notes: mark.notes.without(digit) })
     }
     :pencil(digit) => @set(tile, Mark { notes: mark.notes.including(digit) })

@@ -5,12 +5,13 @@ import ../sums/digits { all_digits }
 
 pub view Keypad(game: session) {
   live notes = game.selected.map(tile => game.sheet.at(tile).notes)
+  live takes_digits = if game.is_penciling { game.can_pencil } else { game.can_write }
 
   <div class="keypad" class.penciling={game.is_penciling} role="group" aria-label="Digits">
     for digit in all_digits.list() key digit {
       <button
-        disabled={not game.can_write}
-        aria-pressed={if game.is_penciling { @notes?.has(digit) else false }}
+        disabled={not @takes_digits}
+        aria-pressed={if game.is_penciling { @takes_digits and (@notes?.has(digit) else false) }}
         on.click={game.enter(digit)}
       >
         "{digit}"

@@ -38,6 +38,36 @@ test "the pencil makes notes, and a second press takes one away" {
   expect shown_on(tab, 10) == ["9"] and shown_on(tab, 8) == ["137"]
 }
 
+test "a note on a filled tile is ignored, and leaves nothing to undo" {
+  tab = open_puzzle()
+  touch(tab, 0)
+  for key in ["shift+8", "shift+9", "9", "p", "3", "p", "shift+3"] { tab.press(key) }
+  expect tab.attribute(css("#tile-0"), "aria-label") == "Tile 1, 9"
+  tab.click("Undo")
+  expect shown_on(tab, 0) == ["89"]
+
+  // Nor does it cost a move that could be redone.
+  tab.click("Redo")
+  tab.press("5")
+  tab.click("Undo")
+  tab.press("shift+3")
+  tab.click("Redo")
+  expect shown_on(tab, 0) == ["5"]
+}
+
+test "with the pencil on a filled tile, the keypad's digits are unavailable until it's erased" {
+  tab = open_puzzle()
+  touch(tab, 0)
+  for key in ["shift+8", "9"] { tab.press(key) }
+  expect tab.count(css(".keypad :disabled")) == 0
+  tab.click("Pencil")
+  expect tab.texts(css(".keypad :disabled")).join("") == "123456789"
+  expect tab.count(css(".keypad [aria-pressed=true]")) == 0
+  tab.click("Erase")
+  expect shown_on(tab, 0) == ["8"] and tab.count(css(".keypad :disabled")) == 0
+  expect tab.texts(css(".keypad [aria-pressed=true]")) == ["8"]
+}
+
 test "undo and redo go a move at a time, and bring back the notes that a digit rubbed out" {
   tab = open_puzzle()
   touch(tab, 8)
