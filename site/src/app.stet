@@ -2,6 +2,7 @@
 import router
 import site
 import worker
+import widgets/dialog
 import widgets/toasts
 import ./play/puzzle_id { PuzzleId, todays_number }
 import ./play/saving
@@ -61,5 +62,6 @@ view Page() {
     </div>
   }
   if @wanted is some(id) { <Dialogs level={id.level}/> }
+  <dialog.ConfirmDialog/>
   <toasts.ToastList/>
 }

@@ -35,6 +35,11 @@ pub fn write(tab: BrowserTab, tile: Int, digit: Int) {
   tab.press("{digit}")
 }
 
+pub fn start_over(tab: BrowserTab) {
+  tab.click("Start over")
+  tab.click(css("dialog button", text: "Start over"))
+}
+
 // The digit or the rows of notes that a tile shows.
 pub fn shown_on(tab: BrowserTab, tile: Int) -> List<Text> { tab.texts(css("#bead-{tile} text")) }
 

@@ -1,6 +1,6 @@
 import json
 import test_tabs { BrowserTab, css, open_blank_tab, wait }
-import ../playing { open_puzzle, shown_on, touch, write }
+import ../playing { open_puzzle, shown_on, start_over, touch, write }
 import ./saving { shelf_key }
 import ./sheet { Mark }
 import ./shelf { Shelf }
@@ -70,7 +70,7 @@ test "starting over can be undone" {
   tab = open_puzzle()
   expect tab.is_disabled("Start over")
   write(tab, 8, 1)
-  tab.click("Start over")
+  start_over(tab)
   expect shown_on(tab, 8).is_empty() and shown_on(tab, 25) == ["6"]
   tab.click("Undo")
   tab.reload()
@@ -90,7 +90,7 @@ test "a board that was cleared gives up its place before an unfinished game does
   tab = open_puzzle()
   shelve_unfinished(tab, 49)
   write(tab, 8, 1)
-  tab.click("Start over")
+  start_over(tab)
   other = open_puzzle("/?level=gentle&patch=2")
   other.press("down")
   other.press("5")
@@ -144,7 +144,7 @@ test "starting over clears the board in another tab too" {
   write(first, 8, 1)
   wait(100ms)
   expect shown_on(second, 8) == ["1"]
-  first.click("Start over")
+  start_over(first)
   wait(100ms)
   expect shown_on(second, 8).is_empty()
 }
@@ -195,7 +195,10 @@ test "whatever befalls the saved games, every digit stays on the board and is in
   match each(Reaction.all) {
     :nothing => {}
     :undo_and_redo => for key in ["ctrl+z", "ctrl+shift+z"] { tab.press(key) }
-    :start_over_and_undo => for button in ["Start over", "Undo"] { tab.press_in(button, "enter") }
+    :start_over_and_undo => {
+      start_over(tab)
+      tab.click("Undo")
+    }
   }
 
   write(tab, 9, 8)

@@ -1,5 +1,5 @@
 // One puzzle: the board, and the panel beside it.
-import widgets/toasts
+import widgets/dialog
 import ../play/puzzle_id { PuzzleId }
 import ../play/session { session }
 import ../setting/puzzle { Puzzle }
@@ -17,9 +17,18 @@ pub view Table(id: PuzzleId, puzzle: Puzzle) {
   live game = session(id, puzzle)
   live keys = keyboard(@game)
 
-  fn start_over() {
-    @game.start_over()
-    toasts.show("The board is clear. Undo brings everything back.")
+  action ask_to_start_over() {
+    skip if running
+
+    is_sure = await dialog.confirm(
+      "Clear the board?",
+      detail: "This rubs out all your digits and notes on this puzzle.",
+      accept: "Start over",
+      decline: "Keep my work",
+      is_destructive: true,
+    )
+
+    if is_sure { @game.start_over() }
   }
 
   <div class="page" on.keydown={@keys.press(event)}>
@@ -43,7 +52,7 @@ pub view Table(id: PuzzleId, puzzle: Puzzle) {
           <button
             class="ghost small"
             disabled={@game.sheet.marks.is_empty()}
-            on.click={start_over()}
+            on.click={ask_to_start_over()}
           >
             "Start over"
           </button>

@@ -1,5 +1,5 @@
-import test_tabs { BrowserTab, css }
-import ../playing { open_puzzle, place_of, shown_on, tiles_that_are, touch, write }
+import test_tabs { BrowserTab, css, wait }
+import ../playing { open_puzzle, place_of, shown_on, start_over, tiles_that_are, touch, write }
 
 with test_tabs
 
@@ -139,4 +139,60 @@ test "the keys still work when nothing has the focus" {
   tab.click(css("h1"))
   tab.press("6")
   expect shown_on(tab, 8) == ["6"]
+}
+
+test "Start over asks first, and Undo brings back a board that it has cleared" {
+  tab = open_puzzle()
+  write(tab, 8, 2)
+  tab.click("Start over")
+  expect tab.texts(css("dialog button")) == ["Keep my work", "Start over"]
+  expect tab.is_focused("Keep my work")
+  tab.press("5")
+  tab.press(each("escape", "enter"))
+  expect tab.count(css("dialog")) == 0 and shown_on(tab, 8) == ["2"]
+  tab.reload()
+  wait(100ms)
+  expect shown_on(tab, 8) == ["2"]
+  start_over(tab)
+  expect shown_on(tab, 8).is_empty() and tab.count(css("dialog, .toast")) == 0
+  tab.press("ctrl+z")
+  expect shown_on(tab, 8) == ["2"]
+}
+
+test "while Start over is asking, no key changes the board, wherever the player has clicked" {
+  set_time_limit(120s)
+  tab = open_puzzle()
+  touch(tab, 9)
+  for key in ["shift+1", "8", "ctrl+z"] { tab.press(key) }
+  tab.click("Start over")
+  match each("nowhere", "inside", "outside") {
+    "inside" => tab.click(css("dialog h2"))
+    "outside" => {
+      tab.point_at(css("dialog"), -50.0, -50.0)
+      tab.pointer_down()
+      tab.pointer_up()
+    }
+    else => {}
+  }
+
+  for key in "5 shift+3 backspace delete ctrl+z ctrl+shift+z p n left tab 5 tab 5".split(' ') {
+    tab.press(key)
+    expect tab.attribute(css("#tile-9"), "aria-label") == "Tile 10, notes 1"
+    expect tab.count(css("dialog")) == 1 and tab.count(css("#tile-9.selected")) == 1
+  }
+
+  tab.click("Keep my work")
+  expect shown_on(tab, 9) == ["1"] and tab.count(css(".nudge, .tools [aria-pressed=true]")) == 0
+}
+
+test "a second tap in the same place doesn't confirm Start over" {
+  set_time_limit(120s)
+  tab = open_puzzle()
+  write(tab, 8, 2)
+  (width, height) = each((360, 640), (390, 760), (667, 375), (834, 1194))
+  tab.resize(width, height)
+  opener = tab.bounding_box("Start over")
+  tab.click("Start over")
+  wait(1s)
+  expect not tab.bounding_box(css("dialog button", text: "Start over")).overlaps(opener)
 }
