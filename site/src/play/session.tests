@@ -86,6 +86,18 @@ test "a key that writes nothing costs no other game its place on a full shelf" {
   expect count_unfinished(tab) == 50
 }
 
+test "a board with only a note takes its place on a full shelf, and is listed as unfinished" {
+  tab = open_puzzle()
+  shelve_unfinished(tab, 50)
+  touch(tab, 7)
+  tab.press("shift+4")
+  tab.reload()
+  wait(100ms)
+  expect tab.attribute(css("#tile-7"), "aria-label") == "Tile 8, notes 4"
+  expect count_unfinished(tab) == 50
+    and tab.texts(css(".unfinished button"))[0] == "Gentle, patch 1"
+}
+
 test "a board that was cleared gives up its place before an unfinished game does" {
   tab = open_puzzle()
   shelve_unfinished(tab, 49)
