@@ -173,17 +173,55 @@ test "a move keeps the digits from a save that this tab hasn't heard of" {
   expect shown_on(tab, 8) == ["1"] and shown_on(tab, 3) == ["3"]
 }
 
+// Has another tab save a 3 on tile 3.
+fn save_a_three(tab: BrowserTab, is_heard: Bool) {
+  var saved = json.decode<Shelf>(tab.stored(:unsent, shelf_key) else "")
+  saved.games[0].sheet.marks[3] = Mark { digit: 3 }
+  tab.store(:unsent, shelf_key, json.encode(saved), is_heard: is_heard)
+}
+
+test "Redo keeps a save that this tab hasn't heard of, in place of the move that was undone" {
+  tab = open_puzzle()
+  write(tab, 8, 1)
+  tab.click("Undo")
+  save_a_three(tab, is_heard: false)
+  tab.click("Redo")
+  for _ in 0..2 {
+    expect shown_on(tab, 3) == ["3"] and shown_on(tab, 8).is_empty()
+    tab.reload()
+    wait(100ms)
+  }
+}
+
+test "no kind of move wipes out a save that this tab hasn't heard of" {
+  set_time_limit(120s)
+  tab = open_puzzle()
+  write(tab, 9, 8)
+  write(tab, 8, 1)
+  tab.click("Undo")
+  for _ in 0..2 { tab.click("Nudge") }
+  save_a_three(tab, is_heard: false)
+  match each("5", "shift+5", "backspace", "ctrl+z", "ctrl+shift+z", "nudge", "start over") {
+    "nudge" => tab.click(css(".nudge > button:last-child"))
+    "start over" => {
+      start_over(tab)
+      tab.click("Undo")
+    }
+    key => tab.press(key)
+  }
+
+  tab.reload()
+  wait(100ms)
+  expect shown_on(tab, 3) == ["3"] and shown_on(tab, 9) == ["8"]
+}
+
 type Mishap = other_tab | unheard_tab | pushed_off | damaged | removed | storage_full
 type Reaction = nothing | undo_and_redo | start_over_and_undo
 
 // Returns whether it also put a 3 on tile 3.
 fn suffer(mishap: Mishap, tab: BrowserTab) -> Bool {
   match mishap {
-    :other_tab | :unheard_tab => {
-      var saved = json.decode<Shelf>(tab.stored(:unsent, shelf_key) else "")
-      saved.games[0].sheet.marks[3] = Mark { digit: 3 }
-      tab.store(:unsent, shelf_key, json.encode(saved), is_heard: mishap == :other_tab)
-    }
+    :other_tab | :unheard_tab => save_a_three(tab, is_heard: mishap == :other_tab)
     :pushed_off => shelve_unfinished(tab, 50)
     :damaged => tab.store(:unsent, shelf_key, "\{")
     :removed => tab.store(:unsent, shelf_key, none)
