@@ -1,6 +1,6 @@
 #!/usr/bin/env node
 // Opens the built site in Chromium. Page tests fake the worker, so only this runs the real one, and
-// only this can refuse it its files, kill the browser, or type on other keyboards.
+// only this can refuse it its files, kill the browser, type on other keyboards, or read a color.
 import assert from "node:assert/strict";
 import { spawn } from "node:child_process";
 import { once } from "node:events";
@@ -112,7 +112,17 @@ async function openTab(level, patch) {
     return (await run(`document.querySelector(".tile.selected").ariaLabel`)).split(", ")[1];
   }
 
-  return { read, touch, press, write, selected, close: () => send("Target.closeTarget", { targetId }) };
+  // How each circle of a total is painted, in the light look or the dark one.
+  async function paints(total, look) {
+    const features = [{ name: "prefers-color-scheme", value: look }];
+    await send("Emulation.setEmulatedMedia", { features }, sessionId);
+    return JSON.parse(await run(`JSON.stringify([...document.querySelectorAll("#total-${total} circle")]
+      .map(circle => getComputedStyle(circle))
+      .map(({ fill, stroke, strokeDasharray }) => ({ fill, stroke, strokeDasharray })))`));
+  }
+
+  const close = () => send("Target.closeTarget", { targetId });
+  return { read, touch, press, write, selected, paints, close };
 }
 
 // The totals, or else the message that the page settles on in their place.
@@ -165,6 +175,30 @@ try {
   }
 
   await typist.close();
+
+  // A total that's out of reach keeps its color inside a red dashed ring. These digits spoil one of
+  // each family, among them the green 11, and the topmost circle is the one that shows.
+  const painter = await openTab("gentle", 1);
+  const spoiled = [3, 7, 9, 15, 18];
+  await painter.touch(9);
+  const unspoiled = new Map();
+  for (const look of ["light", "dark"]) {
+    for (const total of spoiled) unspoiled.set(look + total, await painter.paints(total, look));
+  }
+
+  for (const [tile, digit] of [[9, "8"], [10, "4"], [34, "9"], [29, "1"], [12, "1"]]) {
+    await painter.write(tile, digit);
+  }
+
+  for (const [look, red] of [["light", "rgb(210, 31, 14)"], ["dark", "rgb(255, 122, 102)"]]) {
+    for (const total of spoiled) {
+      const circles = await painter.paints(total, look);
+      assert.ok(circles.some(it => it.stroke === red && it.strokeDasharray !== "none"));
+      assert.equal(circles.at(-1).fill, unspoiled.get(look + total).at(-1).fill);
+    }
+  }
+
+  await painter.close();
 
   // Digits outlast a browser that's killed. Chromium writes its plain storage to disk five seconds
   // after the first change, and then not for a minute, so the second digit is the one at risk.
