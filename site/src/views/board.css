@@ -28,8 +28,7 @@ text { text-anchor: middle; dominant-baseline: central; font-variant-numeric: li
 .total.cited circle { stroke: var(--ink); stroke-width: 40 }
 .total.met circle { fill: var(--paper); stroke: var(--ribbon); stroke-width: 26 }
 .total.met text { fill: var(--ribbon-deep); font-weight: 500 }
-.total.broken circle { fill: var(--bead); stroke: var(--alarm); stroke-width: 50; stroke-dasharray: 72 41 }
-.total.broken text { fill: var(--alarm) }
+.total.broken .ring { fill: var(--paper); stroke: var(--alarm); stroke-width: 44; stroke-dasharray: 84 48 }
 
 .total { pointer-events: auto; cursor: pointer }
 

@@ -111,6 +111,8 @@ view Total(game: session, at: Int, stretch: Stretch, tag: Tag) {
     role="presentation"
     on.click={game.select(stretch.tiles[if tag.is_at_start { 0 } else { stretch.tiles.size - 1 }])}
   >
+    // The ring stands off from the total, or it would be lost against a rose one.
+    if game.standings[at] == :broken { <circle class="ring" r={tag_radius + 30}/> }
     <circle r={tag_radius}/>
     <text>"{stretch.total}"</text>
   </g>
