@@ -48,6 +48,13 @@ test "the chooser lists unfinished puzzles, and says how full they are" {
   expect shown_on(first, 9) == ["1"]
 }
 
+test "the chooser gives each level the size that level.tests holds it to" {
+  tab = open_puzzle()
+  tab.click("New puzzle")
+  expect tab.texts(css(".levels small")).map(it => Text(it.cut_text(" tiles").0))
+    == ["About 40", "About 65", "About 95", "About 125"]
+}
+
 test "keys pressed in the chooser don't reach the board, and Cancel changes nothing" {
   tab = open_puzzle()
   write(tab, 8, 1)

@@ -8,7 +8,7 @@ import ./setter { set_puzzle }
 data Promise { tiles: Int, longest: Int, rounds: Int }
 
 table promise_of(level: Level) -> Promise {
-  :gentle => Promise { tiles: 35, longest: 5, rounds: 1 }
+  :gentle => Promise { tiles: 40, longest: 5, rounds: 1 }
   :steady => Promise { tiles: 65, longest: 6, rounds: 2 }
   :tricky => Promise { tiles: 95, longest: 7, rounds: 3 }
   :knotty => Promise { tiles: 125, longest: 9, rounds: 4 }

@@ -6,7 +6,7 @@ import ../play/saving
 import ../setting/level { Level }
 
 table description(level: Level) -> Str {
-  :gentle => "About 35 tiles. Each digit follows from two crossing stretches."
+  :gentle => "About 40 tiles. Each digit follows from two crossing stretches."
   :steady => "About 65 tiles. Pencil marks begin to help."
   :tricky => "About 95 tiles, with longer stretches and longer reasoning."
   :knotty => "About 125 tiles, with stretches of up to nine. Settle in."
