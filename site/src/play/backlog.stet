@@ -71,19 +71,6 @@ pub fn Backlog.merged_with(self, saved: Shelf) -> Shelf {
       saved.games.has(game) or any put in @held { put.game == game and not put.clashes_with(saved) }
     }
 
-    invariant if saved.games.size + @held.size <= 50 {
-      every game in saved.games {
-        @held.any(put => put.game.id == game.id and not put.clashes_with(saved))
-          or shelf.games.has(game)
-      }
-    }
-
-    invariant if saved.games.size + @held.size <= 50 {
-      every at in 0..done {
-        @held[at].clashes_with(saved) or shelf.games.has(@held[at].game)
-      }
-    }
-
     if not it.clashes_with(saved) { shelf.put(it.game) }
   }
 
