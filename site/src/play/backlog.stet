@@ -44,24 +44,19 @@ pub fn Backlog.laid_over(self, saved: Shelf) -> Shelf {
 
 // The games as they're to be saved, with another tab's work in place of any that clashes with it.
 pub fn Backlog.merged_with(self, saved: Shelf) -> Shelf {
-  // A game only replaces a sheet that this tab began from, or one that's the same as its own.
   claim every game in result.games {
-    saved.games.has(game) or any it in @held {
-      theirs = saved.find(game.id, game.totals)?.sheet
-      it.game == game and (theirs is none or theirs == it.began_as or theirs == game.sheet)
-    }
+    saved.games.has(game) or any it in @held { it.game == game and may_be_saved(it, saved) }
   }
 
-  // While the shelf has room, no other game is lost, and all that don't clash are added.
+  // While the shelf has room, no other game is lost, and every one that may be saved is.
   claim if saved.games.size + @held.size <= 50 {
     every game in saved.games {
-      @held.any(it => it.game.id == game.id and not it.clashes_with(saved))
-        or result.games.has(game)
+      result.games.has(game) or any it in @held { it.game.id == game.id and may_be_saved(it, saved) }
     }
   }
 
   claim if saved.games.size + @held.size <= 50 {
-    every it in @held { it.clashes_with(saved) or result.games.has(it.game) }
+    every it in @held { not may_be_saved(it, saved) or result.games.has(it.game) }
   }
 
   var shelf = copy saved
@@ -75,6 +70,12 @@ pub fn Backlog.merged_with(self, saved: Shelf) -> Shelf {
   }
 
   shelf
+}
+
+// A game may only replace the sheet that it began from, or one that's the same as its own.
+spec fn may_be_saved(held: Held, saved: Shelf) -> Bool {
+  theirs = saved.find(held.game.id, held.game.totals)?.sheet
+  theirs is none or theirs == held.began_as or theirs == held.game.sheet
 }
 
 // Follows a try at writing what `merged_with(saved)` gave.

@@ -128,3 +128,14 @@ test "saved text that can't be read is put aside by the next save" {
   write(tab, 8, 1)
   expect tab.stored(:unsent, "{shelf_key}.unread") == "\{" and not tab.is_visible(warning)
 }
+
+test "once there's room, even a move that changes nothing saves what was held" {
+  tab = open_puzzle()
+  tab.set_storage_full(true)
+  write(tab, 8, 1)
+  tab.set_storage_full(false)
+  tab.press(each("1", "shift+2"))
+  expect not tab.is_visible(warning)
+  reload(tab)
+  expect shown_on(tab, 8) == ["1"]
+}
