@@ -116,7 +116,8 @@ async function openTab(level, patch) {
   async function paints(total, look) {
     const features = [{ name: "prefers-color-scheme", value: look }];
     await send("Emulation.setEmulatedMedia", { features }, sessionId);
-    return JSON.parse(await run(`JSON.stringify([...document.querySelectorAll("#total-${total} circle")]
+    const circles = `document.querySelectorAll("#total-${total} circle")`;
+    return JSON.parse(await run(`JSON.stringify([...${circles}]
       .map(circle => getComputedStyle(circle))
       .map(({ fill, stroke, strokeDasharray }) => ({ fill, stroke, strokeDasharray })))`));
   }

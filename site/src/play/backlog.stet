@@ -51,7 +51,8 @@ pub fn Backlog.merged_with(self, saved: Shelf) -> Shelf {
   // While the shelf has room, no other game is lost, and every one that may be saved is.
   claim if saved.games.size + @held.size <= 50 {
     every game in saved.games {
-      result.games.has(game) or any it in @held { it.game.id == game.id and may_be_saved(it, saved) }
+      result.games.has(game)
+        or any it in @held { it.game.id == game.id and may_be_saved(it, saved) }
     }
   }
 

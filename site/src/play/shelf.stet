@@ -19,7 +19,9 @@ SavedGame is Json
 
 fn SavedGame.is_blank(self) -> Bool {
   // A note is work, as much as a digit is.
-  claim if result { every tile: Int { @sheet.at(tile) == (Mark {}) } }
+  claim if result {
+    every tile: Int { @sheet.at(tile) == (Mark {}) }
+  }
 
   @sheet.marks.is_empty()
 }
