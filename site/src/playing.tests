@@ -35,6 +35,26 @@ pub fn write(tab: BrowserTab, tile: Int, digit: Int) {
   tab.press("{digit}")
 }
 
+pub fn pencil(tab: BrowserTab, tile: Int, digits: Str) {
+  touch(tab, tile)
+  for digit in digits.chars { tab.press("shift+{digit}") }
+}
+
+// Presses a combination, such as "29", on the card of the selected tile's stretch of this color.
+pub fn strike(tab: BrowserTab, family: Str, combination: Str) {
+  tab.click(css(".stretch.family-{family} button", text: combination))
+}
+
+// The combinations on that card, or just those whose buttons match a selector.
+pub fn listed(tab: BrowserTab, family: Str, only: Str = "") -> List<Text> {
+  tab.texts(css(".stretch.family-{family} li button{only}")).map(set => set.replace(" ", ""))
+}
+
+pub fn reload(tab: BrowserTab) {
+  tab.reload()
+  wait(100ms)
+}
+
 pub fn start_over(tab: BrowserTab) {
   tab.click("Start over")
   tab.click(css("dialog button", text: "Start over"))

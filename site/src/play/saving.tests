@@ -1,14 +1,9 @@
 import test_tabs { BrowserTab, wait }
-import ../playing { open_puzzle, shown_on, write }
+import ../playing { open_puzzle, reload, shown_on, write }
 
 with test_tabs
 
 const warning = "Your changes couldn't be saved on this device."
-
-fn reload(tab: BrowserTab) {
-  tab.reload()
-  wait(100ms)
-}
 
 fn visit(tab: BrowserTab, address: Str) {
   tab.visit(address)

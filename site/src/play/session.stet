@@ -1,7 +1,7 @@
 // The state of one puzzle while it's on the screen.
 import extra/undo
 import ../setting/puzzle { Puzzle }
-import ../sums/digits { Digit, Entry, blank }
+import ../sums/digits { Digit, Digits, Entry, blank }
 import ../tiling/ribbon { Ribbon }
 import ./compass { Heading, middle_tile, step }
 import ./hints { Standing, standing_of }
@@ -75,9 +75,16 @@ pub helper session(id: PuzzleId, shown: Puzzle) {
     if @is_solved { @selected = none }
   }
 
+  pub fn strike(stretch: Int, combination: Digits) {
+    catch_up()
+    if @is_solved { return }
+    @history.change(edit @sheet, it => it.strikes.toggle(stretch, combination))
+    save()
+  }
+
   pub fn start_over() {
     catch_up()
-    @history.change(edit @sheet, it => it.marks.clear())
+    @history.change(edit @sheet, it => it = Sheet {})
     save()
   }
 

@@ -201,7 +201,17 @@ test "no kind of move wipes out a save that this tab hasn't heard of" {
   tab.click("Undo")
   for _ in 0..2 { tab.click("Nudge") }
   save_a_three(tab, is_heard: false)
-  match each("5", "shift+5", "backspace", "ctrl+z", "ctrl+shift+z", "nudge", "start over") {
+  match each(
+    "5",
+    "shift+5",
+    "backspace",
+    "ctrl+z",
+    "ctrl+shift+z",
+    "nudge",
+    "strike",
+    "start over",
+  ) {
+    "strike" => tab.click(css(".stretch:first-child li:first-child button"))
     "nudge" => tab.click(css(".nudge > button:last-child"))
     "start over" => {
       start_over(tab)

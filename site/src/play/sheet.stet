@@ -3,17 +3,27 @@ import json { Json }
 import ../setting/puzzle { Puzzle }
 import ../sums/clues { are_peers }
 import ../sums/digits { Digit, Digits, Entry, blank, no_digits }
+import ../sums/strikes { Strikes, no_strikes }
 
 // The notes are pencil marks, which show while the tile has no digit.
 pub data Mark { digit: Entry = blank, notes: Digits = no_digits }
 pub Mark is Json
 
-pub data Sheet { marks: Map<Int, Mark> = Map() }
+pub data Sheet { marks: Map<Int, Mark> = Map(), strikes: Strikes = no_strikes }
 pub Sheet is Json
 
 pub type Move = write(Digit) | pencil(Digit) | erase
 
 pub fn Sheet.at(self, tile: Int) -> Mark { @marks.get(tile) else Mark {} }
+
+pub fn Sheet.is_blank(self) -> Bool {
+  // A note or a strike is work, as much as a digit is.
+  claim if result {
+    every number: Int { @at(number) == (Mark {}) and @strikes.at(number).is_empty() }
+  }
+
+  @marks.is_empty() and @strikes.is_empty()
+}
 
 // The digit that shows on each tile. Whatever a sheet holds, even one that was saved by hand, it
 // can't change a given digit or fill a blocked tile.
@@ -56,7 +66,8 @@ pub fn Sheet.make(edit self, move: Move, tile: Int, puzzle: Puzzle) {
     }
   }
 
-  // A move changes no other tile's digit.
+  // A move changes no strike, and no other tile's digit.
+  claim identical(@strikes, old @strikes)
   claim every other: Int {
     other == tile or @at(other).digit == (old self).at(other).digit
   }

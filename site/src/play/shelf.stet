@@ -17,14 +17,7 @@ pub data SavedGame {
 
 SavedGame is Json
 
-fn SavedGame.is_blank(self) -> Bool {
-  // A note is work, as much as a digit is.
-  claim if result {
-    every tile: Int { @sheet.at(tile) == (Mark {}) }
-  }
-
-  @sheet.marks.is_empty()
-}
+fn SavedGame.is_blank(self) -> Bool { @sheet.is_blank() }
 
 fn SavedGame.is_unfinished(self) -> Bool { not @is_solved and not @is_blank() }
 

@@ -13,7 +13,14 @@
 .stretch-name b { display: inline-grid; place-items: center; width: 1.9em; height: 1.9em; border-radius: 50%; background: var(--ribbon-deep); color: var(--on-ribbon) }
 
 .combinations { display: flex; flex-wrap: wrap; gap: 0.3rem; margin: 0; padding: 0; list-style: none }
-.combinations li { display: flex; gap: 0.2em; margin: 0; padding: 0.1rem 0.5rem; border-radius: 1rem; background: var(--sheet); box-shadow: inset 0 0 0 1px color-mix(in oklab, var(--ribbon), transparent 45%); font-size: 1.05rem; font-weight: 700 }
+.combinations li { display: flex; margin: 0 }
+.combination { position: relative; display: flex; align-items: center; justify-content: center; gap: 0.2em; min-width: 2.2rem; min-height: max(1.7rem, 24px); padding: 0 0.5rem; border-radius: 1rem; background: var(--sheet); box-shadow: inset 0 0 0 1px color-mix(in oklab, var(--ribbon), transparent 45%); color: var(--ink); font-size: 1.05rem; font-weight: 700; touch-action: manipulation }
+@media (hover: hover) { .combination:hover { box-shadow: inset 0 0 0 1px var(--ink) } }
+
+/* The line is drawn, since one made by the font would break between the digits. */
+.struck { background: color-mix(in oklab, var(--sheet), var(--ink) 16%); box-shadow: none; font-weight: 400 }
+.struck::after { content: ""; position: absolute; inset: calc(50% - 1px) 0.2rem auto; border-top: 2px solid; rotate: -6deg }
+
 .placed { font-weight: 400; opacity: 0.55; text-decoration: underline }
 
 .hint-switch { font-size: 0.9rem; color: var(--muted-foreground) }
@@ -23,5 +30,5 @@
   .note, .stretch { gap: 0.25rem; padding: 0.4rem 0.6rem; font-size: 0.9rem }
   .note h2 { font-size: 1.05rem }
   .combinations { gap: 0.2rem }
-  .combinations li { gap: 0.08em; padding: 0 0.35rem; font-size: 0.85rem }
+  .combination { gap: 0.08em; min-height: max(1.5rem, 24px); padding: 0 0.35rem; font-size: 0.85rem }
 }

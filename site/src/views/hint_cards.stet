@@ -3,8 +3,14 @@ import storage
 import ../play/hints { combinations_left }
 import ../play/session { session }
 import ../sums/clues { Stretch }
-import ../sums/digits { Digits, blank }
+import ../sums/digits { Digits, Entry, blank }
 import ./welcome { Welcome }
+
+// How a listed combination is drawn, and what a screen reader says after its digits.
+table Look | spoken: Str {
+  plain    | ""
+  struck   | ", struck out"
+}
 
 live shows_hints = storage.slot("shows-hints", true)
 
@@ -40,6 +46,10 @@ view Card(game: session, at: Int) {
   live placed = @stretch.pick(game.entries).filter(entry => entry != blank)
   live combinations = combinations_left(at, game.puzzle.clues, game.entries)
 
+  fn look_of(set: Digits) -> Look {
+    if game.sheet.strikes.at(at).has(set) { :struck } else { :plain }
+  }
+
   <article class="stretch family-{@stretch.family.name}">
     <header>
       <StretchName stretch={@stretch}/>
@@ -61,14 +71,33 @@ view Card(game: session, at: Int) {
       <ul class="combinations" aria-label="Combinations that remain">
         for set in @combinations key set.bits {
           <li>
-            for digit in set.list() key digit {
-              <span class.placed={@placed.any(entry => entry == digit)}>"{digit}"</span>
-            }
+            <Combination
+              set={set}
+              placed={@placed}
+              look={look_of(set)}
+              on.press={game.strike(at, set)}
+            />
           </li>
         }
       </ul>
     }
   </article>
+}
+
+view Combination(set: Digits, placed: [Entry], look: Look, on.press) {
+  live spelled = set.list().map(digit => "{digit}").join(" ")
+
+  <button
+    class="plain combination"
+    class.struck={look == :struck}
+    aria-label="{@spelled}{look.spoken}"
+    aria-pressed={look == :struck}
+    on.click={on.press()}
+  >
+    for digit in set.list() key digit {
+      <span class.placed={placed.any(entry => entry == digit)}>"{digit}"</span>
+    }
+  </button>
 }
 
 // A total as it looks on the board, and then the stretch's color and length in words.

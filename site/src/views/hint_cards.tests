@@ -1,11 +1,7 @@
-import test_tabs { BrowserTab, css }
-import ../playing { open_puzzle, touch, write }
+import test_tabs { css, wait }
+import ../playing { listed, open_puzzle, reload, start_over, strike, touch, write }
 
 with test_tabs
-
-fn listed(tab: BrowserTab, family: Str) -> List<Text> {
-  tab.texts(css(".stretch.family-{family} li")).map(set => set.replace(" ", ""))
-}
 
 test "a tile's cards name its two stretches and list their combinations" {
   tab = open_puzzle()
@@ -57,4 +53,59 @@ test "the combinations can be hidden, and stay hidden" {
   expect listed(again, "gold").is_empty() and again.is_visible("3 to go in 2 tiles")
   again.click("List the combinations that remain")
   expect listed(again, "gold") == ["12"]
+}
+
+test "a strike is saved as work, outlasts a digit that hides it, and goes with Start over" {
+  set_time_limit(120s)
+  tab = open_puzzle()
+  touch(tab, 9)
+  strike(tab, "green", "29")
+  reload(tab)
+  touch(tab, 10)
+  expect listed(tab, "green", only: ".struck") == ["29"]
+  tab.click("New puzzle")
+  expect tab.texts(css(".unfinished button")) == ["Gentle, patch 1"]
+  tab.click("Cancel")
+  write(tab, 9, 8)
+  expect listed(tab, "green") == ["38"]
+  tab.press("backspace")
+  expect listed(tab, "green") == ["29", "38", "47", "56"]
+  expect listed(tab, "green", only: ".struck") == ["29"]
+  start_over(tab)
+  expect listed(tab, "green", only: ".struck").is_empty() and tab.is_disabled("Start over")
+  tab.click("Undo")
+  expect listed(tab, "green", only: ".struck") == ["29"]
+}
+
+test "Enter and Space strike and restore from a given tile, and each is one move" {
+  set_time_limit(120s)
+  tab = open_puzzle()
+  touch(tab, 4)
+  tab.focus("1 4 5 9")
+  for key in ["tab", "enter"] { tab.press(key) }
+  expect tab.is_focused("1 5 6 7, struck out")
+  expect listed(tab, "blue", only: "[aria-pressed=true]") == ["1567"]
+  tab.press("space")
+  expect tab.is_focused("1 5 6 7") and tab.is_disabled("Start over")
+  tab.click("Undo")
+  expect listed(tab, "blue", only: ".struck") == ["1567"]
+  tab.click("Redo")
+  expect listed(tab, "blue", only: ".struck").is_empty()
+}
+
+test "a strike belongs to one stretch, shows in another tab, and is kept while the list is off" {
+  set_time_limit(120s)
+  (tab, other) = (open_puzzle(), open_puzzle())
+
+  // Tiles 8 and 7 are in the two gold 3s.
+  touch(tab, 8)
+  strike(tab, "gold", "12")
+  for _ in 0..2 { tab.click("List the combinations that remain") }
+  wait(100ms)
+  for it in [tab, other] {
+    touch(it, 1)
+    expect listed(it, "gold", only: ".struck") == ["12"] and it.count(css(".broken")) == 0
+    touch(it, 7)
+    expect listed(it, "gold", only: ":not(.struck)") == ["12"]
+  }
 }

@@ -22,7 +22,7 @@ pub view Table(id: PuzzleId, puzzle: Puzzle) {
 
     is_sure = await dialog.confirm(
       "Clear the board?",
-      detail: "This rubs out all your digits and notes on this puzzle.",
+      detail: "This rubs out all your digits, notes and strikes on this puzzle.",
       accept: "Start over",
       decline: "Keep my work",
       is_destructive: true,
@@ -51,7 +51,7 @@ pub view Table(id: PuzzleId, puzzle: Puzzle) {
           <HintSwitch/>
           <button
             class="ghost small"
-            disabled={@game.sheet.marks.is_empty()}
+            disabled={@game.sheet.is_blank()}
             on.click={ask_to_start_over()}
           >
             "Start over"
