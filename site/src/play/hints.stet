@@ -1,8 +1,8 @@
-// What the digits on the board say about each stretch. None of this looks at the answer.
+// What the digits and notes on the board say about each stretch. None of this looks at the answer.
 import ../sums/clues { Clues, Stretch, are_peers, meets, solves }
 import ../sums/combinations { are_different, is_filling, remaining_combinations, set_of }
 import ../sums/deduction { starting_options }
-import ../sums/digits { Digits, Entry, all_digits, blank }
+import ../sums/digits { Digits, Entry, all_digits, blank, no_digits }
 
 pub type Standing = open | met | broken
 
@@ -11,6 +11,9 @@ spec fn leads_to(entries: [Entry], solution: [Entry]) -> Bool {
   entries.size == solution.size
     and every tile, entry in entries { entry == blank or entry == solution[tile] }
 }
+
+// A tile's digit is one of its notes, and a tile with none may be anything.
+pub spec fn admits(notes: Digits, digit: Entry) -> Bool { notes == no_digits or notes.has(digit) }
 
 // These digits, one for each of the stretch's tiles, make its total and keep what's placed in it.
 spec fn completes(filling: [Entry], stretch: Stretch, entries: [Entry]) -> Bool {
@@ -92,6 +95,45 @@ pub fn combinations_left(at: Int, clues: Clues, entries: [Entry]) -> List<Digits
   stretch = clues.stretches[at]
   options = stretch.tiles.map(tile => options_at(tile, clues, entries))
   remaining_combinations(options, stretch.total)
+}
+
+// The listed combinations that don't fade, since they can be laid out as the notes have it.
+pub fn combinations_noted(
+  at: Int,
+  clues: Clues,
+  entries: [Entry],
+  notes: [Digits],
+) -> List<Digits> {
+  require 0 <= at < clues.stretches.size
+  require entries.size == clues.givens.size and notes.size == entries.size
+  claim every set: Digits {
+    result.has(set) == any filling: List<Entry> {
+      fits(filling, clues.stretches[at], clues, entries)
+        and set_of(filling) == set
+        and every place, tile in clues.stretches[at].tiles { admits(notes[tile], filling[place]) }
+    }
+  }
+
+  // While the player's digits and notes are right, the true combination never fades.
+  claim every solution: List<Entry> {
+    if leads_to(entries, solution)
+        and solves(solution, clues)
+        and every tile, digit in solution { admits(notes[tile], digit) } {
+      result.has(set_of(clues.stretches[at].tiles.map(tile => solution[tile])))
+    }
+  }
+
+  stretch = clues.stretches[at]
+  options = stretch.tiles.map(tile => cut_to(notes[tile], options_at(tile, clues, entries)))
+  remaining_combinations(options, stretch.total)
+}
+
+fn cut_to(notes: Digits, options: Digits) -> Digits {
+  claim every digit: Entry {
+    result.has(digit) == (options.has(digit) and admits(notes, digit))
+  }
+
+  if notes == no_digits { options } else { options.shared_with(notes) }
 }
 
 fn options_at(tile: Int, clues: Clues, entries: [Entry]) -> Digits {

@@ -29,3 +29,13 @@ test "a combination goes when it lacks a placed digit, or needs one that a cross
   expect spelled(combinations_left(0, clues, [0, 0, 9, 9])) == ["28", "37", "46"]
   expect combinations_left(0, clues, [0, 3, 7, 0]).is_empty()
 }
+
+test "notes fade a combination that could only be laid out against a crossing stretch" {
+  clues = square((10, 10), (8, 12))
+  notes = [Digits.of([1, 2, 9]), Digits.of([1, 7, 8]), no_digits, no_digits]
+  expect spelled(combinations_noted(0, clues, [0, 0, 0, 0], notes)) == ["19", "28"]
+
+  // With a 9 below tile 0, 19 is still listed, but only the other way round.
+  expect spelled(combinations_left(0, clues, [0, 0, 9, 0])) == ["19", "28", "37", "46"]
+  expect spelled(combinations_noted(0, clues, [0, 0, 9, 0], notes)) == ["28"]
+}

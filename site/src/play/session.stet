@@ -26,6 +26,7 @@ pub helper session(id: PuzzleId, shown: Puzzle) {
   pub var is_explaining = false
 
   pub live entries: List<Entry> = @sheet.entries(@puzzle)
+  pub live notes: List<Digits> = @sheet.notes(@puzzle)
   pub live standings: List<Standing> = @puzzle.clues.stretches.map(it => standing_of(it, @entries))
 
   pub live lit_ribbons: List<Ribbon> =

@@ -45,6 +45,19 @@ pub fn Sheet.entries(self, puzzle: Puzzle) -> List<Entry> {
   })
 }
 
+// The notes that count, which are those on the empty tiles that are the player's to fill.
+pub fn Sheet.notes(self, puzzle: Puzzle) -> List<Digits> {
+  claim result.size == puzzle.answer.size
+  claim every tile, notes in result {
+    is_players = puzzle.answer[tile] != blank and puzzle.clues.givens[tile] == blank
+    notes == if is_players and @at(tile).digit == blank { @at(tile).notes } else { no_digits }
+  }
+
+  List.filled_by(puzzle.answer.size, tile => {
+    if puzzle.is_writable(tile) and @at(tile).digit == blank { @at(tile).notes } else { no_digits }
+  })
+}
+
 // How many of the tiles that are the player's to fill have a digit, right or wrong.
 pub fn percent_full(entries: [Entry], puzzle: Puzzle) -> Int {
   writable = puzzle.open_tiles().filter(tile => puzzle.is_writable(tile))

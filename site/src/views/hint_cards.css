@@ -17,11 +17,15 @@
 .combination { position: relative; display: flex; align-items: center; justify-content: center; gap: 0.2em; min-width: 2.2rem; min-height: max(1.7rem, 24px); padding: 0 0.5rem; border-radius: 1rem; background: var(--sheet); box-shadow: inset 0 0 0 1px color-mix(in oklab, var(--ribbon), transparent 45%); color: var(--ink); font-size: 1.05rem; font-weight: 700; touch-action: manipulation }
 @media (hover: hover) { .combination:hover { box-shadow: inset 0 0 0 1px var(--ink) } }
 
+.faded { background: none; box-shadow: none; color: color-mix(in oklab, var(--ink), var(--sheet) 42%); font-weight: 400 }
+.faded::after { content: ""; position: absolute; inset: 0; border: 1px dashed; border-radius: inherit; opacity: 0.6 }
+
 /* The line is drawn, since one made by the font would break between the digits. */
 .struck { background: color-mix(in oklab, var(--sheet), var(--ink) 16%); box-shadow: none; font-weight: 400 }
 .struck::after { content: ""; position: absolute; inset: calc(50% - 1px) 0.2rem auto; border-top: 2px solid; rotate: -6deg }
 
 .placed { font-weight: 400; opacity: 0.55; text-decoration: underline }
+:is(.faded, .struck) .placed { opacity: 1 }
 
 .hint-switch { font-size: 0.9rem; color: var(--muted-foreground) }
 

@@ -1,6 +1,6 @@
 // What the panel says about the selected tile: a card for each of its stretches.
 import storage
-import ../play/hints { combinations_left }
+import ../play/hints { combinations_left, combinations_noted }
 import ../play/session { session }
 import ../sums/clues { Stretch }
 import ../sums/digits { Digits, Entry, blank }
@@ -9,6 +9,7 @@ import ./welcome { Welcome }
 // How a listed combination is drawn, and what a screen reader says after its digits.
 table Look | spoken: Str {
   plain    | ""
+  faded    | ", ruled out by your notes"
   struck   | ", struck out"
 }
 
@@ -45,9 +46,11 @@ view Card(game: session, at: Int) {
   live stretch = game.puzzle.clues.stretches[at]
   live placed = @stretch.pick(game.entries).filter(entry => entry != blank)
   live combinations = combinations_left(at, game.puzzle.clues, game.entries)
+  live unfaded = combinations_noted(at, game.puzzle.clues, game.entries, game.notes)
 
   fn look_of(set: Digits) -> Look {
-    if game.sheet.strikes.at(at).has(set) { :struck } else { :plain }
+    if game.sheet.strikes.at(at).has(set) { return :struck }
+    if @unfaded.has(set) { :plain } else { :faded }
   }
 
   <article class="stretch family-{@stretch.family.name}">
@@ -89,6 +92,7 @@ view Combination(set: Digits, placed: [Entry], look: Look, on.press) {
 
   <button
     class="plain combination"
+    class.faded={look == :faded}
     class.struck={look == :struck}
     aria-label="{@spelled}{look.spoken}"
     aria-pressed={look == :struck}

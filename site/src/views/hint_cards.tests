@@ -1,5 +1,5 @@
 import test_tabs { css, wait }
-import ../playing { listed, open_puzzle, reload, start_over, strike, touch, write }
+import ../playing { listed, open_puzzle, pencil, reload, start_over, strike, touch, write }
 
 with test_tabs
 
@@ -108,4 +108,26 @@ test "a strike belongs to one stretch, shows in another tab, and is kept while t
     touch(it, 7)
     expect listed(it, "gold", only: ":not(.struck)") == ["12"]
   }
+}
+
+test "a combination that the notes rule out fades, stays listed, and can still be struck" {
+  set_time_limit(120s)
+  tab = open_puzzle()
+  pencil(tab, 0, "39")
+  expect listed(tab, "blue") == ["1459", "1567", "2359", "2458", "3457"]
+  expect listed(tab, "blue", only: ".faded") == ["1567", "2458"]
+  pencil(tab, 10, "39")
+  expect listed(tab, "blue") == ["1459", "1567", "2359", "2458", "3457"]
+  expect listed(tab, "blue", only: ":not(.faded)") == ["2359"]
+  expect listed(tab, "green", only: ".faded") == ["47", "56"]
+  strike(tab, "green", "47")
+  expect ["2 9", "4 7, struck out", "5 6, ruled out by your notes"].all(it => tab.is_visible(it))
+}
+
+test "notes under a digit fade nothing" {
+  tab = open_puzzle()
+  pencil(tab, 9, "2")
+  expect listed(tab, "green", only: ".faded") == ["38", "47", "56"]
+  tab.press("8")
+  expect listed(tab, "green", only: ":not(.faded)") == ["38"]
 }
