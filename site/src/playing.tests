@@ -63,6 +63,11 @@ pub fn start_over(tab: BrowserTab) {
 // The digit or the rows of notes that a tile shows.
 pub fn shown_on(tab: BrowserTab, tile: Int) -> List<Text> { tab.texts(css("#bead-{tile} text")) }
 
+// The notes that a tile shows, run together.
+pub fn notes_on(tab: BrowserTab, tile: Int) -> Text {
+  tab.texts(css("#bead-{tile} .notes")).join("")
+}
+
 // Where a bead or a total is drawn, as "x,y".
 pub fn place_of(tab: BrowserTab, id: Str) -> Text {
   transform = tab.attribute(css(id), "transform") else ""

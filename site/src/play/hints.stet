@@ -1,8 +1,9 @@
-// What the digits and notes on the board say about each stretch. None of this looks at the answer.
+// What the player's work says about each stretch. None of this looks at the answer.
 import ../sums/clues { Clues, Stretch, are_peers, meets, solves }
 import ../sums/combinations { are_different, is_filling, remaining_combinations, set_of }
 import ../sums/deduction { starting_options }
-import ../sums/digits { Digits, Entry, all_digits, blank, no_digits }
+import ../sums/digits { Digit, Digits, Entry, all_digits, blank, no_digits }
+import ../sums/strikes { Strikes, spares }
 
 pub type Standing = open | met | broken
 
@@ -134,6 +135,57 @@ fn cut_to(notes: Digits, options: Digits) -> Digits {
   }
 
   if notes == no_digits { options } else { options.shared_with(notes) }
+}
+
+// The digit is in a combination of this stretch that's listed and isn't struck.
+spec fn is_offered(digit: Digit, at: Int, clues: Clues, entries: [Entry], strikes: Strikes) -> Bool {
+  require 0 <= at < clues.stretches.size and entries.size == clues.givens.size
+
+  any filling: List<Entry> {
+    fits(filling, clues.stretches[at], clues, entries)
+      and set_of(filling).has(digit)
+      and not strikes.at(at).has(set_of(filling))
+  }
+}
+
+// The notes that Fill notes has for an empty tile.
+pub fn notes_for(tile: Int, clues: Clues, entries: [Entry], strikes: Strikes) -> Digits {
+  require 0 <= tile < entries.size and entries.size == clues.givens.size
+  claim if entries[tile] == blank {
+    every digit: Digit {
+      result.has(digit)
+        == (not is_taken(digit, tile, clues, entries) and every at, stretch in clues.stretches {
+          not stretch.tiles.has(tile) or is_offered(digit, at, clues, entries, strikes)
+        })
+    }
+  }
+
+  // While the player's digits and strikes are right, the true digit is never left out.
+  claim every solution: List<Entry> {
+    if leads_to(entries, solution) and solves(solution, clues) and spares(strikes, solution, clues) {
+      solution[tile] == blank or result.has(solution[tile])
+    }
+  }
+
+  var notes = options_at(tile, clues, entries)
+  for at in clues.stretches_at(tile) {
+    notes = notes.shared_with(offered_digits(at, clues, entries, strikes))
+  }
+
+  notes
+}
+
+fn offered_digits(at: Int, clues: Clues, entries: [Entry], strikes: Strikes) -> Digits {
+  require 0 <= at < clues.stretches.size and entries.size == clues.givens.size
+  claim every digit: Digit { result.has(digit) == is_offered(digit, at, clues, entries, strikes) }
+
+  struck = strikes.at(at)
+  var offered = no_digits
+  for set in combinations_left(at, clues, entries) {
+    if not struck.has(set) { offered = offered.joined_with(set) }
+  }
+
+  offered
 }
 
 fn options_at(tile: Int, clues: Clues, entries: [Entry]) -> Digits {

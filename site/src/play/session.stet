@@ -83,6 +83,13 @@ pub helper session(id: PuzzleId, shown: Puzzle) {
     save()
   }
 
+  pub fn fill_notes() {
+    catch_up()
+    if @is_solved { return }
+    @history.change(edit @sheet, it => it.fill_notes(shown))
+    save()
+  }
+
   pub fn start_over() {
     catch_up()
     @history.change(edit @sheet, it => it = Sheet {})

@@ -3,7 +3,8 @@ import json { Json }
 import ../setting/puzzle { Puzzle }
 import ../sums/clues { are_peers }
 import ../sums/digits { Digit, Digits, Entry, blank, no_digits }
-import ../sums/strikes { Strikes, no_strikes }
+import ../sums/strikes { Strikes, no_strikes, spares }
+import ./hints { notes_for }
 
 // The notes are pencil marks, which show while the tile has no digit.
 pub data Mark { digit: Entry = blank, notes: Digits = no_digits }
@@ -109,6 +110,39 @@ pub fn Sheet.make(edit self, move: Move, tile: Int, puzzle: Puzzle) {
     :pencil(digit) => @set(tile, Mark { notes: mark.notes.including(digit) })
     :erase if mark.digit != blank => @set(tile, Mark { notes: mark.notes })
     :erase => @set(tile, Mark {})
+  }
+}
+
+// Gives notes to each empty tile that has none.
+pub fn Sheet.fill_notes(edit self, puzzle: Puzzle) {
+  // It changes no strike, no digit, and no tile that has a digit or notes already.
+  claim identical(@strikes, old @strikes)
+  claim every tile: Int {
+    was = (old self).at(tile)
+    @at(tile).digit == was.digit and (was == (Mark {}) or @at(tile) == was)
+  }
+
+  // While the digits and strikes are right, each bare tile gets its true digit among its notes.
+  claim if (old self).has_right_digits(puzzle)
+      and spares(old @strikes, puzzle.answer, puzzle.clues) {
+    every tile, digit in puzzle.answer {
+      if puzzle.is_writable(tile) and (old self).at(tile) == (Mark {}) {
+        @at(tile).notes.has(digit)
+      }
+    }
+  }
+
+  entries = @entries(puzzle)
+  for tile in 0..entries.size {
+    if puzzle.is_writable(tile) and @at(tile) == (Mark {}) {
+      @set(tile, Mark { notes: notes_for(tile, puzzle.clues, entries, @strikes) })
+    }
+  }
+}
+
+pub spec fn Sheet.has_right_digits(self, puzzle: Puzzle) -> Bool {
+  every tile, digit in puzzle.answer {
+    if puzzle.is_writable(tile) { @at(tile).digit == blank or @at(tile).digit == digit }
   }
 }
 

@@ -36,3 +36,10 @@ test "no move marks a given or a blocked tile" (moves: List<(Move, TileNumber)>)
   for tile in [4, 5, 13, 25, 32, 33] { expect not sheet.marks.has(tile) }
   expect json.try_decode<Sheet>(json.encode(sheet)) == sheet
 }
+
+test "filling marks no given or blocked tile, and leaves a bare tile out of the sheet" {
+  var sheet = Sheet {}
+  sheet.strikes.toggle(4, Digits.of([1, 2]))
+  sheet.fill_notes(sample_puzzle())
+  expect sheet.marks.size == 23 and [1, 8, 4, 5].all(tile => not sheet.marks.has(tile))
+}

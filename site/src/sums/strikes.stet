@@ -1,7 +1,9 @@
 // The combinations that a player has struck out. Each belongs to one stretch, which is known by its
 // place in the clues.
 import json { Json }
-import ./digits { Digits }
+import ./clues { Clues }
+import ./combinations { set_of }
+import ./digits { Digits, Entry }
 
 // A stretch with no strikes isn't kept, so two of these that look the same are equal.
 pub type Strikes { by_stretch: Map<Int, Set<Digits>> = Map() }
@@ -42,6 +44,13 @@ pub fn Strikes.lift(edit self, stretch: Int) {
   }
 
   _ = @by_stretch.swap_remove(stretch)
+}
+
+// No stretch has the combination struck that this solution uses there.
+pub spec fn spares(strikes: Strikes, solution: [Entry], clues: Clues) -> Bool {
+  solution.size == clues.givens.size and every at, stretch in clues.stretches {
+    not strikes.at(at).has(set_of(stretch.tiles.map(tile => solution[tile])))
+  }
 }
 
 test "strikes are equal whatever their order, and pressing each again leaves none" (

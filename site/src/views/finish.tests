@@ -24,6 +24,7 @@ test "only the right last digit finishes the puzzle, which then stays finished" 
   // A stray key doesn't spoil it.
   write(tab, 8, 5)
   expect shown_on(tab, 8) == ["2"] and tab.is_disabled("Nudge")
+  expect tab.is_disabled("Fill notes") and tab.count(css(".combination")) == 0
   tab.reload()
   wait(100ms)
   expect tab.is_visible(cheer)

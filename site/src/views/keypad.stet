@@ -25,6 +25,9 @@ pub view Keypad(game: session) {
     <button aria-pressed={game.is_penciling} on.click={game.toggle_pencil()}>
       <Icon name={icons.pencil}/>"Pencil"
     </button>
+    <button disabled={game.is_solved} on.click={game.fill_notes()}>
+      <Icon name={icons.grip}/>"Fill notes"
+    </button>
     <button disabled={not game.can_undo} on.click={game.undo_move()}>
       <Icon name={icons.undo_2}/>"Undo"
     </button>

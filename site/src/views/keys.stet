@@ -4,11 +4,12 @@ import ../play/compass { Heading }
 import ../play/session { session }
 import ../sums/digits { Digit }
 
-pub type Action = erase | pencil | nudge | undo | redo | deselect
+pub type Action = erase | pencil | fill | nudge | undo | redo | deselect
 
 pub const commands: List<Command<Action>> = [
   Command { id: :erase, label: "Erase", keys: "backspace" },
   Command { id: :pencil, label: "Switch between pen and pencil", keys: "p" },
+  Command { id: :fill, label: "Fill notes", keys: "f" },
   Command { id: :nudge, label: "Nudge", keys: "n" },
   Command { id: :undo, label: "Undo", keys: "mod+z" },
   Command { id: :redo, label: "Redo", keys: "mod+shift+z" },
@@ -52,6 +53,7 @@ pub helper keyboard(game: session) {
     match action {
       :erase => game.make(:erase)
       :pencil => game.toggle_pencil()
+      :fill => game.fill_notes()
       :nudge => game.ask_for_nudge()
       :undo => game.undo_move()
       :redo => game.redo_move()

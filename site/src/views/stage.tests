@@ -1,5 +1,5 @@
 import test_tabs { BrowserTab, css, wait }
-import ../playing { open_puzzle, shown_on, tiles_that_are, write }
+import ../playing { listed, open_puzzle, shown_on, tiles_that_are, touch, write }
 
 with test_tabs
 
@@ -143,5 +143,26 @@ test "no upright window that's wider than 820 pixels has a smaller patch, or hid
       patch = tab.bounding_box(css("#board > rect"))
       expect not tab.bounding_box(css(".zoomable-buttons")).overlaps(patch)
     }
+  }
+}
+
+test "on a phone each combination is 24 pixels tall and takes a tap, and the tools are in sight" {
+  set_time_limit(120s)
+
+  // With each window is how wide the patch's frame was before there were strikes or Fill notes.
+  (width, height, patch) = each((390, 844, 389.9), (360, 640, 314.8), (667, 375, 271.7))
+  tab = open_puzzle("/?level=knotty&patch=1")
+  touch(tab, 30)
+  expect patch_width(tab, width, height) >= patch
+  combinations = listed(tab, "gold")
+  expect combinations.size == 11
+  expect tab.bounding_boxes(css(".combination")).all(it => it.height >= 24.0 and it.width >= 24.0)
+  for combination in combinations { tab.tap(css(".combination", text: combination)) }
+  expect listed(tab, "gold", only: ".struck") == combinations
+  expect patch_width(tab, width, height) >= patch and is_in_sight(tab, ".keypad", ".page")
+  expect tab.texts(css(".tools button")) == ["Pencil", "Fill notes", "Undo", "Redo", "Nudge"]
+  for place in 1..=5 {
+    expect is_in_sight(tab, ".tools button:nth-child({place})", ".page")
+    expect not tab.overflows_horizontally(css(".tools button:nth-child({place})"))
   }
 }

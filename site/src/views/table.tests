@@ -175,9 +175,10 @@ test "while Start over is asking, no key changes the board, wherever the player 
     else => {}
   }
 
-  for key in "5 shift+3 backspace delete ctrl+z ctrl+shift+z p n left tab 5 tab 5".split(' ') {
+  for key in "5 shift+3 backspace delete ctrl+z ctrl+shift+z p n f left tab 5 tab 5".split(' ') {
     tab.press(key)
     expect tab.attribute(css("#tile-9"), "aria-label") == "Tile 10, notes 1"
+    expect shown_on(tab, 2).is_empty()
     expect tab.count(css("dialog")) == 1 and tab.count(css("#tile-9.selected")) == 1
   }
 
