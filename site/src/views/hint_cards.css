@@ -15,6 +15,8 @@
 .combinations { display: flex; flex-wrap: wrap; gap: 0.3rem; margin: 0; padding: 0; list-style: none }
 .combinations li { display: flex; margin: 0 }
 .combination { position: relative; display: flex; align-items: center; justify-content: center; gap: 0.2em; min-width: 2.2rem; min-height: max(1.7rem, 24px); padding: 0 0.5rem; border-radius: 1rem; background: var(--sheet); box-shadow: inset 0 0 0 1px color-mix(in oklab, var(--ribbon), transparent 45%); color: var(--ink); font-size: 1.05rem; font-weight: 700; touch-action: manipulation }
+/* A digit has one width in any weight, so that a combination keeps its place when its look changes. */
+.combination span { width: 0.56em; text-align: center }
 @media (hover: hover) { .combination:hover { box-shadow: inset 0 0 0 1px var(--ink) } }
 
 .faded { background: none; box-shadow: none; color: color-mix(in oklab, var(--ink), var(--sheet) 42%); font-weight: 400 }

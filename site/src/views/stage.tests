@@ -156,9 +156,11 @@ test "on a phone each combination is 24 pixels tall and takes a tap, and the too
   expect patch_width(tab, width, height) >= patch
   combinations = listed(tab, "gold")
   expect combinations.size == 11
-  expect tab.bounding_boxes(css(".combination")).all(it => it.height >= 24.0 and it.width >= 24.0)
+  sizes = tab.bounding_boxes(css(".combination")).map(it => (it.width, it.height))
+  expect sizes.all(it => it.0 >= 24.0 and it.1 >= 24.0)
   for combination in combinations { tab.tap(css(".combination", text: combination)) }
   expect listed(tab, "gold", only: ".struck") == combinations
+  expect tab.bounding_boxes(css(".combination")).map(it => (it.width, it.height)) == sizes
   expect patch_width(tab, width, height) >= patch and is_in_sight(tab, ".keypad", ".page")
   expect tab.texts(css(".tools button")) == ["Pencil", "Fill notes", "Undo", "Redo", "Nudge"]
   for place in 1..=5 {
