@@ -1,11 +1,13 @@
-// Help for someone who's stuck: the next digit that can be deduced, with the reasoning behind it.
+// Help for someone who's stuck: a slip, or the next digit that can be deduced and the reasoning.
 import ../setting/puzzle { Puzzle }
 import ../sums/clues { Clues, solves }
 import ../sums/deduction { allows, narrow, starting_options }
 import ../sums/digits { Digit, Digits, Entry, all_digits, blank }
 import ./chain { follow, shortest_chain }
+import ./sheet { Sheet }
+import ./slips { Slip, comes_first, first_slip, is_right }
 
-pub type Nudge = mistake(tile: Int) | lead(Lead)
+pub type Nudge = slip(Slip) | lead(Lead)
 
 // The steps, taken in order, leave only this digit for this tile.
 pub data Lead { tile: Int, digit: Digit, steps: List<Step> }
@@ -25,35 +27,32 @@ spec fn is_true_of(step: Step, solution: [Entry], clues: Clues) -> Bool {
 }
 
 // It's none when there's nothing left to find.
-pub fn nudge_for(puzzle: Puzzle, entries: [Entry]) -> Nudge? {
-  require entries.size == puzzle.answer.size
-  claim if result is some(:mistake(tile)) {
-    0 <= tile < entries.size and entries[tile] != blank and entries[tile] != puzzle.answer[tile]
-  }
+pub fn nudge_for(puzzle: Puzzle, sheet: Sheet) -> Nudge? {
+  claim if result is some(:slip(slip)) { comes_first(slip, sheet, puzzle) }
 
-  // If any digit is wrong, that's what it's about.
-  claim (result is some(:mistake(_)))
-    == any tile, entry in entries { entry != blank and entry != puzzle.answer[tile] }
+  // Right work is never called a slip, and there's no reasoning while there is one.
+  claim if result is not none { (result is some(:slip(_))) == not is_right(sheet, puzzle) }
 
   // A nudge never leads to a wrong digit.
   claim if result is some(:lead(lead)) {
-    0 <= lead.tile < entries.size and puzzle.answer[lead.tile] == lead.digit
+    0 <= lead.tile < puzzle.answer.size and puzzle.answer[lead.tile] == lead.digit
   }
 
   // Its tile is still empty, and all that it says on the way is true.
   claim if result is some(:lead(lead)) {
-    entries[lead.tile] == blank
+    puzzle.is_writable(lead.tile)
+      and sheet.at(lead.tile).digit == blank
       and every step in lead.steps { is_true_of(step, puzzle.answer, puzzle.clues) }
   }
 
-  // On a board that has its given digits, there's a nudge until the puzzle is solved.
-  claim if every tile, given in puzzle.clues.givens { given == blank or entries[tile] == given } {
-    (result is none) == (entries == puzzle.answer)
+  // There's a nudge until the puzzle is solved.
+  claim (result is none) == every tile, digit in puzzle.answer {
+    not puzzle.is_writable(tile) or sheet.at(tile).digit == digit
   }
 
-  for tile, entry in entries {
-    if entry != blank and entry != puzzle.answer[tile] { return :mistake(tile) }
-  }
+  entries = sheet.entries(puzzle)
+  if entries == puzzle.answer { return none }
+  if first_slip(sheet, puzzle) is some(slip) { return :slip(slip) }
 
   clues = puzzle.clues
   (tile, chain) = try shortest_chain(clues, entries)
@@ -89,10 +88,20 @@ fn explain(chain: [Int], goal: Int, clues: Clues, entries: [Entry]) -> List<Step
   steps
 }
 
-pub fn Nudge.tile(self) -> Int {
+// The tile to select, which for a stretch is its first.
+pub fn Nudge.tile(self, clues: Clues) -> Int {
   match self {
-    :mistake(tile) => tile
+    :slip(:digit(tile) | :notes(tile)) => tile
+    :slip(:strike(at)) => clues.stretches[at].tiles[0]
     :lead(lead) => lead.tile
+  }
+}
+
+// Whether what it says of the player's pencil work has stopped being so.
+pub fn Nudge.is_outdated(self, sheet: Sheet, puzzle: Puzzle) -> Bool {
+  match self {
+    :slip(:digit(_)) | :lead(_) => false
+    :slip(slip) => not slip.is_on(sheet, puzzle)
   }
 }
 

@@ -18,9 +18,18 @@ test "a chain keeps only the stretches that it needs" {
 
 test "a wrong digit is pointed out before anything else" {
   sample = set_puzzle(:gentle, 1)
-  var entries = copy sample.clues.givens
-  entries[8] = 3
-  expect nudge_for(sample, entries) == some(:mistake(8))
+  var sheet = Sheet {}
+  sheet.make(:write(3), 8, sample)
+  expect nudge_for(sample, sheet) == some(:slip(:digit(8)))
+}
+
+test "a solved board has no nudge, even with a true combination struck" {
+  sample = set_puzzle(:gentle, 1)
+  var sheet = Sheet {}
+  sheet.strikes.toggle(9, Digits.of([3, 8]))
+  expect nudge_for(sample, sheet) == some(:slip(:strike(9)))
+  for tile in sample.open_tiles() { sheet.make(:write(sample.answer[tile]), tile, sample) }
+  expect nudge_for(sample, sheet) is none
 }
 
 // Reads the steps as a player would, who knows only the board and what the earlier steps have said.
@@ -42,8 +51,9 @@ test "nudges alone lead to the end, and each explanation goes step by step to it
   set_time_limit(120s)
   level = each(Level.gentle, Level.steady, Level.tricky, Level.knotty)
   sample = set_puzzle(level, each(1, 2))
-  var entries = copy sample.clues.givens
-  while nudge_for(sample, entries) is some(:lead(lead)) {
+  var sheet = Sheet {}
+  while nudge_for(sample, sheet) is some(:lead(lead)) {
+    entries = sheet.entries(sample)
     expect entries[lead.tile] == blank
     expect lead.steps.all(step => not step.findings.is_empty())
     expect lead.steps.last()?.findings
@@ -51,10 +61,10 @@ test "nudges alone lead to the end, and each explanation goes step by step to it
     expect_each_step_to_follow(lead, sample.clues, entries)
     expect lead.letter_of(lead.tile) == "A"
     if level == :gentle { expect lead.steps.size <= 2 }
-    entries[lead.tile] = lead.digit
+    sheet.make(:write(lead.digit), lead.tile, sample)
   }
 
-  expect entries == sample.answer
+  expect sheet.entries(sample) == sample.answer
 }
 
 // A player needn't fill the tiles in the order that the nudges would.
@@ -64,10 +74,13 @@ test "a nudge can be followed from boards that are filled in any order" {
   empty = sample.open_tiles().filter(tile => sample.is_writable(tile))
   var rng = random.new(1)
   for _ in 0..20 {
-    var entries = copy sample.clues.givens
-    for tile in rng.sample(empty, rng.below(empty.size / 4)) { entries[tile] = sample.answer[tile] }
-    some(:lead(lead)) = nudge_for(sample, entries) else panic("there was no lead")
-    expect_each_step_to_follow(lead, sample.clues, entries)
+    var sheet = Sheet {}
+    for tile in rng.sample(empty, rng.below(empty.size / 4)) {
+      sheet.make(:write(sample.answer[tile]), tile, sample)
+    }
+
+    some(:lead(lead)) = nudge_for(sample, sheet) else panic("there was no lead")
+    expect_each_step_to_follow(lead, sample.clues, sheet.entries(sample))
     expect lead.steps.last()?.findings
       == [Finding { tile: lead.tile, options: Digits.only(lead.digit) }]
   }

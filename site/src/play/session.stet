@@ -35,16 +35,15 @@ pub helper session(id: PuzzleId, shown: Puzzle) {
   pub live lit_stretches: List<Int> = @selected.map(it => @puzzle.clues.stretches_at(it)) else []
   pub live is_solved: Bool = @puzzle.clues.are_solved_by(@entries)
 
-  pub live nudge: Nudge? = if @last_nudge is some((made, digits)) and digits == @entries {
-    made
-  } else {
-    none
+  pub live nudge: Nudge? = match @last_nudge {
+    some((made, digits)) if digits == @entries and not made.is_outdated(@sheet, shown) => made
+    else => none
   }
 
-  pub live cited_stretches: List<Int> = if @nudge is some(:lead(lead)) {
-    lead.stretches()
-  } else {
-    []
+  pub live cited_stretches: List<Int> = match @nudge {
+    some(:lead(lead)) => lead.stretches()
+    some(:slip(:strike(at))) => [at]
+    else => []
   }
 
   pub live can_write = @selected is some(tile) and @puzzle.is_writable(tile) and not @is_solved
@@ -106,27 +105,43 @@ pub helper session(id: PuzzleId, shown: Puzzle) {
     if @history.redo(edit @sheet) { save() }
   }
 
-  // Asking again, while a nudge shows, is asking for its reasoning.
+  // Asking again, while a nudge shows, is asking for its reasoning. The pencil work may have
+  // changed since, so the nudge is made afresh.
   pub fn ask_for_nudge() {
-    @is_explaining = @nudge is not none
-    made = copy @nudge else nudge_for(@puzzle, @entries) else return
-    @selected = made.tile()
+    made = nudge_for(shown, @sheet) else return
+    @is_explaining = @nudge is some(:lead(_))
+    @selected = made.tile(shown.clues)
     @last_nudge = (made, @entries)
   }
 
   pub fn dismiss_nudge() { @last_nudge = none }
 
   pub fn accept_nudge() {
+    catch_up()
     made = copy @nudge else return
-    @selected = made.tile()
+    @selected = made.tile(shown.clues)
     dismiss_nudge()
-    make(if made is :lead(lead) { :write(lead.digit) } else { :erase })
+    match made {
+      :slip(:digit(_) | :notes(_)) => make(:erase)
+      :slip(:strike(at)) => {
+        @history.change(edit @sheet, it => it.strikes.lift(at))
+        save()
+      }
+      :lead(lead) => make(:write(lead.digit))
+    }
+  }
+
+  // A nudge mustn't come back unasked if the same slip is made again.
+  task forget_outdated_nudge {
+    restart on @sheet
+
+    if @last_nudge is some((made, _)) and made.is_outdated(@sheet, shown) { dismiss_nudge() }
   }
 
   // Until it's explained, a nudge only names the tile that it's about.
   pub fn letter_of(tile: Int) -> Text? {
     match @nudge {
-      some(:mistake(wrong)) if tile == wrong => "A"
+      some(:slip(:digit(wrong) | :notes(wrong))) if tile == wrong => "A"
       some(:lead(lead)) if @is_explaining or tile == lead.tile => lead.letter_of(tile)
       else => none
     }

@@ -1,6 +1,6 @@
 import json
 import test_tabs { BrowserTab, css, open_blank_tab, wait }
-import ../playing { open_puzzle, shown_on, start_over, touch, write }
+import ../playing { open_puzzle, pencil, shown_on, start_over, touch, write }
 import ./saving { shelf_key }
 import ./sheet { Mark }
 import ./shelf { Shelf }
@@ -223,6 +223,15 @@ test "no kind of move wipes out a save that this tab hasn't heard of" {
   tab.reload()
   wait(100ms)
   expect shown_on(tab, 3) == ["3"] and shown_on(tab, 9) == ["8"]
+}
+
+test "clearing a tile's notes doesn't erase a digit that this tab hasn't heard of" {
+  tab = open_puzzle()
+  pencil(tab, 3, "1")
+  tab.click("Nudge")
+  save_a_three(tab, is_heard: false)
+  tab.click("Clear its notes")
+  expect shown_on(tab, 3) == ["3"]
 }
 
 type Mishap = other_tab | unheard_tab | pushed_off | damaged | removed | storage_full

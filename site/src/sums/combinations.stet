@@ -36,6 +36,19 @@ pub spec fn set_of(entries: [Entry]) -> Digits {
   if last == blank { rest } else { rest.including(last) }
 }
 
+pub fn combination_of(entries: [Entry]) -> Digits {
+  claim result == set_of(entries)
+
+  var set = no_digits
+  for done, entry in entries {
+    invariant set == set_of(entries[..done])
+
+    if entry != blank { set = set.including(entry) }
+  }
+
+  set
+}
+
 proof fn set_matches_filling(entries: [Entry]) {
   require are_different(entries) and every entry in entries { entry != blank }
   claim set_of(entries).size() == entries.size and set_of(entries).sum() == entries.sum()

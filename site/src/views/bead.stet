@@ -15,7 +15,7 @@ pub view Bead(game: session, number: Int) {
     class="bead"
     class.given={not game.puzzle.is_writable(number)}
     class.repeated={is_repeated(number, game.puzzle.clues, game.entries)}
-    class.nudged={game.nudge?.tile() == number}
+    class.nudged={@letter == "A"}
     transform="translate({@center.x} {@center.y})"
   >
     <circle r={bead_radius}/>

@@ -10,9 +10,20 @@ pub view NudgeCard(game: session, nudge: Nudge) {
       <Icon name={icons.x}/>
     </button>
     match nudge {
-      :mistake(tile) => {
+      :slip(:digit(tile)) => {
         <p>"The {game.entries[tile]} on tile " <b>"A"</b> " isn't part of the solution."</p>
         <button class="small" on.click={game.accept_nudge()}>"Erase it"</button>
+      }
+      :slip(:notes(_)) => {
+        <p>"The notes on tile " <b>"A"</b> " leave out its digit."</p>
+        <button class="small" on.click={game.accept_nudge()}>"Clear its notes"</button>
+      }
+      :slip(:strike(at)) => {
+        <p>
+          "You've struck out the right combination for "
+          <StretchName stretch={game.puzzle.clues.stretches[at]}/>"."
+        </p>
+        <button class="small" on.click={game.accept_nudge()}>"Restore its combinations"</button>
       }
       :lead(lead) => if game.is_explaining {
         <Reasoning game={game} lead={lead}/>

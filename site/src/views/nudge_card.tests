@@ -1,5 +1,7 @@
-import test_tabs { css }
-import ../playing { answer, open_puzzle, shown_on, tiles_that_are, touch, write }
+import test_tabs { css, wait }
+import ../playing {
+  answer, listed, notes_on, open_puzzle, pencil, shown_on, strike, tiles_that_are, touch, write,
+}
 
 with test_tabs
 
@@ -76,4 +78,100 @@ test "a wrong digit is told apart from the right one that it repeats" {
   expect tab.count(css(".repeated")) == 2
   expect tab.texts(css(".nudge p")) == ["The 6 on tile A isn't part of the solution."]
   expect shown_on(tab, 18) == ["6", "A"] and shown_on(tab, 25) == ["6"]
+}
+
+test "a nudge finds a wrong digit, then wrong notes, and then a wrong strike" {
+  set_time_limit(120s)
+  tab = open_puzzle()
+  tab.click("Fill notes")
+  write(tab, 6, 3)
+  touch(tab, 9)
+  strike(tab, "green", "38")
+  tab.click("List the combinations that remain")
+  tab.click("Nudge")
+  expect tab.count(css("#bead-6.nudged")) == 1
+  tab.click("Erase it")
+  tab.click("Nudge")
+  expect tab.count(css("#bead-3.nudged")) == 1 and shown_on(tab, 3) == ["1", "A"]
+  expect tab.texts(css(".nudge p")) == ["The notes on tile A leave out its digit."]
+  tab.click("Clear its notes")
+  expect shown_on(tab, 3).is_empty()
+  tab.click("Nudge")
+  expect tab.texts(css(".nudge p"))
+    == ["You've struck out the right combination for 11 in 2, green."]
+  expect tab.texts(css(".total.cited")) == ["11"] and tab.count(css(".nudged, .letter")) == 0
+  tab.click("Restore its combinations")
+  expect tab.count(css(".nudge")) == 0
+  tab.click("Nudge")
+  expect tab.is_visible("Show me how")
+}
+
+test "each offer is one move, and restoring lifts all of one stretch's strikes and no others" {
+  set_time_limit(120s)
+  tab = open_puzzle()
+  pencil(tab, 10, "47")
+  for combination in ["29", "38"] { strike(tab, "green", combination) }
+  strike(tab, "blue", "1459")
+  for offer in ["Clear its notes", "Restore its combinations"] {
+    tab.press("n")
+    tab.click(offer)
+  }
+
+  touch(tab, 10)
+  expect tab.texts(css(".struck")).size == 1 and listed(tab, "blue", only: ".struck") == ["1459"]
+  tab.click("Undo")
+  expect listed(tab, "green", only: ".struck") == ["29", "38"] and notes_on(tab, 10) == ""
+  tab.click("Undo")
+  expect notes_on(tab, 10) == "47"
+}
+
+test "a nudge about notes goes once they're mended, and doesn't come back unasked" {
+  tab = open_puzzle()
+  pencil(tab, 9, "5")
+  tab.press("n")
+  tab.press("shift+6")
+  expect tab.is_visible("Clear its notes")
+  for _ in 0..2 {
+    tab.press("shift+8")
+    expect tab.count(css(".nudge")) == 0
+  }
+}
+
+test "a nudge about a strike goes once that one is restored, which keeps the focus" {
+  tab = open_puzzle()
+  touch(tab, 9)
+  for combination in ["29", "38"] { strike(tab, "green", combination) }
+  tab.press("n")
+  strike(tab, "green", "29")
+  expect tab.is_visible("Restore its combinations")
+  strike(tab, "green", "38")
+  expect tab.count(css(".nudge")) == 0 and tab.is_focused("3 8")
+}
+
+test "an explanation stays up through a slip in pencil, but asking again finds the slip" {
+  set_time_limit(120s)
+  tab = open_puzzle()
+  is_explained = each(true, false)
+  tab.press("n")
+  if is_explained { tab.press("n") }
+  pencil(tab, 9, "5")
+  expect tab.is_visible(if is_explained { "Write 1 on A" } else { "Show me how" })
+  tab.click(if is_explained { "Nudge" } else { "Show me how" })
+  expect tab.is_visible("Clear its notes") and tab.count(css(".finding")) == 0
+}
+
+test "on a phone, a nudge is scrolled into sight, even if it takes another's place" {
+  set_time_limit(120s)
+  tab = open_puzzle()
+  tab.resize(360, 640)
+  pencil(tab, 9, "5")
+  tab.press("n")
+  touch(tab, 10)
+  tab.scroll_by(css(".advice"), 0.0, 500.0)
+  wait(1s)
+  expect tab.bounding_box(css(".nudge")).y < tab.bounding_box(css(".advice")).y
+  pencil(tab, 3, "1")
+  tab.press("n")
+  wait(1s)
+  expect tab.bounding_box(css(".nudge")).y >= tab.bounding_box(css(".advice")).y
 }

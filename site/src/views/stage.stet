@@ -18,7 +18,7 @@ pub view Stage(game: session, keys: keyboard) {
   task follow_nudge {
     restart on game.nudge
 
-    if game.nudge is some(nudge) { bring_into_sight(nudge.tile()) }
+    if game.nudge is some(nudge) { bring_into_sight(nudge.tile(game.puzzle.clues)) }
   }
 
   fn bring_into_sight(number: Int) {

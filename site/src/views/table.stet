@@ -17,6 +17,13 @@ pub view Table(id: PuzzleId, puzzle: Puzzle) {
   live game = session(id, puzzle)
   live keys = keyboard(@game)
 
+  // The advice is scrolled and not drawn afresh, since a combination in it may have the focus.
+  task show_nudge {
+    restart on @game.nudge
+
+    Window.scroll("advice", 0, 0)
+  }
+
   action ask_to_start_over() {
     skip if running
 
@@ -36,8 +43,7 @@ pub view Table(id: PuzzleId, puzzle: Puzzle) {
     <main class="table">
       <Stage game={@game} keys={@keys}/>
       <aside class="panel">
-        // The key scrolls it back to the top for a new nudge.
-        <div class="advice" key={@game.nudge is none}>
+        <div id="advice" class="advice">
           <SaveWarning/>
           if @game.nudge is some(nudge) { <NudgeCard game={@game} nudge={nudge}/> }
           if @game.is_solved {
