@@ -1,149 +1,156 @@
-// Finds a short run of reasoning that settles one more tile.
+// Finds a short run of reasoning that settles one more tile. It begins from `start`, the options
+// that the player has left for each tile, and uses no combination that they have struck.
 import ../sums/clues { Clues, solves }
-import ../sums/deduction { allows, is_spent, is_within, narrow, starting_options }
-import ../sums/digits { Digit, Digits, Entry, blank }
+import ../sums/deduction { allows, is_spent, is_within, narrow }
+import ../sums/digits { Digit, Digits, Entry }
 import ../sums/foresight { next_round }
+import ../sums/strikes { Strikes, spares }
 import ./reach { are_rounds, keeps_up, link_keeps_up, reaches, share_a_tile, tile_keeps_up }
 
 // Explanations are compared for this many tiles, and the shortest is used.
 const tiles_compared = 5
 
+// A solution that the player hasn't ruled out.
+pub spec fn agrees_with(solution: [Entry], clues: Clues, start: [Digits], strikes: Strikes) -> Bool {
+  solves(solution, clues) and allows(start, solution) and spares(strikes, solution, clues)
+}
+
 // A chain is a list of stretches to look at in turn. These are the options that it leaves.
-pub fn follow(chain: [Int], clues: Clues, entries: [Entry]) -> List<Digits> {
-  require entries.size == clues.givens.size
+pub fn follow(chain: [Int], clues: Clues, start: [Digits], strikes: Strikes) -> List<Digits> {
+  require start.size == clues.givens.size
   claim every solution: List<Entry> {
-    if solves(solution, clues) and allows(starting_options(entries), solution) {
+    if agrees_with(solution, clues, start, strikes) {
       allows(result, solution)
     }
   }
 
-  claim result.size == entries.size
+  claim result.size == start.size
 
   // It learns at least what the rounds that it reaches do.
   claim every history: List<List<Digits>> {
-    if are_rounds(history, clues) and history[0] == starting_options(entries) {
-      keeps_up(result, chain, history, clues)
+    if are_rounds(history, clues, strikes) and history[0] == start {
+      keeps_up(result, chain, history, clues, strikes)
     }
   }
 
-  var options = starting_options(entries)
+  var options: List<Digits> = start
   for link, at in chain {
     invariant every history: List<List<Digits>> {
-      if are_rounds(history, clues) and history[0] == starting_options(entries) {
-        keeps_up(options, chain[..link], history, clues)
+      if are_rounds(history, clues, strikes) and history[0] == start {
+        keeps_up(options, chain[..link], history, clues, strikes)
       }
     }
 
     spec before = options
-    narrow(edit options, clues.stretches[at])
+    narrow(edit options, clues.stretches[at], strikes.at(at))
     prove every history: List<List<Digits>> {
-      if are_rounds(history, clues) and history[0] == starting_options(entries) {
-        keeps_up(options, chain[..link + 1], history, clues)
+      if are_rounds(history, clues, strikes) and history[0] == start {
+        keeps_up(options, chain[..link + 1], history, clues, strikes)
       }
     } by {
-      link_keeps_up(before, options, chain, link, history, clues)
+      link_keeps_up(before, options, chain, link, history, clues, strikes)
     }
   }
 
   options
 }
 
-// No stretch can narrow these options, and they settle none of the empty tiles.
-pub spec fn is_stuck(options: [Digits], clues: Clues, entries: [Entry]) -> Bool {
-  require entries.size == clues.givens.size
+// No stretch can narrow these options, and they settle no tile that was open at the start.
+pub spec fn is_stuck(options: [Digits], clues: Clues, start: [Digits], strikes: Strikes) -> Bool {
+  require start.size == clues.givens.size
 
-  is_progress(options, clues, entries)
-    and (every stretch in clues.stretches { is_spent(stretch, options) })
-    and every tile, entry in entries { entry != blank or options[tile].size() != 1 }
+  is_progress(options, clues, start, strikes)
+    and (every at, stretch in clues.stretches { is_spent(stretch, options, strikes.at(at)) })
+    and every tile, first in start { first.size() == 1 or options[tile].size() != 1 }
 }
 
-// These options keep to the digits that are placed, and lose no solution that has those digits.
-pub spec fn is_progress(options: [Digits], clues: Clues, entries: [Entry]) -> Bool {
-  require entries.size == clues.givens.size
+// These options keep to the player's, and lose no solution that those leave.
+pub spec fn is_progress(options: [Digits], clues: Clues, start: [Digits], strikes: Strikes) -> Bool {
+  require start.size == clues.givens.size
 
-  is_within(options, starting_options(entries)) and every solution: List<Entry> {
-    if solves(solution, clues) and allows(starting_options(entries), solution) {
+  is_within(options, start) and every solution: List<Entry> {
+    if agrees_with(solution, clues, start, strikes) {
       allows(options, solution)
     }
   }
 }
 
 // One of the tiles that take the fewest rounds to settle, and a chain that settles it.
-pub fn shortest_chain(clues: Clues, entries: [Entry]) -> (Int, List<Int>)? {
-  require entries.size == clues.givens.size
-  claim if result is some((tile, _)) { 0 <= tile < entries.size and entries[tile] == blank }
+pub fn shortest_chain(clues: Clues, start: [Digits], strikes: Strikes) -> (Int, List<Int>)? {
+  require start.size == clues.givens.size
+  claim if result is some((tile, _)) { 0 <= tile < start.size and start[tile].size() != 1 }
   claim if result is some((tile, _)) {
     any stretch in clues.stretches { stretch.tiles.has(tile) }
   }
 
   claim if result is none {
-    any options: List<Digits> { is_stuck(options, clues, entries) }
+    any options: List<Digits> { is_stuck(options, clues, start, strikes) }
   }
 
-  claim if result is some((tile, chain)) { settles(chain, tile, clues, entries) }
+  claim if result is some((tile, chain)) { settles(chain, tile, clues, start, strikes) }
 
-  var options = starting_options(entries)
+  var options: List<Digits> = start
   var history: List<List<Digits>> = [options]
-  while newly_settled(options, entries).is_empty() {
-    invariant is_progress(options, clues, entries)
-    invariant are_rounds(history, clues)
-      and history[0] == starting_options(entries)
+  while newly_settled(options, start).is_empty() {
+    invariant is_progress(options, clues, start, strikes)
+    invariant are_rounds(history, clues, strikes)
+      and history[0] == start
       and history[history.size - 1] == options
-    invariant every tile, entry in entries {
-      entry != blank
+    invariant every tile, first in start {
+      first.size() == 1
         or options[tile].size() != 1
         or any stretch in clues.stretches { stretch.tiles.has(tile) }
     }
 
-    next = next_round(clues, options)
+    next = next_round(clues, options, strikes)
     if next == options { return none }
     options = next
     history.push(options)
   }
 
-  var settled = newly_settled(options, entries)
+  var settled = newly_settled(options, start)
   settled.truncate(tiles_compared)
-  chains = settled.map(tile => (tile, chain_to(tile, history, clues, entries)))
+  chains = settled.map(tile => (tile, chain_to(tile, history, clues, start, strikes)))
   chains.min_by(((_, chain)) => chain.size)
 }
 
 // Following the chain leaves this tile no choice.
-pub spec fn settles(chain: [Int], tile: Int, clues: Clues, entries: [Entry]) -> Bool {
-  require entries.size == clues.givens.size and 0 <= tile < entries.size
+pub spec fn settles(chain: [Int], tile: Int, clues: Clues, start: [Digits], strikes: Strikes) -> Bool {
+  require start.size == clues.givens.size and 0 <= tile < start.size
 
-  if follow(chain, clues, entries) returns options { options[tile].size() <= 1 }
+  if follow(chain, clues, start, strikes) returns options { options[tile].size() <= 1 }
 }
 
 // The history has the options after each round, and its last round has settled this tile.
-fn chain_to(tile: Int, history: [List<Digits>], clues: Clues, entries: [Entry]) -> List<Int> {
-  require entries.size == clues.givens.size and 0 <= tile < entries.size
-  proved require are_rounds(history, clues) and history[0] == starting_options(entries)
+fn chain_to(tile: Int, history: [List<Digits>], clues: Clues, start: [Digits], strikes: Strikes) -> List<Int> {
+  require start.size == clues.givens.size and 0 <= tile < start.size
+  proved require are_rounds(history, clues, strikes) and history[0] == start
   proved require any stretch in clues.stretches { stretch.tiles.has(tile) }
   proved require history[history.size - 1][tile].size() == 1
-  claim settles(result, tile, clues, entries)
+  claim settles(result, tile, clues, start, strikes)
 
   rounds = history.size - 1
   chain = full_chain(clues.stretches_at(tile), rounds, clues)
   prove every options: List<Digits> {
-    if keeps_up(options, chain, history, clues) { options[tile].size() <= 1 }
+    if keeps_up(options, chain, history, clues, strikes) { options[tile].size() <= 1 }
   } by {
-    tile_keeps_up(tile, rounds, options, chain, history, clues)
+    tile_keeps_up(tile, rounds, options, chain, history, clues, strikes)
   }
 
-  trimmed(chain, tile, clues, entries)
+  trimmed(chain, tile, clues, start, strikes)
 }
 
-// The empty tiles that have one option left.
-fn newly_settled(options: [Digits], entries: [Entry]) -> List<Int> {
-  require options.size == entries.size
-  claim every tile in result { 0 <= tile < entries.size }
-  claim every tile, entry in entries {
-    result.has(tile) == (entry == blank and options[tile].size() == 1)
+// The tiles that have one option left, and didn't at the start.
+fn newly_settled(options: [Digits], start: [Digits]) -> List<Int> {
+  require options.size == start.size
+  claim every tile in result { 0 <= tile < start.size }
+  claim every tile, first in start {
+    result.has(tile) == (first.size() != 1 and options[tile].size() == 1)
   }
 
   List
-    .filled_by(entries.size, tile => Int(tile))
-    .filter(tile => entries[tile] == blank and options[tile].size() == 1)
+    .filled_by(start.size, tile => Int(tile))
+    .filter(tile => start[tile].size() != 1 and options[tile].size() == 1)
 }
 
 // Every stretch that could bear on these within this many rounds, with the farthest first.
@@ -180,14 +187,14 @@ fn crossing(near: [Int], clues: Clues) -> List<Int> {
 }
 
 // Drops each link that the tile can be settled without.
-fn trimmed(take chain: List<Int>, tile: Int, clues: Clues, entries: [Entry]) -> List<Int> {
-  require entries.size == clues.givens.size and 0 <= tile < entries.size
-  claim if settles(old chain, tile, clues, entries) { settles(result, tile, clues, entries) }
+fn trimmed(take chain: List<Int>, tile: Int, clues: Clues, start: [Digits], strikes: Strikes) -> List<Int> {
+  require start.size == clues.givens.size and 0 <= tile < start.size
+  claim if settles(old chain, tile, clues, start, strikes) { settles(result, tile, clues, start, strikes) }
 
   var at = 0
   while at < chain.size {
     shorter = chain[..at] + chain[at + 1..]
-    if follow(shorter, clues, entries)[tile].size() == 1 { chain = shorter } else { at += 1 }
+    if follow(shorter, clues, start, strikes)[tile].size() == 1 { chain = shorter } else { at += 1 }
   }
 
   chain

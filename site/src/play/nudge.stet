@@ -1,9 +1,10 @@
 // Help for someone who's stuck: a slip, or the next digit that can be deduced and the reasoning.
 import ../setting/puzzle { Puzzle }
-import ../sums/clues { Clues, solves }
+import ../sums/clues { Clues }
 import ../sums/deduction { allows, narrow, starting_options }
 import ../sums/digits { Digit, Digits, Entry, all_digits, blank }
-import ./chain { follow, shortest_chain }
+import ../sums/strikes { Strikes }
+import ./chain { agrees_with, follow, shortest_chain }
 import ./sheet { Sheet }
 import ./slips { Slip, comes_first, first_slip, is_right }
 
@@ -55,28 +56,29 @@ pub fn nudge_for(puzzle: Puzzle, sheet: Sheet) -> Nudge? {
   if first_slip(sheet, puzzle) is some(slip) { return :slip(slip) }
 
   clues = puzzle.clues
-  (tile, chain) = try shortest_chain(clues, entries)
-  digit = try Digit.of(follow(chain, clues, entries)[tile].sole_digit())
-  :lead(Lead { tile, digit, steps: explain(chain, tile, clues, entries) })
+  start = starting_options(entries)
+  (tile, chain) = try shortest_chain(clues, start, sheet.strikes)
+  digit = try Digit.of(follow(chain, clues, start, sheet.strikes)[tile].sole_digit())
+  :lead(Lead { tile, digit, steps: explain(chain, tile, clues, start, sheet.strikes) })
 }
 
-fn explain(chain: [Int], goal: Int, clues: Clues, entries: [Entry]) -> List<Step> {
-  require entries.size == clues.givens.size
+fn explain(chain: [Int], goal: Int, clues: Clues, start: [Digits], strikes: Strikes) -> List<Step> {
+  require start.size == clues.givens.size
   claim every solution: List<Entry> {
-    if solves(solution, clues) and allows(starting_options(entries), solution) {
+    if agrees_with(solution, clues, start, strikes) {
       every step in result { is_true_of(step, solution, clues) }
     }
   }
 
-  var options = starting_options(entries), steps = List<Step>()
+  var options: List<Digits> = start, steps = List<Step>()
   for link, stretch in chain {
     invariant every solution: List<Entry> {
-      if solves(solution, clues) and allows(starting_options(entries), solution) {
+      if agrees_with(solution, clues, start, strikes) {
         allows(options, solution) and every step in steps { is_true_of(step, solution, clues) }
       }
     }
 
-    changed = narrow(edit options, clues.stretches[stretch])
+    changed = narrow(edit options, clues.stretches[stretch], strikes.at(stretch))
     later = chain[link + 1..].filter(at => at != stretch).flat_map(at => clues.stretches[at].tiles)
     useful = changed.filter(tile => tile == goal or later.has(tile))
     steps.push(Step {

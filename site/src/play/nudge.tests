@@ -3,6 +3,7 @@ import ../setting/level { Level }
 import ../setting/setter { set_puzzle }
 import ../sums/by_hand { pencil_for, usable_by_hand }
 import ../sums/examples { square }
+import ../sums/strikes { no_strikes }
 
 fn spelled(step: Step) -> Text {
   step.findings.map(it => "{it.tile}={it.options.list().map(d => "{d}").join("")}").join(" ")
@@ -11,9 +12,23 @@ fn spelled(step: Step) -> Text {
 test "a chain keeps only the stretches that it needs" {
   // The column of 8 has no 4, so the row of 6 can't start with 2, and the column of 3 leaves 1.
   clues = square((6, 5), (3, 8))
-  (tile, chain) = shortest_chain(clues, clues.givens) else panic("nothing was found")
-  expect explain(chain, tile, clues, clues.givens).map(step => spelled(step))
+  start = starting_options(clues.givens)
+  (tile, chain) = shortest_chain(clues, start, no_strikes) else panic("nothing was found")
+  expect explain(chain, tile, clues, start, no_strikes).map(step => spelled(step))
     == ["1=123567", "0=145", "0=1"]
+}
+
+test "a chain uses no struck combination" {
+  // With 29, 47 and 56 struck, the green 11 is 38, and the violet 14 can't have a 3.
+  var sheet = Sheet {}
+  sample = set_puzzle(:gentle, 1)
+  for set in [Digits.of([2, 9]), Digits.of([4, 7]), Digits.of([5, 6])] {
+    sheet.strikes.toggle(9, set)
+  }
+
+  start = starting_options(sample.clues.givens)
+  expect explain([9, 20], 9, sample.clues, start, sheet.strikes).map(step => spelled(step))
+    == ["9=38", "9=8"]
 }
 
 test "a wrong digit is pointed out before anything else" {

@@ -4,12 +4,13 @@ import ../sums/clues { Clues }
 import ../sums/deduction { is_usable, is_within, stays_usable }
 import ../sums/digits { Digit, Digits }
 import ../sums/foresight { is_round }
+import ../sums/strikes { Strikes }
 
 // The options at the start, and after each round.
-pub spec fn are_rounds(history: [List<Digits>], clues: Clues) -> Bool {
+pub spec fn are_rounds(history: [List<Digits>], clues: Clues, strikes: Strikes) -> Bool {
   history.size > 0
     and (every options in history { options.size == clues.givens.size })
-    and every round in 1..history.size { is_round(history[round - 1], history[round], clues) }
+    and every round in 1..history.size { is_round(history[round - 1], history[round], clues, strikes) }
 }
 
 pub spec fn share_a_tile(a: Int, b: Int, clues: Clues) -> Bool {
@@ -29,13 +30,13 @@ pub spec fn reaches(chain: [Int], at: Int, rounds: Int, clues: Clues) -> Bool {
 }
 
 // These options lack all that this stretch would cross out of the earlier ones.
-pub spec fn has_heeded(options: [Digits], at: Int, earlier: [Digits], clues: Clues) -> Bool {
+pub spec fn has_heeded(options: [Digits], at: Int, earlier: [Digits], clues: Clues, strikes: Strikes) -> Bool {
   require 0 <= at < clues.stretches.size
   require options.size == clues.givens.size and earlier.size == clues.givens.size
 
   every place, tile in clues.stretches[at].tiles {
     every digit: Digit {
-      if options[tile].has(digit) { is_usable(digit, place, clues.stretches[at], earlier) }
+      if options[tile].has(digit) { is_usable(digit, place, clues.stretches[at], earlier, strikes.at(at)) }
     }
   }
 }
@@ -46,12 +47,13 @@ pub spec fn keeps_up(
   chain: [Int],
   history: [List<Digits>],
   clues: Clues,
+  strikes: Strikes,
 ) -> Bool {
-  require are_rounds(history, clues)
+  require are_rounds(history, clues, strikes)
 
   is_within(options, history[0]) and every at in 0..clues.stretches.size {
     every round in 1..history.size {
-      if reaches(chain, at, round, clues) { has_heeded(options, at, history[round - 1], clues) }
+      if reaches(chain, at, round, clues) { has_heeded(options, at, history[round - 1], clues, strikes) }
     }
   }
 }
@@ -64,8 +66,9 @@ pub proof fn tile_keeps_up(
   chain: [Int],
   history: [List<Digits>],
   clues: Clues,
+  strikes: Strikes,
 ) {
-  require are_rounds(history, clues) and keeps_up(options, chain, history, clues)
+  require are_rounds(history, clues, strikes) and keeps_up(options, chain, history, clues, strikes)
   require 0 <= round < history.size and any stretch in clues.stretches { stretch.tiles.has(tile) }
   require every at, stretch in clues.stretches {
     if stretch.tiles.has(tile) { reaches(chain, at, round, clues) }
@@ -77,14 +80,14 @@ pub proof fn tile_keeps_up(
 
   if round == 0 { return }
   prove every at, stretch in clues.stretches {
-    if stretch.tiles.has(tile) { has_heeded(options, at, history[round - 1], clues) }
+    if stretch.tiles.has(tile) { has_heeded(options, at, history[round - 1], clues, strikes) }
   }
 
   prove every digit: Digit {
     if options[tile].has(digit) { history[round - 1][tile].has(digit) }
   }
 
-  prove is_round(history[round - 1], history[round], clues)
+  prove is_round(history[round - 1], history[round], clues, strikes)
 }
 
 // One more look keeps the options up with all that the longer chain reaches.
@@ -95,18 +98,19 @@ pub proof fn link_keeps_up(
   link: Int,
   history: [List<Digits>],
   clues: Clues,
+  strikes: Strikes,
 ) {
-  require are_rounds(history, clues)
+  require are_rounds(history, clues, strikes)
     and 0 <= link < chain.size
     and 0 <= chain[link] < clues.stretches.size
-  require keeps_up(before, chain[..link], history, clues)
-  require is_within(after, before) and has_heeded(after, chain[link], before, clues)
-  claim keeps_up(after, chain[..link + 1], history, clues)
+  require keeps_up(before, chain[..link], history, clues, strikes)
+  require is_within(after, before) and has_heeded(after, chain[link], before, clues, strikes)
+  claim keeps_up(after, chain[..link + 1], history, clues, strikes)
 
   prove every at in 0..clues.stretches.size {
     every round in 1..history.size {
       if reaches(chain[..link + 1], at, round, clues) {
-        has_heeded(after, at, history[round - 1], clues)
+        has_heeded(after, at, history[round - 1], clues, strikes)
       }
     }
   } by {
@@ -117,17 +121,17 @@ pub proof fn link_keeps_up(
           if before[tile].has(digit) { history[round - 1][tile].has(digit) }
         }
       } by {
-        tile_keeps_up(tile, round - 1, before, chain[..link], history, clues)
+        tile_keeps_up(tile, round - 1, before, chain[..link], history, clues, strikes)
       }
 
       prove every place, tile in clues.stretches[at].tiles {
         every digit: Digit {
           if after[tile].has(digit) {
-            is_usable(digit, place, clues.stretches[at], history[round - 1])
+            is_usable(digit, place, clues.stretches[at], history[round - 1], strikes.at(at))
           }
         }
       } by {
-        stays_usable(digit, place, clues.stretches[at], before, history[round - 1])
+        stays_usable(digit, place, clues.stretches[at], before, history[round - 1], strikes.at(at))
       }
     }
   }

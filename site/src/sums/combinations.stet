@@ -7,6 +7,8 @@ import ./digits { Digit, Digits, Entry, blank, digit_supply, no_digits }
 
 pub const largest_total = 45
 
+pub const none_struck = Set<Digits>()
+
 // A way to fill a stretch: each tile has one of its options, none repeats, and they make the total.
 pub spec fn is_filling(entries: [Entry], options: [Digits], total: Int) -> Bool {
   is_deal(entries, options) and entries.sum() == total
@@ -214,28 +216,42 @@ proof fn part_is_no_larger(part: Digits, whole: Digits) {
   claim if part.size() == whole.size() { part == whole }
 }
 
-// Some way of filling the stretch has this digit at this place.
-pub spec fn can_take(at: Int, digit: Entry, options: [Digits], total: Int) -> Bool {
+// Some way of filling the stretch has this digit at this place, and its combination isn't struck.
+pub spec fn can_take(
+  at: Int,
+  digit: Entry,
+  options: [Digits],
+  total: Int,
+  struck: Set<Digits>,
+) -> Bool {
   any entries: List<Entry> {
-    is_filling(entries, options, total) and entries.get(at) == digit
+    is_filling(entries, options, total)
+      and not struck.has(set_of(entries))
+      and entries.get(at) == digit
   }
 }
 
-// Keeps only the options that some way of filling the stretch uses.
-pub fn narrowed(options: [Digits], total: Int) -> List<Digits> {
+// Keeps only the options that some way of filling the stretch uses, without a struck combination.
+pub fn narrowed(options: [Digits], total: Int, struck: Set<Digits>) -> List<Digits> {
   claim result.size == options.size
   claim every entries: List<Entry> {
-    if is_filling(entries, options, total) { is_filling(entries, result, total) }
+    if is_filling(entries, options, total) and not struck.has(set_of(entries)) {
+      is_filling(entries, result, total)
+    }
   }
 
   claim every at, kept in result {
-    every digit: Digit { kept.has(digit) == can_take(at, digit, options, total) }
+    every digit: Digit {
+      kept.has(digit) == can_take(at, digit, options, total, struck)
+    }
   }
 
-  combinations = remaining_combinations(options, total)
+  combinations = remaining_combinations(options, total).filter(set => not struck.has(set))
   prove every set in combinations {
     every entries: List<Entry> {
-      if deals_from(entries, set, options) { is_filling(entries, options, total) }
+      if deals_from(entries, set, options) {
+        is_filling(entries, options, total) and set_of(entries) == set
+      }
     }
   } by {
     deal_uses_all(entries, set, options)

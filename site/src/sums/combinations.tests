@@ -29,7 +29,7 @@ test "the combinations that every solver knows by heart" {
 test "a combination goes when two tiles would need the same digit of it" {
   options = [Digits.of([1, 4]), Digits.of([1, 5]), all_digits]
   expect spelled(remaining_combinations(options, 10)) == ["145"]
-  expect spelled(narrowed(options, 10)) == ["14", "15", "145"]
+  expect spelled(narrowed(options, 10, none_struck)) == ["14", "15", "145"]
 }
 
 test "it agrees with trying every filling" (ruled_out: [List<Digit>; 4], total: Total) {
@@ -39,7 +39,12 @@ test "it agrees with trying every filling" (ruled_out: [List<Digit>; 4], total: 
     used = Set.of(spelled(fillings.map(filling => Digits.of(filling))))
     listed = spelled(remaining_combinations(options, total))
     expect listed.size == used.size and listed.all(set => used.has(set))
-    expect narrowed(options, total)
+    expect narrowed(options, total, none_struck)
       == List.filled_by(size, at => Digits.of(fillings.map(filling => filling[at])))
   }
+}
+
+test "a struck combination gives no tile an option" {
+  options = [Digits.of([1, 2, 3, 4]), Digits.of([6, 7, 9])]
+  expect spelled(narrowed(options, 10, Set.of([Digits.of([3, 7])]))) == ["14", "69"]
 }

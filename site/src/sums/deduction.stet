@@ -1,7 +1,7 @@
 // Solving by deduction: look at one stretch at a time, and cross out the options that no way of
 // filling it uses. Nothing is ever guessed, so no solution is ever crossed out.
 import ./clues { Clues, Stretch, meets, solves }
-import ./combinations { can_take, is_filling, narrowed }
+import ./combinations { can_take, is_filling, narrowed, none_struck, set_of }
 import ./digits { Digit, Digits, Entry, all_digits, blank }
 
 // None of these entries has been crossed out.
@@ -20,19 +20,25 @@ pub spec fn is_within(fewer: [Digits], more: [Digits]) -> Bool {
 }
 
 // A look at this stretch wouldn't cross out this digit for the tile at this place in it.
-pub spec fn is_usable(digit: Digit, at: Int, stretch: Stretch, options: [Digits]) -> Bool {
+pub spec fn is_usable(
+  digit: Digit,
+  at: Int,
+  stretch: Stretch,
+  options: [Digits],
+  struck: Set<Digits>,
+) -> Bool {
   require every tile in stretch.tiles { 0 <= tile < options.size }
 
-  can_take(at, digit, stretch.tiles.map(tile => options[tile]), stretch.total)
+  can_take(at, digit, stretch.tiles.map(tile => options[tile]), stretch.total, struck)
 }
 
 // A look at this stretch would cross out nothing.
-pub spec fn is_spent(stretch: Stretch, options: [Digits]) -> Bool {
+pub spec fn is_spent(stretch: Stretch, options: [Digits], struck: Set<Digits>) -> Bool {
   require every tile in stretch.tiles { 0 <= tile < options.size }
 
   every at, tile in stretch.tiles {
     every digit: Digit {
-      if options[tile].has(digit) { is_usable(digit, at, stretch, options) }
+      if options[tile].has(digit) { is_usable(digit, at, stretch, options, struck) }
     }
   }
 }
@@ -45,7 +51,7 @@ pub spec fn is_dead_end(options: [Digits], clues: Clues) -> Bool {
         if given != blank and options[tile].has(digit) { digit == given }
       }
     })
-    and every stretch in clues.stretches { is_spent(stretch, options) }
+    and every stretch in clues.stretches { is_spent(stretch, options, none_struck) }
 }
 
 pub proof fn stays_usable(
@@ -54,6 +60,7 @@ pub proof fn stays_usable(
   stretch: Stretch,
   fewer: [Digits],
   more: [Digits],
+  struck: Set<Digits>,
 ) {
   require fewer.size == more.size and every tile in stretch.tiles { 0 <= tile < more.size }
   require every tile in stretch.tiles {
@@ -62,7 +69,9 @@ pub proof fn stays_usable(
     }
   }
 
-  claim if is_usable(digit, at, stretch, fewer) { is_usable(digit, at, stretch, more) }
+  claim if is_usable(digit, at, stretch, fewer, struck) {
+    is_usable(digit, at, stretch, more, struck)
+  }
 
   prove every entries: List<Entry> {
     if is_filling(entries, stretch.tiles.map(tile => fewer[tile]), stretch.total) {
@@ -77,36 +86,44 @@ pub fn starting_options(entries: [Entry]) -> List<Digits> {
 }
 
 // Crosses out what one stretch rules out, and returns the tiles that lost an option.
-pub fn narrow(edit options: List<Digits>, stretch: Stretch) -> ignorable List<Int> {
+pub fn narrow(
+  edit options: List<Digits>,
+  stretch: Stretch,
+  struck: Set<Digits>,
+) -> ignorable List<Int> {
   require every tile in stretch.tiles { 0 <= tile < options.size }
   claim options.size == old options.size
   claim every tile in result { stretch.tiles.has(tile) }
   claim every entries: List<Entry> {
-    if allows(old options, entries) and meets(entries, stretch) { allows(options, entries) }
+    if allows(old options, entries)
+        and meets(entries, stretch)
+        and not struck.has(set_of(stretch.tiles.map(tile => entries[tile]))) {
+      allows(options, entries)
+    }
   }
 
   claim every end: List<Digits> {
-    if is_within(end, old options) and is_spent(stretch, end) { is_within(end, options) }
+    if is_within(end, old options) and is_spent(stretch, end, struck) { is_within(end, options) }
   }
 
   claim is_within(options, old options)
   claim every at, tile in stretch.tiles {
     every digit: Digit {
-      if options[tile].has(digit) { is_usable(digit, at, stretch, old options) }
+      if options[tile].has(digit) { is_usable(digit, at, stretch, old options, struck) }
     }
   }
 
-  kept = narrowed(stretch.pick(options), stretch.total)
+  kept = narrowed(stretch.pick(options), stretch.total, struck)
   prove every end: List<Digits> {
     every at, tile in stretch.tiles {
       every digit: Digit {
-        if is_within(end, options) and is_spent(stretch, end) and end[tile].has(digit) {
+        if is_within(end, options) and is_spent(stretch, end, struck) and end[tile].has(digit) {
           kept[at].has(digit)
         }
       }
     }
   } by {
-    stays_usable(digit, at, stretch, end, options)
+    stays_usable(digit, at, stretch, end, options, struck)
   }
 
   var changed = List<Int>()
@@ -136,7 +153,7 @@ pub fn deduce(clues: Clues) -> List<Digits> {
   while is_stale.has(true) {
     for at, stretch in clues.stretches {
       if not is_stale[at] { continue }
-      for tile in narrow(edit options, stretch) {
+      for tile in narrow(edit options, stretch, none_struck) {
         for crossing in crossings[tile] { is_stale[crossing] = true }
       }
 

@@ -6,32 +6,43 @@ import ./clues { Clues, Stretch, solves }
 import ./combinations { narrowed }
 import ./deduction { allows, is_usable, starting_options }
 import ./digits { Digit, Digits, Entry, blank }
+import ./strikes { Strikes, no_strikes, spares }
 
 // None of these stretches would cross out this digit for this tile.
-pub spec fn is_spared(digit: Digit, tile: Int, stretches: [Stretch], options: [Digits]) -> Bool {
+pub spec fn is_spared(
+  digit: Digit,
+  tile: Int,
+  stretches: [Stretch],
+  options: [Digits],
+  strikes: Strikes,
+) -> Bool {
   require every stretch in stretches {
     every own in stretch.tiles { 0 <= own < options.size }
   }
 
-  every stretch in stretches {
-    every at, own in stretch.tiles { own != tile or is_usable(digit, at, stretch, options) }
-  }
-}
-
-pub spec fn is_round(before: [Digits], after: [Digits], clues: Clues) -> Bool {
-  before.size == clues.givens.size and after.size == before.size and every tile, left in after {
-    every digit: Digit {
-      left.has(digit)
-        == (before[tile].has(digit) and is_spared(digit, tile, clues.stretches, before))
+  every number, stretch in stretches {
+    every at, own in stretch.tiles {
+      own != tile or is_usable(digit, at, stretch, options, strikes.at(number))
     }
   }
 }
 
-pub fn next_round(clues: Clues, options: [Digits]) -> List<Digits> {
+pub spec fn is_round(before: [Digits], after: [Digits], clues: Clues, strikes: Strikes) -> Bool {
+  before.size == clues.givens.size and after.size == before.size and every tile, left in after {
+    every digit: Digit {
+      left.has(digit)
+        == (before[tile].has(digit) and is_spared(digit, tile, clues.stretches, before, strikes))
+    }
+  }
+}
+
+pub fn next_round(clues: Clues, options: [Digits], strikes: Strikes) -> List<Digits> {
   require options.size == clues.givens.size
-  claim is_round(options, result, clues)
+  claim is_round(options, result, clues, strikes)
   claim every entries: List<Entry> {
-    if solves(entries, clues) and allows(options, entries) { allows(result, entries) }
+    if solves(entries, clues) and allows(options, entries) and spares(strikes, entries, clues) {
+      allows(result, entries)
+    }
   }
 
   var next: List<Digits> = options
@@ -39,15 +50,16 @@ pub fn next_round(clues: Clues, options: [Digits]) -> List<Digits> {
     invariant next.size == options.size and every tile, left in next {
       every digit: Digit {
         left.has(digit)
-          == (options[tile].has(digit) and is_spared(digit, tile, clues.stretches[..done], options))
+          == (options[tile].has(digit)
+            and is_spared(digit, tile, clues.stretches[..done], options, strikes))
       }
     }
 
-    kept = narrowed(stretch.pick(options), stretch.total)
+    kept = narrowed(stretch.pick(options), stretch.total, strikes.at(done))
     prove every tile in 0..options.size {
       every digit: Digit {
-        is_spared(digit, tile, clues.stretches[..done + 1], options)
-          == (is_spared(digit, tile, clues.stretches[..done], options)
+        is_spared(digit, tile, clues.stretches[..done + 1], options, strikes)
+          == (is_spared(digit, tile, clues.stretches[..done], options, strikes)
             and every at, own in stretch.tiles { own != tile or kept[at].has(digit) })
       }
     }
@@ -79,7 +91,7 @@ pub fn solve_with_foresight(clues: Clues, take entries: List<Entry>, rounds: Int
 fn more_digits(clues: Clues, entries: [Entry], rounds: Int) -> List<Entry>? {
   var options = starting_options(entries)
   for _ in 0..rounds {
-    options = next_round(clues, options)
+    options = next_round(clues, options, no_strikes)
     found = options.map(left => left.sole_digit())
     if found.count(entry => entry != blank) > entries.count(entry => entry != blank) {
       return found

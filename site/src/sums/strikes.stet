@@ -2,7 +2,7 @@
 // place in the clues.
 import json { Json }
 import ./clues { Clues }
-import ./combinations { set_of }
+import ./combinations { none_struck, set_of }
 import ./digits { Digits, Entry }
 
 // A stretch with no strikes isn't kept, so two of these that look the same are equal.
@@ -11,7 +11,7 @@ pub Strikes is Json
 
 pub const no_strikes = Strikes {}
 
-pub fn Strikes.at(self, stretch: Int) -> Set<Digits> { @by_stretch.get(stretch) else Set() }
+pub fn Strikes.at(self, stretch: Int) -> read Set<Digits> { @by_stretch.get(stretch) else none_struck }
 
 pub fn Strikes.is_empty(self) -> Bool {
   claim if result {
