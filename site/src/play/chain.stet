@@ -114,6 +114,17 @@ pub fn shortest_chain(clues: Clues, start: [Digits], strikes: Strikes) -> (Int, 
   chains.min_by(((_, chain)) => chain.size)
 }
 
+// What's still needed of an earlier chain, or none if it no longer settles its tile.
+pub fn retraced(chain: [Int], tile: Int, clues: Clues, start: [Digits], strikes: Strikes) -> (Int, List<Int>)? {
+  require start.size == clues.givens.size and 0 <= tile < start.size
+  claim if result is some((same, needed)) {
+    same == tile and start[tile].size() != 1 and settles(needed, tile, clues, start, strikes)
+  }
+
+  if start[tile].size() == 1 or follow(chain, clues, start, strikes)[tile].size() != 1 { return none }
+  (tile, trimmed(chain, tile, clues, start, strikes))
+}
+
 // Following the chain leaves this tile no choice.
 pub spec fn settles(chain: [Int], tile: Int, clues: Clues, start: [Digits], strikes: Strikes) -> Bool {
   require start.size == clues.givens.size and 0 <= tile < start.size

@@ -129,7 +129,8 @@ pub fn combinations_noted(
   remaining_combinations(options, stretch.total)
 }
 
-fn cut_to(notes: Digits, options: Digits) -> Digits {
+// The options that are among a tile's notes, or all of them if it has none.
+pub fn cut_to(notes: Digits, options: Digits) -> Digits {
   claim every digit: Entry {
     result.has(digit) == (options.has(digit) and admits(notes, digit))
   }

@@ -2,13 +2,14 @@
 import ../setting/puzzle { Puzzle }
 import ../sums/clues { Clues }
 import ../sums/deduction { allows, narrow, starting_options }
-import ../sums/digits { Digit, Digits, Entry, all_digits, blank }
+import ../sums/digits { Digit, Digits, Entry, all_digits, blank, no_digits }
 import ../sums/strikes { Strikes }
-import ./chain { agrees_with, follow, shortest_chain }
+import ./chain { agrees_with, follow, retraced, shortest_chain }
+import ./hints { cut_to }
 import ./sheet { Sheet }
 import ./slips { Slip, comes_first, first_slip, is_right }
 
-pub type Nudge = slip(Slip) | lead(Lead)
+pub type Nudge = slip(Slip) | single_note(tile: Int, digit: Digit) | lead(Lead)
 
 // The steps, taken in order, leave only this digit for this tile.
 pub data Lead { tile: Int, digit: Digit, steps: List<Step> }
@@ -27,12 +28,37 @@ spec fn is_true_of(step: Step, solution: [Entry], clues: Clues) -> Bool {
   }
 }
 
-// It's none when there's nothing left to find.
-pub fn nudge_for(puzzle: Puzzle, sheet: Sheet) -> Nudge? {
+spec fn has_one_note(tile: Int, sheet: Sheet, puzzle: Puzzle) -> Bool {
+  require 0 <= tile < puzzle.answer.size
+
+  puzzle.is_writable(tile) and sheet.at(tile).digit == blank and sheet.at(tile).notes.size() == 1
+}
+
+spec fn is_narrower(fewer: Digits, more: Digits) -> Bool {
+  fewer != more and every digit: Digit {
+    if fewer.has(digit) { more.has(digit) }
+  }
+}
+
+// It's none when there's nothing left to find. `earlier` is a lead that the player has been
+// working on, whose tile is kept to if its stretches still settle it.
+pub fn nudge_for(puzzle: Puzzle, sheet: Sheet, earlier: Lead? = none) -> Nudge? {
   claim if result is some(:slip(slip)) { comes_first(slip, sheet, puzzle) }
 
   // Right work is never called a slip, and there's no reasoning while there is one.
   claim if result is not none { (result is some(:slip(_))) == not is_right(sheet, puzzle) }
+
+  // A single note comes before any reasoning, and is that tile's true digit.
+  claim if result is some(:single_note(tile, digit)) {
+    0 <= tile < puzzle.answer.size
+      and has_one_note(tile, sheet, puzzle)
+      and sheet.at(tile).notes.has(digit)
+      and puzzle.answer[tile] == digit
+  }
+
+  claim if result is some(:lead(_)) {
+    every tile in 0..puzzle.answer.size { not has_one_note(tile, sheet, puzzle) }
+  }
 
   // A nudge never leads to a wrong digit.
   claim if result is some(:lead(lead)) {
@@ -46,6 +72,18 @@ pub fn nudge_for(puzzle: Puzzle, sheet: Sheet) -> Nudge? {
       and every step in lead.steps { is_true_of(step, puzzle.answer, puzzle.clues) }
   }
 
+  // Whatever a step says of a tile that has notes, it leaves fewer digits than those.
+  claim if result is some(:lead(lead)) {
+    every step in lead.steps {
+      every finding in step.findings {
+        mark = sheet.at(finding.tile)
+        if puzzle.is_writable(finding.tile) and mark.digit == blank and mark.notes != no_digits {
+          is_narrower(finding.options, mark.notes)
+        }
+      }
+    }
+  }
+
   // There's a nudge until the puzzle is solved.
   claim (result is none) == every tile, digit in puzzle.answer {
     not puzzle.is_writable(tile) or sheet.at(tile).digit == digit
@@ -55,9 +93,21 @@ pub fn nudge_for(puzzle: Puzzle, sheet: Sheet) -> Nudge? {
   if entries == puzzle.answer { return none }
   if first_slip(sheet, puzzle) is some(slip) { return :slip(slip) }
 
+  notes = sheet.notes(puzzle)
+  for tile, own in notes {
+    if Digit.of(own.sole_digit()) is some(digit) { return :single_note(tile, digit) }
+  }
+
   clues = puzzle.clues
-  start = starting_options(entries)
-  (tile, chain) = try shortest_chain(clues, start, sheet.strikes)
+  unnoted = starting_options(entries)
+  start = List.filled_by(notes.size, tile => cut_to(notes[tile], unnoted[tile]))
+  kept = if earlier is some(lead) {
+    retraced(lead.steps.map(step => step.stretch), lead.tile, clues, start, sheet.strikes)
+  } else {
+    none
+  }
+
+  (tile, chain) = try (kept else shortest_chain(clues, start, sheet.strikes))
   digit = try Digit.of(follow(chain, clues, start, sheet.strikes)[tile].sole_digit())
   :lead(Lead { tile, digit, steps: explain(chain, tile, clues, start, sheet.strikes) })
 }
@@ -67,6 +117,12 @@ fn explain(chain: [Int], goal: Int, clues: Clues, start: [Digits], strikes: Stri
   claim every solution: List<Entry> {
     if agrees_with(solution, clues, start, strikes) {
       every step in result { is_true_of(step, solution, clues) }
+    }
+  }
+
+  claim every step in result {
+    every finding in step.findings {
+      0 <= finding.tile < start.size and is_narrower(finding.options, start[finding.tile])
     }
   }
 
@@ -93,7 +149,7 @@ fn explain(chain: [Int], goal: Int, clues: Clues, start: [Digits], strikes: Stri
 // The tile to select, which for a stretch is its first.
 pub fn Nudge.tile(self, clues: Clues) -> Int {
   match self {
-    :slip(:digit(tile) | :notes(tile)) => tile
+    :slip(:digit(tile) | :notes(tile)) | :single_note(tile, _) => tile
     :slip(:strike(at)) => clues.stretches[at].tiles[0]
     :lead(lead) => lead.tile
   }
@@ -104,6 +160,7 @@ pub fn Nudge.is_outdated(self, sheet: Sheet, puzzle: Puzzle) -> Bool {
   match self {
     :slip(:digit(_)) | :lead(_) => false
     :slip(slip) => not slip.is_on(sheet, puzzle)
+    :single_note(tile, digit) => sheet.at(tile).notes != Digits.only(digit)
   }
 }
 

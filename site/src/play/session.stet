@@ -5,7 +5,7 @@ import ../sums/digits { Digit, Digits, Entry, blank }
 import ../tiling/ribbon { Ribbon }
 import ./compass { Heading, middle_tile, step }
 import ./hints { Standing, standing_of }
-import ./nudge { Nudge, nudge_for }
+import ./nudge { Lead, Nudge, nudge_for }
 import ./puzzle_id { PuzzleId }
 import ./saving
 import ./sheet { Move, Sheet, percent_full }
@@ -108,9 +108,10 @@ pub helper session(id: PuzzleId, shown: Puzzle) {
   // Asking again, while a nudge shows, is asking for its reasoning. The pencil work may have
   // changed since, so the nudge is made afresh.
   pub fn ask_for_nudge() {
-    made = nudge_for(shown, @sheet) else return
-    @is_explaining = @nudge is some(:lead(_))
+    earlier: Lead? = if @nudge is some(:lead(lead)) { lead } else { none }
+    made = nudge_for(shown, @sheet, earlier: earlier) else return
     @selected = made.tile(shown.clues)
+    @is_explaining = earlier?.tile == @selected
     @last_nudge = (made, @entries)
   }
 
@@ -127,6 +128,7 @@ pub helper session(id: PuzzleId, shown: Puzzle) {
         @history.change(edit @sheet, it => it.strikes.lift(at))
         save()
       }
+      :single_note(_, digit) => make(:write(digit))
       :lead(lead) => make(:write(lead.digit))
     }
   }
@@ -141,7 +143,7 @@ pub helper session(id: PuzzleId, shown: Puzzle) {
   // Until it's explained, a nudge only names the tile that it's about.
   pub fn letter_of(tile: Int) -> Text? {
     match @nudge {
-      some(:slip(:digit(wrong) | :notes(wrong))) if tile == wrong => "A"
+      some(:slip(:digit(own) | :notes(own)) | :single_note(own, _)) if tile == own => "A"
       some(:lead(lead)) if @is_explaining or tile == lead.tile => lead.letter_of(tile)
       else => none
     }

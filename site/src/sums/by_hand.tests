@@ -12,8 +12,8 @@ pub fn pencil_for(entries: [Entry]) -> Pencil {
 
 // The digits of each tile that some way of making the total uses. It goes forward through the
 // tiles, listing the sets of digits that can have been used so far, and then back from those that
-// make the total. Each set is a number, with a bit for each digit.
-pub fn usable_by_hand(pencil: Pencil, total: Int) -> Pencil {
+// make the total. Each set is a number, with a bit for each digit, as the struck ones are.
+pub fn usable_by_hand(pencil: Pencil, total: Int, struck: [Int] = []) -> Pencil {
   var used: List<Set<Int>> = [Set.of([0])]
   for at, digits in pencil {
     var next = Set<Int>()
@@ -26,7 +26,7 @@ pub fn usable_by_hand(pencil: Pencil, total: Int) -> Pencil {
     used.push(next)
   }
 
-  var good = used[pencil.size].keys().filter(set => sum_of(set) == total)
+  var good = used[pencil.size].keys().filter(set => sum_of(set) == total and not struck.has(set))
   var usable = List.filled(pencil.size, List<Int>())
   for at, digits in reverse pencil {
     var before = Set<Int>()

@@ -1,4 +1,5 @@
-// A nudge comes in two halves. It first says where to look, and only gives the digit if asked.
+// A nudge that reasons comes in two halves. It first says where to look, and only gives the digit
+// if asked.
 import icons { Icon }
 import ../play/nudge { Lead, Nudge, phrase }
 import ../play/session { session }
@@ -24,6 +25,10 @@ pub view NudgeCard(game: session, nudge: Nudge) {
           <StretchName stretch={game.puzzle.clues.stretches[at]}/>"."
         </p>
         <button class="small" on.click={game.accept_nudge()}>"Restore its combinations"</button>
+      }
+      :single_note(_, digit) => {
+        <p>"Your notes leave only {digit} for tile " <b>"A"</b> "."</p>
+        <button class="small" on.click={game.accept_nudge()}>"Write {digit} on A"</button>
       }
       :lead(lead) => if game.is_explaining {
         <Reasoning game={game} lead={lead}/>

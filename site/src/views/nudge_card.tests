@@ -1,4 +1,5 @@
 import test_tabs { css, wait }
+import ../play/saving { shelf_key }
 import ../playing {
   answer, listed, notes_on, open_puzzle, pencil, shown_on, strike, tiles_that_are, touch, write,
 }
@@ -103,7 +104,7 @@ test "a nudge finds a wrong digit, then wrong notes, and then a wrong strike" {
   tab.click("Restore its combinations")
   expect tab.count(css(".nudge")) == 0
   tab.click("Nudge")
-  expect tab.is_visible("Show me how")
+  expect tab.texts(css(".nudge p")) == ["Your notes leave only 6 for tile A."]
 }
 
 test "each offer is one move, and restoring lifts all of one stretch's strikes and no others" {
@@ -174,4 +175,74 @@ test "on a phone, a nudge is scrolled into sight, even if it takes another's pla
   tab.press("n")
   wait(1s)
   expect tab.bounding_box(css(".nudge")).y >= tab.bounding_box(css(".advice")).y
+}
+
+test "a single note comes first, needs no explanation, and goes when the notes change" {
+  set_time_limit(120s)
+  tab = open_puzzle()
+  tab.click("Fill notes")
+  for _ in 0..2 {
+    tab.click("Nudge")
+    expect tab.texts(css(".nudge p")) == ["Your notes leave only 6 for tile A."]
+    expect shown_on(tab, 2) == ["6", "A"] and tab.count(css(".cited")) == 0
+  }
+
+  tab.click("Undo")
+  expect tab.count(css(".nudge")) == 0
+  for button in ["Redo", "Nudge", "Write 6 on A"] { tab.click(button) }
+  expect tab.texts(css("#bead-2 .digit")) == ["6"]
+}
+
+test "a nudge reasons from strikes, and its explanation stays up while it's penciled in" {
+  set_time_limit(120s)
+  tab = open_puzzle()
+  pencil(tab, 9, "589")
+  for combination in ["29", "56"] { strike(tab, "green", combination) }
+  tab.click("List the combinations that remain")
+  for _ in 0..2 { tab.press("n") }
+  expect tab.texts(css(".nudge .stretch-name")) == ["11 in 2, green"]
+  for key in ["shift+5", "shift+9", "f"] {
+    tab.press(key)
+    expect tab.texts(css(".finding")) == ["A is 8"]
+  }
+}
+
+// How many digits are left by some notes, or by a finding such as "B isn't 4 or 9".
+fn digits_in(text: Str) -> Int {
+  named = text.bytes.count(it => it.is_digit())
+  if text.contains("isn't") { 9 - named } else { named }
+}
+
+test "from filled notes, nudges finish Steady with no slip, and each step narrows some notes" {
+  set_time_limit(120s)
+  tab = open_puzzle("/?level=steady&patch=1")
+  tab.click("Fill notes")
+  var steps_read = 0
+  for _ in 0..tab.count(css(".tile[aria-label*=notes]")) {
+    for _ in 0..2 { tab.press("n") }
+    steps = tab.count(css(".nudge li"))
+    if steps == 0 {
+      expect tab.has_text(css(".nudge p"), "Your notes leave only")
+    }
+
+    // A lettered bead reads as its notes and then its letter.
+    beads = tab.texts(css(".bead:has(.letter)"))
+    for step in 1..=steps {
+      expect tab.texts(css(".nudge li:nth-child({step}) .finding")).any(finding => {
+        beads.any(
+          bead => bead.ends_with(finding.cut(' ').0) and digits_in(finding) < digits_in(bead)
+        )
+      })
+    }
+
+    steps_read += steps
+    tab.click(css(".nudge > button:last-child"))
+  }
+
+  expect steps_read > 0 and tab.is_visible("Every stretch adds up")
+  saved = tab.stored(:unsent, shelf_key)
+  tab.press("f")
+  expect tab.stored(:unsent, shelf_key) == saved
+  tab.click("Undo")
+  expect not tab.is_visible("Every stretch adds up")
 }
