@@ -8,6 +8,7 @@ import ./keys { commands }
 
 table Topic | title: Str {
   rules     | "Rules"
+  pencil    | "Pencil work"
   keyboard  | "Keys"
   tiling    | "The tiling"
 }
@@ -30,6 +31,7 @@ pub view Help(on.close) {
       <div class="topic">
         match @topic {
           :rules => <Rules/>
+          :pencil => <PencilWork/>
           :keyboard => <Keys/>
           :tiling => <Growth/>
         }
@@ -56,7 +58,31 @@ view Rules() {
   </p>
   <p>
     "Every puzzle has one solution, and you never need to guess. If you're stuck, "
-    <b>"Nudge"</b>" finds a wrong digit, or shows where to look next."
+    <b>"Nudge"</b>" finds a slip, or shows where to look next."
+  </p>
+}
+
+view PencilWork() {
+  <p>
+    "A tile's "<b>"notes"</b>" mean that its digit is one of these. A tile with none may be "
+    "anything, and notes under a digit don't count."
+  </p>
+  <p>
+    "Press a listed combination to "<b>"strike it out"</b>" of that stretch, and again to restore "
+    "it. It still counts while the list is off. A combination "<b>"fades"</b>" when your notes "
+    "leave no way to lay it out."
+  </p>
+  <p>
+    <b>"Fill notes"</b>" gives each empty tile that has none the digits that are in a listed, "
+    "unstruck combination of both its stretches, and aren't written in either."
+  </p>
+  <p>
+    <b>"Nudge"</b>" first looks for a wrong digit, then for notes that leave out a tile's digit, "
+    "and then for a right combination that you've struck. With no slip, it points to a single "
+    "note, or else reasons on from your notes and strikes."
+  </p>
+  <p>
+    "Strikes are saved with your notes, and Undo takes back a strike, a fill or a nudge's offer."
   </p>
 }
 
@@ -65,6 +91,7 @@ view Keys() {
     <div><dt>"Move to the next tile"</dt><dd>"Arrows"</dd></div>
     <div><dt>"Write a digit"</dt><dd>"1 to 9"</dd></div>
     <div><dt>"Pencil a digit in or out"</dt><dd>"Shift with 1 to 9"</dd></div>
+    <div><dt>"Strike or restore a combination"</dt><dd>"Tab to it, then Enter"</dd></div>
   </dl>
   <shortcuts.Sheet commands={commands}/>
 }

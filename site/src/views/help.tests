@@ -33,3 +33,14 @@ test "help that's opened while the tiles are being laid stays open" {
   wait(100ms)
   expect tab.count(css(".tile")) == 36 and tab.count(css("dialog")) == 1
 }
+
+test "the help explains pencil work, lists its keys, and fits a phone" {
+  tab = open_puzzle()
+  tab.resize(360, 640)
+  tab.click("How to play")
+  tab.click("Pencil work")
+  expect tab.texts(css(".topic b")) == ["notes", "strike it out", "fades", "Fill notes", "Nudge"]
+  expect not tab.overflows_horizontally(css("dialog"))
+  tab.click("Keys")
+  expect ["Fill notes", "Tab to it, then Enter"].all(it => tab.has_text(css(".topic"), it))
+}
