@@ -11,7 +11,12 @@ import ./reach { are_rounds, keeps_up, link_keeps_up, reaches, share_a_tile, til
 const tiles_compared = 5
 
 // A solution that the player hasn't ruled out.
-pub spec fn agrees_with(solution: [Entry], clues: Clues, start: [Digits], strikes: Strikes) -> Bool {
+pub spec fn agrees_with(
+  solution: [Entry],
+  clues: Clues,
+  start: [Digits],
+  strikes: Strikes,
+) -> Bool {
   solves(solution, clues) and allows(start, solution) and spares(strikes, solution, clues)
 }
 
@@ -19,12 +24,13 @@ pub spec fn agrees_with(solution: [Entry], clues: Clues, start: [Digits], strike
 pub fn follow(chain: [Int], clues: Clues, start: [Digits], strikes: Strikes) -> List<Digits> {
   require start.size == clues.givens.size
   claim every solution: List<Entry> {
-    if agrees_with(solution, clues, start, strikes) {
-      allows(result, solution)
-    }
+    if agrees_with(solution, clues, start, strikes) { allows(result, solution) }
   }
 
   claim result.size == start.size
+  claim every tile, left in result {
+    left == start[tile] or any stretch in clues.stretches { stretch.tiles.has(tile) }
+  }
 
   // It learns at least what the rounds that it reaches do.
   claim every history: List<List<Digits>> {
@@ -65,13 +71,16 @@ pub spec fn is_stuck(options: [Digits], clues: Clues, start: [Digits], strikes: 
 }
 
 // These options keep to the player's, and lose no solution that those leave.
-pub spec fn is_progress(options: [Digits], clues: Clues, start: [Digits], strikes: Strikes) -> Bool {
+pub spec fn is_progress(
+  options: [Digits],
+  clues: Clues,
+  start: [Digits],
+  strikes: Strikes,
+) -> Bool {
   require start.size == clues.givens.size
 
   is_within(options, start) and every solution: List<Entry> {
-    if agrees_with(solution, clues, start, strikes) {
-      allows(options, solution)
-    }
+    if agrees_with(solution, clues, start, strikes) { allows(options, solution) }
   }
 }
 
@@ -115,25 +124,50 @@ pub fn shortest_chain(clues: Clues, start: [Digits], strikes: Strikes) -> (Int, 
 }
 
 // What's still needed of an earlier chain, or none if it no longer settles its tile.
-pub fn retraced(chain: [Int], tile: Int, clues: Clues, start: [Digits], strikes: Strikes) -> (Int, List<Int>)? {
+pub fn retraced(
+  chain: [Int],
+  tile: Int,
+  clues: Clues,
+  start: [Digits],
+  strikes: Strikes,
+) -> (Int, List<Int>)? {
   require start.size == clues.givens.size and 0 <= tile < start.size
+  claim if result is some((same, _)) {
+    any stretch in clues.stretches { stretch.tiles.has(same) }
+  }
+
   claim if result is some((same, needed)) {
     same == tile and start[tile].size() != 1 and settles(needed, tile, clues, start, strikes)
   }
 
-  if start[tile].size() == 1 or follow(chain, clues, start, strikes)[tile].size() != 1 { return none }
+  if start[tile].size() == 1 or follow(chain, clues, start, strikes)[tile].size() != 1 {
+    return none
+  }
+
   (tile, trimmed(chain, tile, clues, start, strikes))
 }
 
 // Following the chain leaves this tile no choice.
-pub spec fn settles(chain: [Int], tile: Int, clues: Clues, start: [Digits], strikes: Strikes) -> Bool {
+pub spec fn settles(
+  chain: [Int],
+  tile: Int,
+  clues: Clues,
+  start: [Digits],
+  strikes: Strikes,
+) -> Bool {
   require start.size == clues.givens.size and 0 <= tile < start.size
 
   if follow(chain, clues, start, strikes) returns options { options[tile].size() <= 1 }
 }
 
 // The history has the options after each round, and its last round has settled this tile.
-fn chain_to(tile: Int, history: [List<Digits>], clues: Clues, start: [Digits], strikes: Strikes) -> List<Int> {
+fn chain_to(
+  tile: Int,
+  history: [List<Digits>],
+  clues: Clues,
+  start: [Digits],
+  strikes: Strikes,
+) -> List<Int> {
   require start.size == clues.givens.size and 0 <= tile < start.size
   proved require are_rounds(history, clues, strikes) and history[0] == start
   proved require any stretch in clues.stretches { stretch.tiles.has(tile) }
@@ -198,9 +232,17 @@ fn crossing(near: [Int], clues: Clues) -> List<Int> {
 }
 
 // Drops each link that the tile can be settled without.
-fn trimmed(take chain: List<Int>, tile: Int, clues: Clues, start: [Digits], strikes: Strikes) -> List<Int> {
+fn trimmed(
+  take chain: List<Int>,
+  tile: Int,
+  clues: Clues,
+  start: [Digits],
+  strikes: Strikes,
+) -> List<Int> {
   require start.size == clues.givens.size and 0 <= tile < start.size
-  claim if settles(old chain, tile, clues, start, strikes) { settles(result, tile, clues, start, strikes) }
+  claim if settles(old chain, tile, clues, start, strikes) {
+    settles(result, tile, clues, start, strikes)
+  }
 
   var at = 0
   while at < chain.size {

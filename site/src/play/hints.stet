@@ -125,7 +125,18 @@ pub fn combinations_noted(
   }
 
   stretch = clues.stretches[at]
-  options = stretch.tiles.map(tile => cut_to(notes[tile], options_at(tile, clues, entries)))
+  listed = stretch.tiles.map(tile => options_at(tile, clues, entries))
+  options = List.filled_by(listed.size, place => cut_to(notes[stretch.tiles[place]], listed[place]))
+  prove every filling: List<Entry> {
+    is_filling(filling, listed, stretch.total) == fits(filling, stretch, clues, entries)
+  }
+
+  prove every filling: List<Entry> {
+    is_filling(filling, options, stretch.total)
+      == (is_filling(filling, listed, stretch.total)
+        and every place, tile in stretch.tiles { admits(notes[tile], filling[place]) })
+  }
+
   remaining_combinations(options, stretch.total)
 }
 
@@ -139,7 +150,13 @@ pub fn cut_to(notes: Digits, options: Digits) -> Digits {
 }
 
 // The digit is in a combination of this stretch that's listed and isn't struck.
-spec fn is_offered(digit: Digit, at: Int, clues: Clues, entries: [Entry], strikes: Strikes) -> Bool {
+spec fn is_offered(
+  digit: Digit,
+  at: Int,
+  clues: Clues,
+  entries: [Entry],
+  strikes: Strikes,
+) -> Bool {
   require 0 <= at < clues.stretches.size and entries.size == clues.givens.size
 
   any filling: List<Entry> {
@@ -163,13 +180,31 @@ pub fn notes_for(tile: Int, clues: Clues, entries: [Entry], strikes: Strikes) ->
 
   // While the player's digits and strikes are right, the true digit is never left out.
   claim every solution: List<Entry> {
-    if leads_to(entries, solution) and solves(solution, clues) and spares(strikes, solution, clues) {
+    if leads_to(entries, solution)
+        and solves(solution, clues)
+        and spares(strikes, solution, clues) {
       solution[tile] == blank or result.has(solution[tile])
     }
   }
 
-  var notes = options_at(tile, clues, entries)
-  for at in clues.stretches_at(tile) {
+  unwritten = options_at(tile, clues, entries)
+  own = clues.stretches_at(tile)
+  var notes = unwritten
+  for done, at in own {
+    invariant every digit: Digit {
+      notes.has(digit)
+        == (unwritten.has(digit)
+          and every other in own[..done] { is_offered(digit, other, clues, entries, strikes) })
+    }
+
+    invariant every solution: List<Entry> {
+      if leads_to(entries, solution)
+          and solves(solution, clues)
+          and spares(strikes, solution, clues) {
+        solution[tile] == blank or notes.has(solution[tile])
+      }
+    }
+
     notes = notes.shared_with(offered_digits(at, clues, entries, strikes))
   }
 
@@ -178,11 +213,27 @@ pub fn notes_for(tile: Int, clues: Clues, entries: [Entry], strikes: Strikes) ->
 
 fn offered_digits(at: Int, clues: Clues, entries: [Entry], strikes: Strikes) -> Digits {
   require 0 <= at < clues.stretches.size and entries.size == clues.givens.size
-  claim every digit: Digit { result.has(digit) == is_offered(digit, at, clues, entries, strikes) }
+  claim every digit: Digit {
+    result.has(digit) == is_offered(digit, at, clues, entries, strikes)
+  }
+
+  claim every solution: List<Entry> {
+    if leads_to(entries, solution)
+        and solves(solution, clues)
+        and spares(strikes, solution, clues) {
+      every tile in clues.stretches[at].tiles { result.has(solution[tile]) }
+    }
+  }
 
   struck = strikes.at(at)
+  listed = combinations_left(at, clues, entries)
   var offered = no_digits
-  for set in combinations_left(at, clues, entries) {
+  for done, set in listed {
+    invariant every digit: Digit {
+      offered.has(digit)
+        == any other in listed[..done] { other.has(digit) and not struck.has(other) }
+    }
+
     if not struck.has(set) { offered = offered.joined_with(set) }
   }
 

@@ -1,10 +1,13 @@
 // Help for someone who's stuck: a slip, or the next digit that can be deduced and the reasoning.
 import ../setting/puzzle { Puzzle }
 import ../sums/clues { Clues }
-import ../sums/deduction { allows, narrow, starting_options }
+import ../sums/combinations { none_struck }
+import ../sums/deduction {
+  allows, is_dead_end, is_spent, is_within, narrow, starting_options, stays_spent,
+}
 import ../sums/digits { Digit, Digits, Entry, all_digits, blank, no_digits }
 import ../sums/strikes { Strikes }
-import ./chain { agrees_with, follow, retraced, shortest_chain }
+import ./chain { agrees_with, follow, is_stuck, retraced, shortest_chain }
 import ./hints { cut_to }
 import ./sheet { Sheet }
 import ./slips { Slip, comes_first, first_slip, is_right }
@@ -38,6 +41,11 @@ spec fn is_narrower(fewer: Digits, more: Digits) -> Bool {
   fewer != more and every digit: Digit {
     if fewer.has(digit) { more.has(digit) }
   }
+}
+
+proof fn stays_narrower(fewest: Digits, fewer: Digits, more: Digits) {
+  require is_narrower(fewest, fewer) and (fewer == more or is_narrower(fewer, more))
+  claim is_narrower(fewest, more)
 }
 
 // It's none when there's nothing left to find. `earlier` is a lead that the player has been
@@ -98,18 +106,68 @@ pub fn nudge_for(puzzle: Puzzle, sheet: Sheet, earlier: Lead? = none) -> Nudge? 
     if Digit.of(own.sole_digit()) is some(digit) { return :single_note(tile, digit) }
   }
 
-  clues = puzzle.clues
   unnoted = starting_options(entries)
   start = List.filled_by(notes.size, tile => cut_to(notes[tile], unnoted[tile]))
+  prove every tile in 0..start.size { (start[tile].size() == 1) == (entries[tile] != blank) }
+
+  prove allows(start, puzzle.answer) and is_within(start, starting_options(puzzle.clues.givens))
+  :lead(try lead_from(start, sheet.strikes, puzzle, earlier))
+}
+
+// `start` has the options that the player has left for each tile.
+fn lead_from(start: [Digits], strikes: Strikes, puzzle: Puzzle, earlier: Lead?) -> Lead? {
+  proved require agrees_with(puzzle.answer, puzzle.clues, start, strikes)
+  proved require is_within(start, starting_options(puzzle.clues.givens))
+  claim if result is some(lead) {
+    0 <= lead.tile < start.size
+      and start[lead.tile].size() != 1
+      and puzzle.answer[lead.tile] == lead.digit
+  }
+
+  claim if result is some(lead) {
+    every step in lead.steps {
+      is_true_of(step, puzzle.answer, puzzle.clues) and narrows(step, start)
+    }
+  }
+
+  claim if result is none {
+    every tile, digit in puzzle.answer { digit == blank or start[tile].size() == 1 }
+  }
+
+  clues = puzzle.clues
   kept = if earlier is some(lead) {
-    retraced(lead.steps.map(step => step.stretch), lead.tile, clues, start, sheet.strikes)
+    retraced(lead.steps.map(step => step.stretch), lead.tile, clues, start, strikes)
   } else {
     none
   }
 
-  (tile, chain) = try (kept else shortest_chain(clues, start, sheet.strikes))
-  digit = try Digit.of(follow(chain, clues, start, sheet.strikes)[tile].sole_digit())
-  :lead(Lead { tile, digit, steps: explain(chain, tile, clues, start, sheet.strikes) })
+  prove every end: List<Digits> {
+    every at, stretch in clues.stretches {
+      if is_stuck(end, clues, start, strikes) { is_spent(stretch, end, none_struck) }
+    }
+  } by {
+    stays_spent(stretch, end, strikes.at(at))
+  }
+
+  prove every end: List<Digits> {
+    if is_stuck(end, clues, start, strikes) { is_dead_end(end, clues) }
+  }
+
+  prove every end: List<Digits> {
+    if is_stuck(end, clues, start, strikes) {
+      every tile, digit in puzzle.answer { digit == blank or end[tile].size() == 1 }
+    }
+  }
+
+  (tile, chain) = try (kept else shortest_chain(clues, start, strikes))
+  digit = try Digit.of(follow(chain, clues, start, strikes)[tile].sole_digit())
+  Lead { tile, digit, steps: explain(chain, tile, clues, start, strikes) }
+}
+
+spec fn narrows(step: Step, start: [Digits]) -> Bool {
+  every finding in step.findings {
+    0 <= finding.tile < start.size and is_narrower(finding.options, start[finding.tile])
+  }
 }
 
 fn explain(chain: [Int], goal: Int, clues: Clues, start: [Digits], strikes: Strikes) -> List<Step> {
@@ -120,21 +178,23 @@ fn explain(chain: [Int], goal: Int, clues: Clues, start: [Digits], strikes: Stri
     }
   }
 
-  claim every step in result {
-    every finding in step.findings {
-      0 <= finding.tile < start.size and is_narrower(finding.options, start[finding.tile])
-    }
-  }
+  claim every step in result { narrows(step, start) }
 
   var options: List<Digits> = start, steps = List<Step>()
   for link, stretch in chain {
+    invariant is_within(options, start) and every step in steps { narrows(step, start) }
     invariant every solution: List<Entry> {
       if agrees_with(solution, clues, start, strikes) {
         allows(options, solution) and every step in steps { is_true_of(step, solution, clues) }
       }
     }
 
+    spec before = options
     changed = narrow(edit options, clues.stretches[stretch], strikes.at(stretch))
+    prove every tile in changed { is_narrower(options[tile], start[tile]) } by {
+      stays_narrower(options[tile], before[tile], start[tile])
+    }
+
     later = chain[link + 1..].filter(at => at != stretch).flat_map(at => clues.stretches[at].tiles)
     useful = changed.filter(tile => tile == goal or later.has(tile))
     steps.push(Step {

@@ -10,7 +10,9 @@ import ../sums/strikes { Strikes }
 pub spec fn are_rounds(history: [List<Digits>], clues: Clues, strikes: Strikes) -> Bool {
   history.size > 0
     and (every options in history { options.size == clues.givens.size })
-    and every round in 1..history.size { is_round(history[round - 1], history[round], clues, strikes) }
+    and every round in 1..history.size {
+      is_round(history[round - 1], history[round], clues, strikes)
+    }
 }
 
 pub spec fn share_a_tile(a: Int, b: Int, clues: Clues) -> Bool {
@@ -30,13 +32,21 @@ pub spec fn reaches(chain: [Int], at: Int, rounds: Int, clues: Clues) -> Bool {
 }
 
 // These options lack all that this stretch would cross out of the earlier ones.
-pub spec fn has_heeded(options: [Digits], at: Int, earlier: [Digits], clues: Clues, strikes: Strikes) -> Bool {
+pub spec fn has_heeded(
+  options: [Digits],
+  at: Int,
+  earlier: [Digits],
+  clues: Clues,
+  strikes: Strikes,
+) -> Bool {
   require 0 <= at < clues.stretches.size
   require options.size == clues.givens.size and earlier.size == clues.givens.size
 
   every place, tile in clues.stretches[at].tiles {
     every digit: Digit {
-      if options[tile].has(digit) { is_usable(digit, place, clues.stretches[at], earlier, strikes.at(at)) }
+      if options[tile].has(digit) {
+        is_usable(digit, place, clues.stretches[at], earlier, strikes.at(at))
+      }
     }
   }
 }
@@ -53,7 +63,9 @@ pub spec fn keeps_up(
 
   is_within(options, history[0]) and every at in 0..clues.stretches.size {
     every round in 1..history.size {
-      if reaches(chain, at, round, clues) { has_heeded(options, at, history[round - 1], clues, strikes) }
+      if reaches(chain, at, round, clues) {
+        has_heeded(options, at, history[round - 1], clues, strikes)
+      }
     }
   }
 }

@@ -204,7 +204,8 @@ test "no kind of move wipes out a save that this tab hasn't heard of" {
   match each(
     "5",
     "shift+5",
-    "backspace", "f",
+    "backspace",
+    "f",
     "ctrl+z",
     "ctrl+shift+z",
     "nudge",

@@ -122,6 +122,17 @@ pub fn Sheet.fill_notes(edit self, puzzle: Puzzle) {
     @at(tile).digit == was.digit and (was == (Mark {}) or @at(tile) == was)
   }
 
+  // A bare tile gets just what the digits and strikes leave for it.
+  claim every tile in 0..puzzle.answer.size {
+    if puzzle.is_writable(tile) and (old self).at(tile) == (Mark {}) {
+      if (old self).entries(puzzle) returns shown {
+        if notes_for(tile, puzzle.clues, shown, old @strikes) returns notes {
+          @at(tile).notes == notes
+        }
+      }
+    }
+  }
+
   // While the digits and strikes are right, each bare tile gets its true digit among its notes.
   claim if (old self).has_right_digits(puzzle)
       and spares(old @strikes, puzzle.answer, puzzle.clues) {
@@ -134,6 +145,18 @@ pub fn Sheet.fill_notes(edit self, puzzle: Puzzle) {
 
   entries = @entries(puzzle)
   for tile in 0..entries.size {
+    invariant identical(@strikes, old @strikes) and every other: Int {
+      was = (old self).at(other)
+      if 0 <= other < tile and puzzle.is_writable(other) and was == (Mark {}) {
+        @at(other).digit == blank
+          and if notes_for(other, puzzle.clues, entries, old @strikes) returns notes {
+            @at(other).notes == notes
+          }
+      } else {
+        @at(other) == was
+      }
+    }
+
     if puzzle.is_writable(tile) and @at(tile) == (Mark {}) {
       @set(tile, Mark { notes: notes_for(tile, puzzle.clues, entries, @strikes) })
     }

@@ -73,14 +73,23 @@ pub fn first_slip(sheet: Sheet, puzzle: Puzzle) -> Slip? {
   claim if result is some(slip) { comes_first(slip, sheet, puzzle) }
 
   for tile in 0..puzzle.answer.size {
+    invariant every done in 0..tile { not Slip.digit(done).is_on(sheet, puzzle) }
+
     if Slip.digit(tile).is_on(sheet, puzzle) { return :digit(tile) }
   }
 
   for tile in 0..puzzle.answer.size {
+    invariant every done in 0..tile { not Slip.notes(done).is_on(sheet, puzzle) }
+
     if Slip.notes(tile).is_on(sheet, puzzle) { return :notes(tile) }
   }
 
   for at in 0..puzzle.clues.stretches.size {
+    invariant every done in 0..at {
+      not sheet.strikes.at(done)
+        .has(set_of(puzzle.clues.stretches[done].tiles.map(it => puzzle.answer[it])))
+    }
+
     if Slip.strike(at).is_on(sheet, puzzle) { return :strike(at) }
   }
 

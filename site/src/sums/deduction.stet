@@ -54,6 +54,14 @@ pub spec fn is_dead_end(options: [Digits], clues: Clues) -> Bool {
     and every stretch in clues.stretches { is_spent(stretch, options, none_struck) }
 }
 
+// Strikes only help, so a stretch that's spent with them is spent without them.
+pub proof fn stays_spent(stretch: Stretch, options: [Digits], struck: Set<Digits>) {
+  require every tile in stretch.tiles { 0 <= tile < options.size }
+  claim if is_spent(stretch, options, struck) { is_spent(stretch, options, none_struck) }
+
+  prove every set: Digits { not none_struck.has(set) }
+}
+
 pub proof fn stays_usable(
   digit: Digit,
   at: Int,
@@ -107,6 +115,8 @@ pub fn narrow(
   }
 
   claim is_within(options, old options)
+  claim every tile, left in options { left == (old options)[tile] or stretch.tiles.has(tile) }
+  claim every tile in result { options[tile] != (old options)[tile] }
   claim every at, tile in stretch.tiles {
     every digit: Digit {
       if options[tile].has(digit) { is_usable(digit, at, stretch, old options, struck) }

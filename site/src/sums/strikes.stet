@@ -11,7 +11,9 @@ pub Strikes is Json
 
 pub const no_strikes = Strikes {}
 
-pub fn Strikes.at(self, stretch: Int) -> read Set<Digits> { @by_stretch.get(stretch) else none_struck }
+pub fn Strikes.at(self, stretch: Int) -> read Set<Digits> {
+  @by_stretch.get(stretch) else none_struck
+}
 
 pub fn Strikes.is_empty(self) -> Bool {
   claim if result {
