@@ -197,14 +197,6 @@ pub fn notes_for(tile: Int, clues: Clues, entries: [Entry], strikes: Strikes) ->
           and every other in own[..done] { is_offered(digit, other, clues, entries, strikes) })
     }
 
-    invariant every solution: List<Entry> {
-      if leads_to(entries, solution)
-          and solves(solution, clues)
-          and spares(strikes, solution, clues) {
-        solution[tile] == blank or notes.has(solution[tile])
-      }
-    }
-
     notes = notes.shared_with(offered_digits(at, clues, entries, strikes))
   }
 

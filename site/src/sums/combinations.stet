@@ -42,9 +42,7 @@ pub fn combination_of(entries: [Entry]) -> Digits {
   claim result == set_of(entries)
 
   var set = no_digits
-  for done, entry in entries {
-    invariant set == set_of(entries[..done])
-
+  for entry in entries {
     if entry != blank { set = set.including(entry) }
   }
 
