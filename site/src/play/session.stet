@@ -89,8 +89,10 @@ pub helper session(id: PuzzleId, shown: Puzzle) {
     save()
   }
 
+  // The nudge goes too, since its reasoning may rest on notes and strikes.
   pub fn start_over() {
     catch_up()
+    dismiss_nudge()
     @history.change(edit @sheet, it => it = Sheet {})
     save()
   }

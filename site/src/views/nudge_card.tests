@@ -1,7 +1,8 @@
 import test_tabs { css, wait }
 import ../play/saving { shelf_key }
 import ../playing {
-  answer, listed, notes_on, open_puzzle, pencil, shown_on, strike, tiles_that_are, touch, write,
+  answer, listed, notes_on, open_puzzle, pencil, shown_on, start_over, strike, tiles_that_are,
+  touch, write,
 }
 
 with test_tabs
@@ -205,6 +206,10 @@ test "a nudge reasons from strikes, and its explanation stays up while it's penc
     tab.press(key)
     expect tab.texts(css(".finding")) == ["A is 8"]
   }
+
+  // It doesn't outlast the work that it rests on.
+  start_over(tab)
+  expect tab.count(css(".nudge")) == 0
 }
 
 // How many digits are left by some notes, or by a finding such as "B isn't 4 or 9".
