@@ -122,8 +122,21 @@ async function openTab(level, patch) {
       .map(({ fill, stroke, strokeDasharray }) => ({ fill, stroke, strokeDasharray })))`));
   }
 
+  // How the first combination that matches is drawn, and what's drawn over it.
+  async function drawing(selector, look) {
+    const features = [{ name: "prefers-color-scheme", value: look }];
+    await send("Emulation.setEmulatedMedia", { features }, sessionId);
+    await sleep(500);
+    return JSON.parse(await run(`{
+      const chip = document.querySelector(".combination${selector}");
+      const [own, over] = [getComputedStyle(chip), getComputedStyle(chip, "::after")];
+      JSON.stringify({ ink: own.color, fill: own.backgroundColor, line: over.borderTopStyle });
+    }`));
+  }
+
+  const click = selector => run(`document.querySelector("${selector}").click()`);
   const close = () => send("Target.closeTarget", { targetId });
-  return { read, touch, press, write, selected, paints, close };
+  return { read, touch, press, write, selected, paints, drawing, click, close };
 }
 
 // The totals, or else the message that the page settles on in their place.
@@ -200,6 +213,22 @@ try {
   }
 
   await painter.close();
+
+  // Plain, faded and struck combinations differ in both looks, and by more than their colors.
+  const striker = await openTab("knotty", 1);
+  await striker.touch(30);
+  await striker.press("!", "Digit1", shift);
+  await striker.click(".combination");
+  for (const look of ["light", "dark"]) {
+    const plain = await striker.drawing(":not(.faded, .struck)", look);
+    const faded = await striker.drawing(".faded", look);
+    const struck = await striker.drawing(".struck", look);
+    assert.deepEqual([plain.line, faded.line, struck.line], ["none", "dashed", "solid"]);
+    assert.equal(new Set([plain.fill, faded.fill, struck.fill]).size, 3);
+    assert.notEqual(faded.ink, plain.ink);
+  }
+
+  await striker.close();
 
   // Digits outlast a browser that's killed. Chromium writes its plain storage to disk five seconds
   // after the first change, and then not for a minute, so the second digit is the one at risk.

@@ -1,6 +1,6 @@
 import json
 import test_tabs { BrowserTab, css, open_blank_tab, wait }
-import ../playing { open_puzzle, pencil, shown_on, start_over, touch, write }
+import ../playing { answer, open_puzzle, pencil, shown_on, start_over, strike, touch, write }
 import ./saving { shelf_key }
 import ./sheet { Mark }
 import ./shelf { Shelf }
@@ -233,6 +233,17 @@ test "clearing a tile's notes doesn't erase a digit that this tab hasn't heard o
   save_a_three(tab, is_heard: false)
   tab.click("Clear its notes")
   expect shown_on(tab, 3) == ["3"]
+}
+
+test "a board that another tab has solved takes no strike, even before this one hears of it" {
+  tab = open_puzzle()
+  write(tab, 9, 8)
+  var saved = json.decode<Shelf>(tab.stored(:unsent, shelf_key) else "")
+  for tile, digit in answer { saved.games[0].sheet.marks[tile] = Mark { digit } }
+  tab.store(:unsent, shelf_key, json.encode(saved), is_heard: false)
+  strike(tab, "green", "38")
+  expect tab.is_visible("Every stretch adds up")
+  expect tab.stored(:unsent, shelf_key) == json.encode(saved)
 }
 
 type Mishap = other_tab | unheard_tab | pushed_off | damaged | removed | storage_full
