@@ -8,7 +8,7 @@
 //
 // Tiles 4, 25, 27 and 32 are given. If the setter ever makes another puzzle from this address,
 // people's links break too, so these tests are meant to fail then.
-import test_tabs { BrowserTab, css, open_tab, wait }
+import test_tabs { BrowserTab, css, open_tab, role, wait }
 
 pub const answer = [
   9, 1, 6, 3, 5, 0, 2, 1, 2, 8, 3, 2, 8, 0, 0, 0, 5, 4,
@@ -59,6 +59,9 @@ pub fn start_over(tab: BrowserTab) {
   tab.click("Start over")
   tab.click(css("dialog button", text: "Start over"))
 }
+
+// What the clock reads, which is "" if there's none.
+pub fn clock(tab: BrowserTab) -> Text { tab.texts(role(:timer)).join(" ") }
 
 // The digit or the rows of notes that a tile shows.
 pub fn shown_on(tab: BrowserTab, tile: Int) -> List<Text> { tab.texts(css("#bead-{tile} text")) }

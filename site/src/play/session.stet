@@ -1,4 +1,5 @@
 // The state of one puzzle while it's on the screen.
+import tab
 import extra/undo
 import ../setting/puzzle { Puzzle }
 import ../sums/digits { Digit, Digits, Entry, blank }
@@ -10,6 +11,7 @@ import ./puzzle_id { PuzzleId }
 import ./saving
 import ./sheet { Move, Sheet, percent_full }
 import ./shelf { SavedGame }
+import ./stopwatch { Stopwatch }
 
 pub helper session(id: PuzzleId, shown: Puzzle) {
   live totals = shown.clues.stretches.map(stretch => stretch.total)
@@ -20,6 +22,8 @@ pub helper session(id: PuzzleId, shown: Puzzle) {
   var history = undo.History<Sheet>.new()
   pub var selected: Int? = none
   pub var is_penciling = false
+  var watch = Stopwatch()
+  pub live spent: Duration = @watch.spent
 
   // A nudge is kept with the digits that it was made for, and only shows while they're unchanged.
   var last_nudge: (Nudge, List<Entry>)? = none
@@ -161,6 +165,16 @@ pub helper session(id: PuzzleId, shown: Puzzle) {
     })
   }
 
+  task keep_time {
+    restart on tab.visible, @is_solved
+
+    loop {
+      catch_up()
+      if not tab.visible or @is_solved { return }
+      await sleep(@watch.until_next_second())
+    }
+  }
+
   task follow_other_tabs {
     restart on @saved
 
@@ -171,9 +185,11 @@ pub helper session(id: PuzzleId, shown: Puzzle) {
   // Undo would wipe out what the other tab wrote. A game that's off the shelf stays on the board.
   fn catch_up() {
     saving.catch_up()
-    theirs = @saved else return
-    if theirs == @sheet { return }
-    @sheet = theirs
-    @history.clear()
+    if @saved is some(theirs) and theirs != @sheet {
+      @sheet = theirs
+      @history.clear()
+    }
+
+    @watch.update(Clock.monotonic(), is_in_sight: tab.visible, is_solved: @is_solved)
   }
 }

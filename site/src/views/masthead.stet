@@ -13,12 +13,14 @@ import ./help { Help }
 var is_choosing = false
 var is_helping = false
 
-pub view Masthead(id: PuzzleId) {
+// Its children go beside the puzzle's name.
+pub view Masthead(id: PuzzleId, children: view() = view() {}) {
   <header class="masthead">
     <Star/>
     <hgroup>
       <h1>"Ribbons That Never Repeat"</h1>
-      <p>{id.title()}</p>
+      <p class="puzzle-name">{id.title()}</p>
+      children()
     </hgroup>
     <button class="ghost" aria-label="How to play" on.click={@is_helping = true}>
       <Icon name={icons.circle_question_mark}/><span class="wide-only">"How to play"</span>

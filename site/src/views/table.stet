@@ -11,6 +11,7 @@ import ./masthead { Masthead }
 import ./nudge_card { NudgeCard }
 import ./save_warning { SaveWarning }
 import ./stage { Stage }
+import ./timer { Timer }
 
 // The masthead is drawn in here so that the keys work wherever the focus is.
 pub view Table(id: PuzzleId, puzzle: Puzzle) {
@@ -39,7 +40,7 @@ pub view Table(id: PuzzleId, puzzle: Puzzle) {
   }
 
   <div class="page" on.keydown={@keys.press(event)}>
-    <Masthead id={id}/>
+    <Masthead id={id}><Timer game={@game}/></Masthead>
     <main class="table">
       <Stage game={@game} keys={@keys}/>
       <aside class="panel">

@@ -1,0 +1,27 @@
+// How long a puzzle has been on the screen and unsolved.
+
+// A page isn't told when its device sleeps, and on some devices the monotonic clock runs on. A
+// running stopwatch is updated every second, so a longer gap than this is taken for sleep.
+const longest_gap = 2s
+
+pub type Stopwatch { pub readonly spent: Duration, running_since: MonotonicTime? }
+
+pub fn Stopwatch.new() -> Stopwatch { Stopwatch { spent: 0s, running_since: none } }
+
+// Counts the time since the last update. A board that's found solved may have been solved at any
+// point since then, so none of that time counts, and a move has to begin with an update.
+pub fn Stopwatch.update(edit self, now: MonotonicTime, is_in_sight: Bool, is_solved: Bool) {
+  if @running_since is some(since) and not is_solved and 0s <= now - since <= longest_gap {
+    @spent += now - since
+  }
+
+  @running_since = if is_in_sight and not is_solved { now } else { none }
+}
+
+pub fn Stopwatch.until_next_second(self) -> Duration { @spent.round_down(1s) + 1s - @spent }
+
+pub fn clock_text(spent: Duration) -> Text {
+  seconds = spent.seconds()
+  (hours, minutes, rest) = (seconds / 3600, seconds / 60 % 60, (seconds % 60).zero_pad(2))
+  if hours == 0 { "{minutes}:{rest}" } else { "{hours}:{minutes.zero_pad(2)}:{rest}" }
+}

@@ -1,0 +1,7 @@
+// The clock. It's a view of its own, so that a tick draws nothing else again.
+import ../play/session { session }
+import ../play/stopwatch { clock_text }
+
+pub view Timer(game: session) {
+  <p role="timer" aria-label="Time spent">{clock_text(game.spent)}</p>
+}
