@@ -35,6 +35,12 @@ pub fn write(tab: BrowserTab, tile: Int, digit: Int) {
   tab.press("{digit}")
 }
 
+pub fn fill_all_but(tab: BrowserTab, last: Int) {
+  for tile, digit in answer {
+    if digit != 0 and tile != last { write(tab, tile, digit) }
+  }
+}
+
 pub fn pencil(tab: BrowserTab, tile: Int, digits: Str) {
   touch(tab, tile)
   for digit in digits.chars { tab.press("shift+{digit}") }

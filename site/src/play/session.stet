@@ -16,6 +16,7 @@ import ./stopwatch { Stopwatch }
 pub helper session(id: PuzzleId, shown: Puzzle) {
   live totals = shown.clues.stretches.map(stretch => stretch.total)
   live saved: Sheet? = saving.shelf.find(id, @totals)?.sheet
+  live saved_time: Duration? = saving.shelf.find(id, @totals)?.spent
 
   pub live puzzle: Puzzle = shown
   pub var sheet: Sheet = @saved else Sheet {}
@@ -23,7 +24,7 @@ pub helper session(id: PuzzleId, shown: Puzzle) {
   pub var selected: Int? = none
   pub var is_penciling = false
   var watch = Stopwatch()
-  pub live spent: Duration = @watch.spent
+  pub live spent: Duration? = @watch.reading()
 
   // A nudge is kept with the digits that it was made for, and only shows while they're unchanged.
   var last_nudge: (Nudge, List<Entry>)? = none
@@ -155,13 +156,16 @@ pub helper session(id: PuzzleId, shown: Puzzle) {
     }
   }
 
+  // A move may have stopped the clock or started it.
   fn save() {
+    update_watch()
     saving.save(SavedGame {
       id,
       totals: @totals,
       sheet: @sheet,
       percent_full: percent_full(@entries, shown),
       is_solved: @is_solved,
+      spent: @spent,
     })
   }
 
@@ -176,7 +180,7 @@ pub helper session(id: PuzzleId, shown: Puzzle) {
   }
 
   task follow_other_tabs {
-    restart on @saved
+    restart on @saved, @saved_time
 
     catch_up()
   }
@@ -190,6 +194,15 @@ pub helper session(id: PuzzleId, shown: Puzzle) {
       @history.clear()
     }
 
-    @watch.update(Clock.monotonic(), is_in_sight: tab.visible, is_solved: @is_solved)
+    update_watch()
+  }
+
+  fn update_watch() {
+    @watch.update(
+      Clock.monotonic(),
+      is_in_sight: tab.visible,
+      is_solved: @is_solved,
+      saved: @saved_time,
+    )
   }
 }

@@ -1,5 +1,6 @@
 // The puzzles that someone has worked on, as they're saved in the browser.
 import json { Json }
+import time
 import ./puzzle_id { PuzzleId }
 import ./sheet { Mark, Sheet }
 
@@ -13,6 +14,7 @@ pub data SavedGame {
   sheet: Sheet = Sheet {},
   percent_full: Int = 0,
   is_solved: Bool = false,
+  spent: time.Milliseconds? = none,  // As of the last move. An older page saved none.
 }
 
 SavedGame is Json

@@ -4,17 +4,33 @@
 // running stopwatch is updated every second, so a longer gap than this is taken for sleep.
 const longest_gap = 2s
 
-pub type Stopwatch { pub readonly spent: Duration, running_since: MonotonicTime? }
+// `is_timed` is false while all that's known is a solved board that was saved without a time.
+pub type Stopwatch { spent: Duration, is_timed: Bool, running_since: MonotonicTime? }
 
-pub fn Stopwatch.new() -> Stopwatch { Stopwatch { spent: 0s, running_since: none } }
+pub fn Stopwatch.new() -> Stopwatch {
+  Stopwatch { spent: 0s, is_timed: false, running_since: none }
+}
+
+pub fn Stopwatch.reading(self) -> Duration? {
+  if @is_timed { @spent } else { none }
+}
 
 // Counts the time since the last update. A board that's found solved may have been solved at any
 // point since then, so none of that time counts, and a move has to begin with an update.
-pub fn Stopwatch.update(edit self, now: MonotonicTime, is_in_sight: Bool, is_solved: Bool) {
+pub fn Stopwatch.update(
+  edit self,
+  now: MonotonicTime,
+  is_in_sight: Bool,
+  is_solved: Bool,
+  saved: Duration?,
+) {
   if @running_since is some(since) and not is_solved and 0s <= now - since <= longest_gap {
     @spent += now - since
   }
 
+  // Another tab may have counted the same time, so what's saved is caught up with, and not added.
+  if saved is some(theirs) { @spent = max(@spent, theirs) }
+  @is_timed = @is_timed or not is_solved or saved is not none
   @running_since = if is_in_sight and not is_solved { now } else { none }
 }
 

@@ -7,8 +7,8 @@ test "a sleep counts for nothing, however long it is, and the stopwatch then run
   (start, nap) = (Clock.monotonic(), each(2001ms, 10s, 9h))
   var watch = Stopwatch()
   for passed in [0s, 1s, 1s + nap, 1250ms + nap] {
-    watch.update(start + passed, is_in_sight: true, is_solved: false)
+    watch.update(start + passed, is_in_sight: true, is_solved: false, saved: none)
   }
 
-  expect watch.spent == 1250ms and watch.until_next_second() == 750ms
+  expect watch.reading() == 1250ms and watch.until_next_second() == 750ms
 }

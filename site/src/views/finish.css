@@ -3,6 +3,7 @@
 h2, p { margin: 0 }
 h2 { font-size: 1.7rem }
 p { color: var(--muted-foreground); text-wrap: balance }
+.time { color: var(--ink); font-weight: 600 }
 div { display: flex; gap: 0.5rem; margin-top: 0.4rem }
 
 @media (prefers-reduced-motion: no-preference) {
@@ -11,6 +12,7 @@ div { display: flex; gap: 0.5rem; margin-top: 0.4rem }
 @keyframes unfold { from { rotate: -144deg; scale: 0.2 } }
 
 @media (max-width: 820px), (max-height: 520px), (orientation: portrait) {
+  .finish { gap: 0.2rem; padding-block: 0.4rem }
   .finish :global(.star) { display: none }
   h2 { font-size: 1.35rem }
 }

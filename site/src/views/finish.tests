@@ -1,15 +1,11 @@
 import test_tabs { BrowserTab, css, wait }
-import ../playing { answer, open_puzzle, shown_on, write }
+import ../playing {
+  answer, clock, fill_all_but, listed, open_puzzle, reload, shown_on, start_over, touch, write,
+}
 
 with test_tabs
 
 const cheer = "Every stretch adds up"
-
-fn fill_all_but(tab: BrowserTab, last: Int) {
-  for tile, digit in answer {
-    if digit != 0 and tile != last { write(tab, tile, digit) }
-  }
-}
 
 test "only the right last digit finishes the puzzle, which then stays finished" {
   set_time_limit(120s)
@@ -46,4 +42,86 @@ test "nudges alone finish a puzzle, and the next level is offered" {
   tab.click("Try Steady")
   wait(100ms)
   expect tab.address().starts_with("/?level=steady&patch=") and not tab.is_visible(cheer)
+}
+
+test "solving stops the clock and gives the time, and Undo runs it on from there" {
+  set_time_limit(120s)
+  tab = open_puzzle()
+  fill_all_but(tab, 8)
+  wait(59m + 59s)
+  expect clock(tab) == "59:59"
+  wait(1s)
+  expect clock(tab) == "1:00:00"
+  wait(2m + 3s)
+  write(tab, 8, 2)
+  wait(1m)
+  expect tab.is_visible("Solved in 1:02:03") and clock(tab) == "1:02:03"
+  tab.click("Undo")
+  wait(10s)
+  tab.click("Redo")
+  for _ in 0..2 {
+    expect tab.is_visible("Solved in 1:02:13") and clock(tab) == "1:02:13"
+    reload(tab)
+    wait(1m)
+  }
+
+  start_over(tab)
+  wait(5s)
+  expect clock(tab) == "1:02:18"
+}
+
+test "the closing message fits a phone, with its time" {
+  tab = open_puzzle()
+  fill_all_but(tab, 8)
+  write(tab, 8, 2)
+  for (width, height) in [(390, 844), (360, 640)] {
+    tab.resize(width, height)
+    expect tab.bounding_box(css(".finish")).height <= tab.bounding_box(css(".advice")).height
+  }
+}
+
+// Opens Gentle patch 1 with a sheet that was saved before there was a clock.
+fn open_untimed(sheet: Str, is_solved: Bool) -> BrowserTab {
+  saved = concat([
+    `{"games":[{"id":{"level":"gentle","number":1},`,
+    `"totals":[17,7,24,6,3,13,3,10,4,11,19,7,14,8,19,13,15,5,19,15,14],`,
+    "\"sheet\":{sheet},\"percent_full\":4,\"is_solved\":{is_solved}}]}",
+  ])
+
+  tab = open_puzzle("/?level=gentle&patch=2")
+  tab.store(:unsent, "shelf", saved.utf8_lossy())
+  tab.visit("/?level=gentle&patch=1")
+  wait(100ms)
+  tab
+}
+
+test "an unfinished game that was saved without a time has all its work, and starts from 0:00" {
+  sheet = concat([
+    `{"marks":[[8,{"digit":2,"notes":{"bits":0}}],[7,{"digit":0,"notes":{"bits":528}}]],`,
+    `"strikes":{"by_stretch":[[9,[{"bits":516}]]]}}`,
+  ])
+
+  tab = open_untimed(sheet.utf8_lossy(), is_solved: false)
+  touch(tab, 9)
+  expect shown_on(tab, 8) == ["2"] and shown_on(tab, 7) == ["49"]
+  expect listed(tab, "green", only: ".struck") == ["29"] and clock(tab) == "0:00"
+  wait(3s)
+  expect clock(tab) == "0:03"
+}
+
+test "a game that was solved without a time shows none while it stays solved" {
+  marks = List.filled_by(answer.size, tile => "[{tile},\{\"digit\":{answer[tile]}}]")
+  tab = open_untimed("\{\"marks\":[{marks.join(",")}]}", is_solved: true)
+  for _ in 0..2 {
+    wait(1m)
+    expect tab.is_visible(cheer) and clock(tab) == ""
+    expect not tab.has_text(css(".finish"), "Solved in")
+    reload(tab)
+  }
+
+  start_over(tab)
+  expect clock(tab) == "0:00"
+  wait(3s)
+  tab.click("Undo")
+  expect tab.has_text(css(".finish"), "Solved in 0:03")
 }

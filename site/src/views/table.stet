@@ -48,7 +48,7 @@ pub view Table(id: PuzzleId, puzzle: Puzzle) {
           <SaveWarning/>
           if @game.nudge is some(nudge) { <NudgeCard game={@game} nudge={nudge}/> }
           if @game.is_solved {
-            <Finish level={id.level} puzzle={puzzle}/>
+            <Finish level={id.level} puzzle={puzzle} spent={@game.spent}/>
           } else {
             <HintCards game={@game}/>
           }

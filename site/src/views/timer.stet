@@ -3,5 +3,7 @@ import ../play/session { session }
 import ../play/stopwatch { clock_text }
 
 pub view Timer(game: session) {
-  <p role="timer" aria-label="Time spent">{clock_text(game.spent)}</p>
+  if game.spent is some(spent) {
+    <p role="timer" aria-label="Time spent">{clock_text(spent)}</p>
+  }
 }
