@@ -8,7 +8,10 @@
 //
 // Tiles 4, 25, 27 and 32 are given. If the setter ever makes another puzzle from this address,
 // people's links break too, so these tests are meant to fail then.
+import json
 import test_tabs { BrowserTab, css, open_tab, role, wait }
+import ./play/saving { times_key }
+import ./play/times { Times }
 
 pub const answer = [
   9, 1, 6, 3, 5, 0, 2, 1, 2, 8, 3, 2, 8, 0, 0, 0, 5, 4,
@@ -68,6 +71,15 @@ pub fn start_over(tab: BrowserTab) {
 
 // What the clock reads, which is "" if there's none.
 pub fn clock(tab: BrowserTab) -> Text { tab.texts(role(:timer)).join(" ") }
+
+// Has another tab count the open puzzle's time up to this, since every tick of an hour takes a
+// test most of a minute.
+pub fn skip_to(tab: BrowserTab, spent: Duration) {
+  wait(4s)
+  var saved = json.decode<Times>(tab.stored(:unsent, times_key) else "")
+  saved.readings[0].spent = spent
+  tab.store(:unsent, times_key, json.encode(saved))
+}
 
 // The digit or the rows of notes that a tile shows.
 pub fn shown_on(tab: BrowserTab, tile: Int) -> List<Text> { tab.texts(css("#bead-{tile} text")) }

@@ -12,11 +12,12 @@ import ./saving
 import ./sheet { Move, Sheet, percent_full }
 import ./shelf { SavedGame }
 import ./stopwatch { Stopwatch }
+import ./times { Reading }
 
 pub helper session(id: PuzzleId, shown: Puzzle) {
   live totals = shown.clues.stretches.map(stretch => stretch.total)
   live saved: Sheet? = saving.shelf.find(id, @totals)?.sheet
-  live saved_time: Duration? = saving.shelf.find(id, @totals)?.spent
+  live saved_time: Duration? = saving.spent_on(id, @totals)
 
   pub live puzzle: Puzzle = shown
   pub var sheet: Sheet = @saved else Sheet {}
@@ -159,6 +160,7 @@ pub helper session(id: PuzzleId, shown: Puzzle) {
   // A move may have stopped the clock or started it.
   fn save() {
     update_watch()
+    note_time()
     saving.save(SavedGame {
       id,
       totals: @totals,
@@ -174,8 +176,17 @@ pub helper session(id: PuzzleId, shown: Puzzle) {
 
     loop {
       catch_up()
+
+      // A page that has counted nothing writes nothing, as what a crash took may not be back yet.
+      if (@spent else 0s) > (@saved_time else 0s) { note_time() }
       if not tab.visible or @is_solved { return }
       await sleep(@watch.until_next_second())
+    }
+  }
+
+  fn note_time() {
+    if @spent is some(spent) {
+      saving.note_time(Reading { id, totals: @totals, spent, is_blank: @sheet.is_blank() })
     }
   }
 

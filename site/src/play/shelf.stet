@@ -4,7 +4,7 @@ import time
 import ./puzzle_id { PuzzleId }
 import ./sheet { Mark, Sheet }
 
-const shelf_room = 50
+pub const shelf_room = 50
 
 // The totals are a fingerprint. If a later setter made another puzzle from the same id, they
 // wouldn't match, and the old digits wouldn't be laid on it.

@@ -3,6 +3,7 @@ import router
 import widgets/dialog
 import ../play/puzzle_id { PuzzleId, todays_number }
 import ../play/saving
+import ../play/stopwatch { clock_text }
 import ../setting/level { Level }
 
 table description(level: Level) -> Str {
@@ -51,6 +52,7 @@ pub view Chooser(current: Level, on.close) {
           <li>
             <button class="link" on.click={open(game.id)}>{game.id.title()}</button>
             <small>"{game.percent_full}% full"</small>
+            <span class="time">{clock_text(saving.spent_on(game.id, game.totals) else 0s)}</span>
           </li>
         }
       </ul>

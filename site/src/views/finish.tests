@@ -1,6 +1,7 @@
 import test_tabs { BrowserTab, css, wait }
 import ../playing {
-  answer, clock, fill_all_but, listed, open_puzzle, reload, shown_on, start_over, touch, write,
+  answer, clock, fill_all_but, listed, open_puzzle, reload, shown_on, skip_to, start_over, touch,
+  write,
 }
 
 with test_tabs
@@ -48,7 +49,8 @@ test "solving stops the clock and gives the time, and Undo runs it on from there
   set_time_limit(120s)
   tab = open_puzzle()
   fill_all_but(tab, 8)
-  wait(59m + 59s)
+  skip_to(tab, 59m + 50s)
+  wait(9s)
   expect clock(tab) == "59:59"
   wait(1s)
   expect clock(tab) == "1:00:00"

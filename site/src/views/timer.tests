@@ -1,5 +1,5 @@
 import test_tabs { BrowserTab, css, open_tab, role, wait }
-import ../playing { clock, open_puzzle, shown_on, start_over, write }
+import ../playing { clock, open_puzzle, shown_on, skip_to, start_over, write }
 
 with test_tabs
 
@@ -81,7 +81,8 @@ test "on a phone the name and the time show in full, and nothing else moves as t
     tab.bounding_boxes(others)
   })
 
-  wait(1h + 2m + 3s)
+  skip_to(tab, 59m + 50s)
+  wait(2m + 13s)
   expect clock(tab) == "1:02:03" and tab.is_visible("Knotty, patch 20270109")
   for at, (width, height, patch) in windows {
     tab.resize(width, height)

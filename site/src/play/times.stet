@@ -1,0 +1,50 @@
+// The times that are saved between moves. They're kept apart from the shelf because a browser has
+// no lock on its storage, so a tab that kept writing the shelf could wipe out another tab's move.
+import json { Json }
+import time
+import ./puzzle_id { PuzzleId }
+import ./shelf { Shelf, shelf_room }
+
+pub data Reading { id: PuzzleId, totals: List<Int>, spent: time.Milliseconds, is_blank: Bool }
+Reading is Json
+
+fn Reading.is_for(self, id: PuzzleId, totals: [Int]) -> Bool { @id == id and @totals == totals }
+
+fn Reading.is_on(self, shelf: Shelf) -> Bool {
+  shelf.games.any(game => @is_for(game.id, game.totals))
+}
+
+// The latest reading comes first.
+pub data Times { readings: List<Reading> = [] }
+pub Times is Json
+
+fn Times.find(self, id: PuzzleId, totals: [Int]) -> Duration? {
+  @readings.first_where(it => it.is_for(id, totals))?.spent
+}
+
+// A tab that's behind doesn't turn back what another has saved.
+pub fn Times.put(edit self, take reading: Reading) {
+  spent = max(reading.spent, @find(reading.id, reading.totals) else 0s)
+  @readings.retain(it => not it.is_for(reading.id, reading.totals))
+  @readings.insert(0, Reading { ..reading, spent })
+}
+
+// A time is forgotten with its game. A blank board may have no game, so the latest of those stay.
+fn Times.kept_with(self, shelf: Shelf) -> Times {
+  var blanks = @readings.filter(it => it.is_blank and not it.is_on(shelf))
+  blanks.truncate(shelf_room)
+  Times { readings: @readings.filter(it => it.is_on(shelf)) + blanks }
+}
+
+pub fn Times.laid_over(self, saved: Times, shelf: Shelf) -> Times {
+  var times = saved.kept_with(shelf)
+  for reading in reverse @readings { times.put(reading) }
+  times.kept_with(shelf)
+}
+
+// A solved game has just the time that it was solved in, whatever another tab has counted since.
+pub fn Times.spent_on(self, id: PuzzleId, totals: [Int], shelf: Shelf) -> Duration? {
+  latest = @find(id, totals)
+  game = shelf.find(id, totals) else return latest
+  if game.is_solved { game.spent } else { max(game.spent else 0s, latest else 0s) }
+}
