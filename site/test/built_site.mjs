@@ -1,6 +1,7 @@
 #!/usr/bin/env node
 // Opens the built site in Chromium. Page tests fake the worker, so only this runs the real one, and
-// only this can refuse it its files, kill the browser, type on other keyboards, or read a color.
+// only this can refuse it its files, freeze or kill the browser, type on other keyboards, or read a
+// color.
 import assert from "node:assert/strict";
 import { spawn } from "node:child_process";
 import { once } from "node:events";
@@ -65,6 +66,13 @@ function startChromium() {
 async function crashChromium() {
   process.kill(-chromium.pid, "SIGKILL");
   await once(chromium, "exit");
+}
+
+// This is all that a page sees of sleep, on a device whose monotonic clock runs on through it.
+async function freezeChromium(milliseconds) {
+  process.kill(-chromium.pid, "SIGSTOP");
+  await sleep(milliseconds);
+  process.kill(-chromium.pid, "SIGCONT");
 }
 
 async function send(method, params, sessionId) {
@@ -134,9 +142,15 @@ async function openTab(level, patch) {
     }`));
   }
 
+  // The seconds on the clock, once there are more than `least`.
+  async function seconds(least = -1) {
+    const parse = shown => shown.split(":").reduce((sum, part) => 60 * sum + parseInt(part), 0);
+    return parse(await read("[role=timer]", shown => parse(shown) > least));
+  }
+
   const click = selector => run(`document.querySelector("${selector}").click()`);
   const close = () => send("Target.closeTarget", { targetId });
-  return { read, touch, press, write, selected, paints, drawing, click, close };
+  return { read, touch, press, write, selected, paints, drawing, seconds, click, close };
 }
 
 // The totals, or else the message that the page settles on in their place.
@@ -230,6 +244,14 @@ try {
 
   await striker.close();
 
+  // The clock counts none of a sleep, and then runs on.
+  const sleeper = await openTab("gentle", 2);
+  const awake = await sleeper.seconds(0);
+  await freezeChromium(8_000);
+  const woken = await sleeper.seconds(awake);
+  assert.ok(awake < woken && woken <= awake + 2, `${awake} s, and then ${woken} s`);
+  await sleeper.close();
+
   // Digits outlast a browser that's killed. Chromium writes its plain storage to disk five seconds
   // after the first change, and then not for a minute, so the second digit is the one at risk.
   const before = await openTab("gentle", 1);
@@ -237,10 +259,15 @@ try {
   await sleep(7_000);
   await before.write(3, "3");
   await sleep(10_000);
+  const spent = await before.seconds();
   await crashChromium();
   startChromium();
   const after = await openTab("gentle", 1);
   assert.equal(await after.read("#bead-3, #bead-8", shown => shown === "3 2"), "3 2");
+
+  // So does the time since the last move, but for five seconds at most.
+  const kept = await after.seconds();
+  assert.ok(spent >= 15 && kept >= spent - 5, `${spent} s, and then ${kept} s`);
 } finally {
   send("Browser.close");
   await once(chromium, "exit");

@@ -1,6 +1,7 @@
 import json
+import random
 import test_tabs { BrowserTab, css, wait }
-import ../playing { clock, open_puzzle, reload, shown_on, write }
+import ../playing { answer, clock, fill_all_but, open_puzzle, reload, shown_on, write }
 import ./saving { shelf_key, times_key }
 import ./sheet { Mark, Sheet }
 import ./shelf { SavedGame }
@@ -119,4 +120,120 @@ test "the last 50 blank boards keep their times, and cost no game its own" {
   expect ids.filter_map(id => saved.find(id, [])?.seconds())
     == List.filled_by(53, at => Int(at)).filter(at => at != 1 and at != 2)
   expect saved.spent_on(ids[9], [3], shelf) is none
+}
+
+fn seconds_on(tab: BrowserTab) -> Int {
+  (minutes, some(seconds)) = clock(tab).cut(':') else panic("there's no clock")
+  60 * (minutes.to_int() else panic("no minutes")) + (seconds.to_int() else panic("no seconds"))
+}
+
+// The model is one stopwatch for the puzzle, which knows nothing of ticks or saves.
+test "two tabs count just the time that either shows the board unsolved, once" with test_tabs {
+  set_time_limit(120s)
+  first = open_puzzle()
+  fill_all_but(first, 8)
+  tabs = [first, open_puzzle()]
+  var rng = random.new(each(1, 2)), is_shown = [true, true], is_solved = false, solver = 0
+  var model = 0, last_read = [0, 0]
+  for _ in 0..40 {
+    // Only the tab that solved it has that move to undo, so it gets more turns.
+    at = if is_solved and rng.below(2) == 0 { solver } else { rng.below(2) }
+    if not is_shown[at] or rng.below(2) == 0 {
+      if is_shown[at] { tabs[at].hide() } else { tabs[at].show() }
+      is_shown[at] = not is_shown[at]
+    } else if not is_solved {
+      write(tabs[at], 8, 2)
+      (is_solved, solver) = (true, at)
+    } else if at == solver {
+      tabs[at].click("Undo")
+      is_solved = false
+    }
+
+    wait(5s)
+    if is_shown.has(true) and not is_solved { model += 5 }
+    for which, tab in tabs {
+      expect last_read[which] <= seconds_on(tab) <= model
+      last_read[which] = seconds_on(tab)
+      expect not is_shown[which] or last_read[which] >= model - 1
+    }
+  }
+
+  // The clock both ran and stood still for a good part of the 200 seconds.
+  expect 50 <= model <= 150
+}
+
+test "tabs on two puzzles keep both times, and neither's ticks write the games" with test_tabs {
+  (first, second) = (open_puzzle(), open_puzzle("/?level=gentle&patch=2"))
+  write(first, 8, 2)
+  write(second, 3, 4)
+  shelf = first.stored(:unsent, shelf_key)
+  wait(20s)
+  second.hide()
+  wait(20s)
+  expect first.stored(:unsent, shelf_key) == shelf and not first.is_disabled("Undo")
+  second.show()
+  for tab in [first, second] { reload(tab) }
+  expect 35 <= seconds_on(first) <= 40 and seconds_on(second) == 20
+}
+
+test "a solve that this tab hasn't heard of stops its clock, and keeps its time" with test_tabs {
+  tab = open_puzzle()
+  write(tab, 9, 8)
+  wait(20s)
+  var saved = json.decode<Shelf>(tab.stored(:unsent, shelf_key) else "")
+  for tile, digit in answer { saved.games[0].sheet.marks[tile] = Mark { digit } }
+  saved.games[0].is_solved = true
+  saved.games[0].spent = 20100ms
+  tab.store(:unsent, shelf_key, json.encode(saved), is_heard: false)
+  for _ in 0..2 {
+    wait(1m)
+    expect tab.is_visible("Solved in 0:20") and clock(tab) == "0:20"
+    reload(tab)
+  }
+}
+
+test "whatever befalls what's saved, the clock on the screen runs on" with test_tabs {
+  set_time_limit(120s)
+  tab = open_puzzle()
+  wait(10s)
+  write(tab, 8, 2)
+  wait(10s)
+
+  // An older page saves the games without their times.
+  var untimed = json.decode<Shelf>(tab.stored(:unsent, shelf_key) else "")
+  untimed.games[0].spent = none
+  tab.store(:unsent, shelf_key, each<Text?>(none, "\{", json.encode(untimed)))
+  tab.store(:unsent, times_key, each<Text?>(none, "\{"))
+  expect clock(tab) == "0:20"
+  wait(10s)
+  write(tab, 3, 3)
+  reload(tab)
+  expect clock(tab) == "0:30"
+}
+
+test "time that can't be saved is held, with no warning, until there's room" with test_tabs {
+  tab = open_puzzle()
+  write(tab, 8, 2)
+  tab.set_storage_full(true)
+  wait(30s)
+  expect tab.count(css("[role=alert], .toast")) == 0
+  open_todays(tab, "Steady")
+  wait(10s)
+  tab.back()
+  wait(100ms)
+  expect clock(tab) == "0:30"
+  tab.set_storage_full(false)
+  wait(5s)
+  reload(tab)
+  expect 31 <= seconds_on(tab) <= 35
+}
+
+test "a tab that holds only time still follows another tab's moves" with test_tabs {
+  (tab, other) = (open_puzzle(), open_puzzle())
+  tab.set_storage_full(true)
+  wait(10s)
+  tab.set_storage_full(false)
+  write(other, 3, 3)
+  wait(100ms)
+  expect shown_on(tab, 3) == ["3"] and clock(tab) == "0:10"
 }
