@@ -39,7 +39,8 @@ pub fn save(game: SavedGame) {
 
 pub fn spent_on(id: PuzzleId, totals: [Int]) -> Duration? { @times.spent_on(id, totals, @shelf) }
 
-// It counts in this tab at once. A hidden page may be frozen or killed, so that doesn't wait to save.
+// It counts in this tab at once. A hidden page may be frozen or killed, so that doesn't wait to
+// save.
 pub fn note_time(reading: Reading) {
   @unsaved_times.put(reading)
   if tab.visible { save_times_soon() } else { save_times() }

@@ -6,8 +6,11 @@ const longest_gap = 2s
 
 // `is_timed` is false while all that's known is a solved board that was saved without a time.
 pub type Stopwatch { spent: Duration, is_timed: Bool, running_since: MonotonicTime? }
+  claim @spent >= 0s
 
 pub fn Stopwatch.new() -> Stopwatch {
+  claim result.spent == 0s and result.running_since is none and result.reading() is none
+
   Stopwatch { spent: 0s, is_timed: false, running_since: none }
 }
 
@@ -24,6 +27,30 @@ pub fn Stopwatch.update(
   is_solved: Bool,
   saved: Duration?,
 ) {
+  // The clock never goes back, and once it shows a time it always does.
+  claim if (old self).reading() is some(before) { @reading() is some(after) and after >= before }
+
+  // It counts nothing if the board is solved, or was solved or out of sight at the last update.
+  spec uncounted = max(old @spent, saved else 0s)
+  claim (@running_since == now) == (is_in_sight and not is_solved)
+  claim @running_since is none or @running_since == now
+  claim if is_solved or old @running_since is none { @spent == uncounted }
+
+  // Otherwise it counts all that has passed, unless that's over two seconds. Time that another tab
+  // has saved isn't counted twice.
+  claim if not is_solved and old @running_since is some(since) {
+    passed = now - since
+    @spent == if 0s <= passed <= 2s { max(old @spent + passed, saved else 0s) } else { uncounted }
+  }
+
+  // Only a solved board that has never had a time shows none.
+  claim @reading()
+    == if is_solved and saved is none and (old self).reading() is none {
+      none
+    } else {
+      some(@spent)
+    }
+
   if @running_since is some(since) and not is_solved and 0s <= now - since <= longest_gap {
     @spent += now - since
   }

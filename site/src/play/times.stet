@@ -24,6 +24,18 @@ fn Times.find(self, id: PuzzleId, totals: [Int]) -> Duration? {
 
 // A tab that's behind doesn't turn back what another has saved.
 pub fn Times.put(edit self, take reading: Reading) {
+  claim any it in @readings {
+    it.is_for((old reading).id, (old reading).totals) and it.spent >= (old reading).spent
+  }
+
+  claim if (old self).find((old reading).id, (old reading).totals) is some(before) {
+    @find((old reading).id, (old reading).totals) == max(before, (old reading).spent)
+  }
+
+  claim every other in old @readings {
+    other.is_for((old reading).id, (old reading).totals) or @readings.has(other)
+  }
+
   spent = max(reading.spent, @find(reading.id, reading.totals) else 0s)
   @readings.retain(it => not it.is_for(reading.id, reading.totals))
   @readings.insert(0, Reading { ..reading, spent })
@@ -31,6 +43,9 @@ pub fn Times.put(edit self, take reading: Reading) {
 
 // A time is forgotten with its game. A blank board may have no game, so the latest of those stay.
 fn Times.kept_with(self, shelf: Shelf) -> Times {
+  claim every it in @readings { not it.is_on(shelf) or result.readings.has(it) }
+  claim every it in result.readings { @readings.has(it) and (it.is_blank or it.is_on(shelf)) }
+
   var blanks = @readings.filter(it => it.is_blank and not it.is_on(shelf))
   blanks.truncate(shelf_room)
   Times { readings: @readings.filter(it => it.is_on(shelf)) + blanks }
@@ -44,6 +59,16 @@ pub fn Times.laid_over(self, saved: Times, shelf: Shelf) -> Times {
 
 // A solved game has just the time that it was solved in, whatever another tab has counted since.
 pub fn Times.spent_on(self, id: PuzzleId, totals: [Int], shelf: Shelf) -> Duration? {
+  claim if shelf.find(id, totals) is some(game) {
+    if game.is_solved {
+      result == game.spent
+    } else {
+      result is some(spent)
+        and spent >= (game.spent else 0s)
+        and spent >= (@find(id, totals) else 0s)
+    }
+  }
+
   latest = @find(id, totals)
   game = shelf.find(id, totals) else return latest
   if game.is_solved { game.spent } else { max(game.spent else 0s, latest else 0s) }
