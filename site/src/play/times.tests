@@ -1,7 +1,7 @@
 import json
 import random
 import test_tabs { BrowserTab, css, wait }
-import ../playing { answer, clock, fill_all_but, open_puzzle, reload, shown_on, write }
+import ../playing { answer, clock, fill_all_but, open_puzzle, reload, shown_on, skip_to, write }
 import ./saving { shelf_key, times_key }
 import ./sheet { Mark, Sheet }
 import ./shelf { SavedGame }
@@ -72,6 +72,16 @@ test "each puzzle has its own time, which the chooser gives" with test_tabs {
     wait(1s)
     expect clock(tab) == expected and tab.texts(css(".unfinished .time")) == [expected]
   }
+}
+
+test "the chooser has room for a long name and a long time on a narrow phone" with test_tabs {
+  tab = open_puzzle("/?level=knotty&patch=20270109")
+  write(tab, 30, 1)
+  skip_to(tab, 1h + 2m + 3s)
+  tab.resize(320, 900)
+  tab.click("New puzzle")
+  expect tab.texts(css(".unfinished .time")) == ["1:02:03"]
+  expect not tab.overflows_horizontally(css(".unfinished"))
 }
 
 // Has another tab save 50 Knotty games in place of whatever was saved.

@@ -9,5 +9,6 @@ footer { display: flex; flex-wrap: wrap; justify-content: end; gap: 0.5rem }
 h3 { margin: 1.25rem 0 0.4rem; font-size: 1rem }
 .unfinished { max-height: 9rem; margin: 0; padding: 0; overflow-y: auto; list-style: none }
 .unfinished li { display: flex; align-items: baseline; gap: 0.5rem; margin: 0; padding: 0.3rem 0.2rem }
+.unfinished button { flex: 0 1 auto; height: auto; text-align: start; white-space: normal }
 .unfinished small { margin-inline-start: auto; white-space: nowrap }
-.time { min-width: 7ch; color: var(--muted-foreground); font-size: smaller; font-variant-numeric: tabular-nums; text-align: end }
+.time { flex: none; min-width: 7ch; color: var(--muted-foreground); font-size: smaller; font-variant-numeric: tabular-nums; text-align: end }
