@@ -11,6 +11,12 @@ fn saved_sheet(game: SavedGame, saved: Shelf) -> Sheet {
 
 fn Held.is_on(self, saved: Shelf) -> Bool { saved_sheet(@game, saved) == @game.sheet }
 
+// A solved game has no time but its own, so that's work too.
+fn Held.adds_to(self, saved: Shelf) -> Bool {
+  not @is_on(saved)
+    or (@game.is_solved and saved.find(@game.id, @game.totals)?.spent != @game.spent)
+}
+
 // Whether another tab has saved other work on the same puzzle since.
 fn Held.clashes_with(self, saved: Shelf) -> Bool {
   saved.find(@game.id, @game.totals) is some(theirs)
@@ -81,5 +87,5 @@ spec fn may_be_saved(held: Held, saved: Shelf) -> Bool {
 
 // Follows a try at writing what `merged_with(saved)` gave.
 pub fn Backlog.settle(edit self, saved: Shelf, was_written: Bool) {
-  @held.retain(it => if was_written { it.clashes_with(saved) } else { not it.is_on(saved) })
+  @held.retain(it => if was_written { it.clashes_with(saved) } else { it.adds_to(saved) })
 }

@@ -247,3 +247,19 @@ test "a tab that holds only time still follows another tab's moves" with test_ta
   wait(100ms)
   expect shown_on(tab, 3) == ["3"] and clock(tab) == "0:10"
 }
+
+test "solving a saved board again, in a later time, is held like any other move" with test_tabs {
+  set_time_limit(120s)
+  tab = open_puzzle()
+  fill_all_but(tab, 8)
+  write(tab, 8, 2)
+  tab.set_storage_full(true)
+  tab.click("Undo")
+  wait(10s)
+  tab.click("Redo")
+  expect tab.is_visible("Your changes couldn't be saved on this device.")
+  open_todays(tab, "Steady")
+  tab.back()
+  wait(100ms)
+  expect tab.is_visible("Solved in 0:10")
+}
