@@ -70,3 +70,80 @@ These follow the rules as they're written, or no rule covers them, but they coul
   as large as it was before the clock.
 
 No other browser was tried, nor a real phone, sleep or screen reader.
+
+## 2027-01-09, a second review, at e9f4e59
+
+The code is as it was for the first review, whose three bugs are still open. That one looked at the
+clock, storage and the rules. This one looked at touch, keys, small windows, links and many more
+patches. It found four bugs in what the page shows, each seen in the built site, in Chromium. None
+loses work or gives a wrong digit.
+
+### Bugs, worst first
+
+1. **A small sideways window has no patch at all.**
+   - Input: open Gentle patch 1 at 390×360, which is about half of a phone's split screen. Or use
+     320×180, which is a 1280×720 window zoomed to 400%.
+   - Right: a patch that can be played. README.md says that in a sideways window the panel is beside
+     it. At 360×390 it's 227 pixels wide. An earlier ticket let sideways windows stay as they were,
+     but that was about tablets.
+   - Seen: only the title and the panel, which says "Touch a tile". No tile shows, and there's none
+     to scroll to. The patch is 15 pixels wide at 412×380, and 75 at 480×270.
+2. **On a phone, asking Nudge again can seem to do nothing.**
+   - Input: open Knotty patch 1 at 390×664, and tap Nudge. Scroll the advice down to the gold 26's
+     combinations, as you would to work the tile out. Tap Nudge again.
+   - Right: the reasoning comes into sight, as a new nudge does. README.md says "Ask again, and it
+     gives the reasoning".
+   - Seen: the panel looks the same, however often you tap. "A is 7" is there, but scrolled out of
+     sight. Likewise, if you zoom in and pan away from tile A, asking again doesn't bring it back.
+3. **An explanation outlasts Start over in another tab, and then doesn't follow.**
+   - Input: open Gentle patch 1 in two windows. In the first, make the notes 5, 8 and 9 on tile 9,
+     strike 29 and 56 from the green 11, and press Nudge twice. Start over in the second.
+   - Right: the first window's nudge goes with its notes and strikes. README.md says that one goes
+     "when you start over", and that each step follows from your digits, notes and strikes.
+   - Seen: a blank board that still says "11 in 2, green: A is 8", above all four of that stretch's
+     combinations, none struck. Five Undos in the first window leave the same thing, though there
+     README.md lets a nudge stay.
+4. **In a high-contrast theme, the chosen level's name can't be read.**
+   - Input: turn on forced colors, as Windows' contrast themes do, and press New puzzle. Chromium's
+     emulation was used.
+   - Right: all four names can be read.
+   - Seen: the chosen one is black on nearly black in the dark theme, and white on cream in the light.
+
+### For the owner to decide
+
+- **A held key acts again, though a held digit doesn't.** Holding N goes past the pointer and gives
+  the digit away. Holding Backspace or Delete erases a digit and then the notes under it, which Undo
+  brings back. Holding P switches Pencil on and off.
+- **Start over is final after a reload.** README.md says "Undo brings back a cleared board", but not
+  that a reload, or leaving the puzzle, empties Undo.
+- **A 51st game costs the oldest unfinished one, with no warning.** That's as README.md says. One
+  press of F in a new puzzle is enough.
+- **Two quick taps on neighboring tiles zoom the board.** Tiles 30 and 39 of Knotty patch 1 are 17
+  pixels apart at 390×844, so correcting a missed tap counts as a double tap.
+- **On a short upright screen the controls are below the fold.** At 360×560 that's Pencil, Fill notes
+  and Nudge, and at 320×480 the digits too.
+- **Shift with the number pad may move the selection, and make no note.** It does if the keyboard
+  reports an arrow, as Windows is known to with Num Lock on. That event was sent by hand. README.md
+  promises a note with no such exception.
+- **A screen reader can't follow the puzzle.** A tile's name gives its number and what's on it, but
+  not a nudge's letter. Nothing says which tiles are in a stretch.
+
+### Tried, with nothing wrong
+
+- 32,476 patches, run natively, with every level's patch of the day for 2027 and 2028. Each was set
+  and passed its second check. No total covered another or a digit, and the arrows reached every open
+  tile. The most that one gave away was 9 digits on 37 tiles, in Gentle patch 20280627.
+- 1,000 random clicks and taps, with reloads, Back and leaving the site, against a model of Undo
+  and Redo.
+- Fifty Knotty games with full notes. All came back, and a move took 40 ms. With the processor six
+  times slower it took 200 ms, and the clock kept true time.
+- A tap on each of Knotty patch 1's tiles, pinching, dragging, arrows while zoomed, and double
+  presses on Nudge's offers and the dialogs' buttons.
+- The keys after some twenty ways of moving or losing the focus, behind dialogs, with Caps Lock, and
+  on Russian and Swiss layouts.
+- Fifteen odd or broken links, Copy link from other folders, Back while Start over is asking, and
+  twelve quick changes of puzzle.
+- Going offline, and a setter that fails to load and then can.
+- The patch of the day in six locales and time zones, and the date changing during a game.
+
+No other browser was tried, nor a real phone, Windows or screen reader.
