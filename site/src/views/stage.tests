@@ -168,3 +168,30 @@ test "on a phone each combination is 24 pixels tall and takes a tap, and the too
     expect not tab.overflows_horizontally(css(".tools button:nth-child({place})"))
   }
 }
+
+// How wide the patch is, across its tiles.
+fn tiles_width(tab: BrowserTab) -> F64 { tab.bounding_box(css(".rim")).width }
+
+test "a small sideways window has a patch, which a pointer alone can play" {
+  set_time_limit(120s)
+  (width, height) = each((390, 360), (320, 180), (412, 380), (480, 270), (568, 320), (600, 580))
+  tab = open_puzzle()
+  tab.resize(width, height)
+  expect tiles_width(tab) >= 200.0 and not tab.overflows_horizontally(css("html"))
+  touch(tab, 8)
+  tab.click(css(".keypad button", text: "2"))
+  expect shown_on(tab, 8) == ["2"]
+  tab.click("Undo")
+  expect shown_on(tab, 8).is_empty()
+}
+
+test "a phone that had room for the patch still has, with the panel beside it if it's sideways" {
+  tab = open_puzzle()
+  for (width, height, least) in [
+    (640, 360, 216.0), (844, 390, 275.0), (360, 390, 227.0), (390, 844, 344.0),
+  ] {
+    tab.resize(width, height)
+    (patch, panel) = (tab.bounding_box(css(".rim")), tab.bounding_box(css(".panel")))
+    expect patch.width >= least and (panel.x >= patch.x + patch.width) == (width > height)
+  }
+}
