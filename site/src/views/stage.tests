@@ -1,5 +1,6 @@
+import random
 import test_tabs { BrowserTab, css, wait }
-import ../playing { listed, open_puzzle, shown_on, tiles_that_are, touch, write }
+import ../playing { answer, listed, open_puzzle, shown_on, tiles_that_are, touch, write }
 
 with test_tabs
 
@@ -193,5 +194,69 @@ test "a phone that had room for the patch still has, with the panel beside it if
     tab.resize(width, height)
     (patch, panel) = (tab.bounding_box(css(".rim")), tab.bounding_box(css(".panel")))
     expect patch.width >= least and (panel.x >= patch.x + patch.width) == (width > height)
+  }
+}
+
+// Windows from 320×180 up: the extremes, those round each change of layout, and some at random.
+fn many_windows() -> List<(Int, Int)> {
+  var windows: List<(Int, Int)> = [(320, 180), (320, 320), (320, 1400), (2000, 180), (2000, 1400)]
+  for width in [599, 600, 639, 640, 660, 700] {
+    for height in [180, 299, 330, 338, 339, 520, 521] { windows.push((width, height)) }
+  }
+
+  var rng = random.new(1)
+  for _ in 0..40 { windows.push((320 + rng.below(600), 180 + rng.below(600))) }
+  windows
+}
+
+// A click or a hover fails if its target is covered, or can't be scrolled to.
+test "in any window the patch is 200 pixels wide, and no tile or control is out of reach" {
+  set_time_limit(120s)
+  tab = open_puzzle()
+  for at, (width, height) in many_windows().chunks(22).list()[each(0..4)] {
+    tab.resize(width, height)
+    expect tiles_width(tab) >= 200.0 and is_in_sight(tab, ".rim", ".stage")
+    tab.hover(css("#tile-{at * 7 % answer.size}"))
+    touch(tab, 9)
+    for control in ["New puzzle", "Zoom in", "3 8", "Erase", "Nudge"] { tab.hover(control) }
+
+    // There's room to read a card, and not just to reach into it.
+    expect tab.bounding_box(css(".advice")).height
+      >= tab.bounding_box(css(".stretch:first-child")).height
+    expect not tab.overflows_horizontally(css("html, .advice, .panel > footer, .page button"))
+  }
+}
+
+test "in the smallest window, nothing in a dialog has to be scrolled to sideways" {
+  tab = open_puzzle()
+  write(tab, 8, 2)
+  tab.resize(320, 180)
+  for control in each<List<Text>>(
+    ["New puzzle", "Knotty"],
+    ["How to play", "Pencil work", "Keys", "The tiling"],
+    ["Start over"],
+  ) {
+    tab.click(control)
+    expect not tab.overflows_horizontally(css("html, dialog, dialog :is(div, ul, dl, footer)"))
+  }
+}
+
+// How wide a frame of this shape was drawn while the panel always had 23rem of a sideways window.
+// It's for windows up to 820 pixels wide, or 520 tall.
+fn width_beside_whole_panel(shape: F64, width: Int, height: Int) -> F64 {
+  (taken_across, taken_down) = if height <= 520 { (395.2, 61.6) } else { (440.0, 75.2) }
+  (across, down) = (F64(width) - taken_across, F64(height) - taken_down)
+  if across > down { min(across - 35.2, down * shape) } else { min(across, (down - 35.2) * shape) }
+}
+
+// Patch 636 is the tallest of the first 1,500, and 264 is the widest.
+test "no sideways window has a smaller patch than it would beside the whole panel" {
+  set_time_limit(120s)
+  tab = open_puzzle("/?level=gentle&patch={each(1, 636, 264)}")
+  frame = tab.bounding_box(css("#board > rect"))
+  for (width, height) in many_windows() {
+    if width <= height or (width > 820 and height > 520) { continue }
+    least = width_beside_whole_panel(frame.width / frame.height, width, height)
+    expect patch_width(tab, width, height) >= least - 0.1
   }
 }
