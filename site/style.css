@@ -44,8 +44,10 @@ dialog h2 { font-size: 1.5rem }
 
 dialog { background: var(--sheet) }
 dialog.chooser, dialog.help { width: 36rem; max-width: calc(100vw - 1.5rem) }
+dialog.help [role="tablist"] { flex-wrap: wrap; row-gap: 0 }
 
-.table { display: grid; grid-template: minmax(0, 1fr) / minmax(0, 1fr) 23rem; gap: 1.5rem; padding: 0.5rem 1.5rem 1rem }
+/* The stage has a least size in every layout. The panel narrows for it, or else the page scrolls. */
+.table { display: grid; grid-template: minmax(15rem, 1fr) / minmax(14.25rem, 1fr) minmax(0, 23rem); gap: 1.5rem; padding: 0.5rem 1.5rem 1rem }
 .stage { --zoom-margins: 3rem 3rem; position: relative; min-height: 0; container-type: size }
 
 /* The zoom buttons have a margin to themselves, on whichever side the patch has room to spare.
@@ -57,7 +59,7 @@ dialog.chooser, dialog.help { width: 36rem; max-width: calc(100vw - 1.5rem) }
 }
 
 /* The advice changes with every touch, so it has a fixed share and the keypad never moves. */
-.panel { display: flex; flex-direction: column; gap: 0.6rem; align-self: center; height: min(100%, 46rem) }
+.panel { display: flex; flex-direction: column; gap: 0.6rem; align-self: center; height: min(100%, 46rem); container-type: inline-size }
 .panel > footer { display: flex; align-items: center; justify-content: space-between; gap: 0.5rem }
 .advice { flex: 1; min-height: 0; margin: -2px; padding: 2px; overflow-y: auto }
 
@@ -67,9 +69,20 @@ dialog.chooser, dialog.help { width: 36rem; max-width: calc(100vw - 1.5rem) }
   .stage button { width: 1.8rem; min-width: 0; height: 1.8rem; min-height: 0; padding: 0 }
 }
 
-@media (orientation: portrait) {
-  /* On a phone the title is too narrow for a notice, so it lies over the advice, just above the keypad. */
-  .toasts { --toasts-inset: auto 1rem 9.5rem auto }
+/* On a phone the title is too narrow for a notice, so it lies over the advice, just above the keypad. */
+@media (orientation: portrait) { .toasts { --toasts-inset: auto 1rem 9.5rem auto } }
+
+/* The stage goes by the window's whole width, so that a scroll bar takes its room from the panel. */
+@media (max-height: 520px) and (orientation: landscape) {
+  .table { --least-stage: 14.25rem; grid-template-columns: max(var(--least-stage), 100vw - 24.7rem) minmax(0, 1fr); gap: 0.5rem; padding: 0.25rem 0.6rem 0.4rem }
+  .panel { gap: 0.3rem }
+}
+
+/* The stage is too low to have the zoom buttons below the patch, so it needs room for them at the side. */
+@media (max-height: 21.125em) { .table { --least-stage: 19.5rem } }
+
+/* The panel goes below in an upright window, and wherever it would be narrower than a small phone's. */
+@media (orientation: portrait), (width < 37.5em), (width < 40em) and (max-height: 21.125em) {
   .table { grid-template: minmax(17rem, 1fr) auto / minmax(0, 1fr); gap: 0.25rem; padding: 0 0 0.6rem }
   .panel { height: auto; gap: 0.4rem; padding-inline: 0.6rem }
   .advice { flex: none; height: clamp(9.9rem, 24dvh, 14rem) }
@@ -79,9 +92,4 @@ dialog.chooser, dialog.help { width: 36rem; max-width: calc(100vw - 1.5rem) }
     .stage .board { padding-inline: 0; padding-block: var(--zoom-margins) }
     .stage .zoomable-buttons { flex-direction: row }
   }
-}
-
-@media (max-height: 520px) and (orientation: landscape) {
-  .table { gap: 0.5rem; padding: 0.25rem 0.6rem 0.4rem }
-  .panel { gap: 0.3rem }
 }

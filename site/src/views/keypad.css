@@ -15,4 +15,4 @@
   .keypad button { height: 2.9rem; font-size: 1.25rem }
 }
 
-@media (max-width: 359px) { .tools :global(svg) { display: none } }
+@container (max-width: 340px) { .tools :global(svg) { display: none } }

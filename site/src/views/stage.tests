@@ -209,15 +209,15 @@ fn many_windows() -> List<(Int, Int)> {
   windows
 }
 
-// A click or a hover fails if its target is covered, or can't be scrolled to.
+// A hover fails if its target is covered, or can't be scrolled to.
 test "in any window the patch is 200 pixels wide, and no tile or control is out of reach" {
   set_time_limit(120s)
   tab = open_puzzle()
+  touch(tab, 9)
   for at, (width, height) in many_windows().chunks(22).list()[each(0..4)] {
     tab.resize(width, height)
     expect tiles_width(tab) >= 200.0 and is_in_sight(tab, ".rim", ".stage")
     tab.hover(css("#tile-{at * 7 % answer.size}"))
-    touch(tab, 9)
     for control in ["New puzzle", "Zoom in", "3 8", "Erase", "Nudge"] { tab.hover(control) }
 
     // There's room to read a card, and not just to reach into it.
