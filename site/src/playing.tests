@@ -94,3 +94,18 @@ pub fn place_of(tab: BrowserTab, id: Str) -> Text {
   transform = tab.attribute(css(id), "transform") else ""
   transform.replace("translate(", "").replace(")", "").replace(" ", ",")
 }
+
+pub fn is_in_sight(tab: BrowserTab, target: Str, within: Str) -> Bool {
+  (inner, outer) = (tab.bounding_box(css(target)), tab.bounding_box(css(within)))
+  outer.x <= inner.x
+    and inner.x + inner.width <= outer.x + outer.width
+    and outer.y <= inner.y
+    and inner.y + inner.height <= outer.y + outer.height
+}
+
+// Whether the page is scrolled to show all of it, in a window of this height. Pages scroll by whole
+// pixels.
+pub fn is_in_window(tab: BrowserTab, target: Str, height: Int) -> Bool {
+  box = tab.bounding_box(css(target))
+  box.y > -1.0 and box.y + box.height < F64(height) + 1.0
+}

@@ -63,7 +63,7 @@ pub view Board(game: session, ...svg) {
   </svg>
 }
 
-fn tile_id(number: Int) -> HtmlName { "tile-{number}" }
+pub fn tile_id(number: Int) -> HtmlName { "tile-{number}" }
 
 view TileFace(game: session, number: Int, tile: Tile) {
   live light = game.lit_ribbons.first_where(ribbon => ribbon.tiles.has(number))

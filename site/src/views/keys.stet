@@ -3,6 +3,7 @@ import widgets/shortcuts { Command }
 import ../play/compass { Heading }
 import ../play/session { session }
 import ../sums/digits { Digit }
+import ./board { tile_id }
 
 pub type Action = erase | pencil | fill | nudge | undo | redo | deselect
 
@@ -32,6 +33,7 @@ pub helper keyboard(game: session) {
     if key.ctrl or key.meta or key.alt { return false }
     if heading_of(key.key) is some(heading) {
       game.go(heading)
+      if game.selected is some(number) { Window.scroll_into_view(tile_id(number)) }
     } else if digit_of(key.key) is some(digit) {
       // Some keyboards need Shift for their top row's digits, so there it doesn't make a note.
       is_note = key.shift and key.code.starts_with("Numpad")

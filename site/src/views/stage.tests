@@ -1,16 +1,10 @@
 import random
 import test_tabs { BrowserTab, css, wait }
-import ../playing { answer, listed, open_puzzle, shown_on, tiles_that_are, touch, write }
+import ../playing {
+  answer, is_in_sight, is_in_window, listed, open_puzzle, shown_on, tiles_that_are, touch, write,
+}
 
 with test_tabs
-
-fn is_in_sight(tab: BrowserTab, target: Str, within: Str) -> Bool {
-  (inner, outer) = (tab.bounding_box(css(target)), tab.bounding_box(css(within)))
-  outer.x <= inner.x
-    and inner.x + inner.width <= outer.x + outer.width
-    and outer.y <= inner.y
-    and inner.y + inner.height <= outer.y + outer.height
-}
 
 test "the zoomed board follows the selection out of sight" {
   tab = open_puzzle()
@@ -258,5 +252,17 @@ test "no sideways window has a smaller patch than it would beside the whole pane
     if width <= height or (width > 820 and height > 520) { continue }
     least = width_beside_whole_panel(frame.width / frame.height, width, height)
     expect patch_width(tab, width, height) >= least - 0.1
+  }
+}
+
+test "a window that's lower than the patch scrolls to follow the arrows" {
+  set_time_limit(120s)
+  tab = open_puzzle()
+  tab.resize(each(320, 900), 180)
+  for key in ["down", "up"] {
+    for _ in 0..5 {
+      tab.press(key)
+      expect is_in_window(tab, ".tile.selected", 180)
+    }
   }
 }
