@@ -1,6 +1,7 @@
 // What comes into sight when a nudge is asked for.
+import random
 import test_tabs { BrowserTab, css, wait }
-import ../playing { is_in_sight, open_puzzle }
+import ../playing { is_in_sight, is_in_window, open_puzzle, pencil, strike, touch, write }
 
 with test_tabs
 
@@ -63,4 +64,52 @@ test "asking again brings tile A back into sight, and leaves the board zoomed as
   ask(tab)
   expect is_in_sight(tab, "#bead-99", ".stage")
   expect (tab.bounding_box(css("#board")).width - width).abs() < 0.1
+}
+
+type Kind = wrong_digit | wrong_notes | wrong_strike | single_note | lead
+
+// Does what leads to this kind of nudge on Gentle patch 1, and returns the tile that it will be
+// for.
+fn set_up(tab: BrowserTab, kind: Kind) -> Int {
+  match kind {
+    :wrong_digit => write(tab, 9, 5)
+    :wrong_notes => pencil(tab, 9, "56")
+    :wrong_strike => {
+      touch(tab, 9)
+      strike(tab, "green", "38")
+    }
+    :single_note => pencil(tab, 9, "8")
+    :lead => return 18
+  }
+
+  9
+}
+
+// The last two windows scroll, and are too low to show the whole patch and the nudge at once.
+test "every ask brings the nudge's first words and its tile into sight, wherever they were left" {
+  set_time_limit(120s)
+  tab = open_puzzle()
+  kind = each(Kind.all)
+  tile = "#bead-{set_up(tab, kind)} > circle"
+  first_words = ".nudge > p, .nudge li:first-child .finding:first-child"
+  zoom_in(tab, 1)
+  ask(tab)
+  var rng = random.new(Int(kind))
+  for (width, height) in [(390, 664), (667, 375), (360, 390), (390, 360), (320, 180), (900, 180)] {
+    tab.resize(width, height)
+    for _ in 0..2 {
+      pan(tab, F64(rng.below(301) - 150), F64(rng.below(301) - 150))
+      scroll_advice_to_end(tab)
+      tab.hover(["New puzzle", "Start over"][rng.below(2)])
+      left_at = tab.bounding_boxes(css(".nudge, #board"))
+      wait(2s)
+      expect tab.bounding_boxes(css(".nudge, #board")) == left_at
+
+      if rng.below(2) == 0 { tab.click("Nudge") } else { tab.press("n") }
+      wait(1s)
+      expect is_in_sight(tab, first_words, ".advice") and is_in_window(tab, first_words, height)
+      expect is_in_sight(tab, tile, ".stage") and (height == 180 or is_in_window(tab, tile, height))
+      expect not tab.bounding_box(css(tile)).overlaps(tab.bounding_box(css(".zoomable-buttons")))
+    }
+  }
 }
