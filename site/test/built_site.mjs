@@ -1,7 +1,7 @@
 #!/usr/bin/env node
 // Opens the built site in Chromium. Page tests fake the worker, so only this runs the real one, and
-// only this can refuse it its files, freeze or kill the browser, type on other keyboards, or read a
-// color.
+// only this can refuse it its files, freeze or kill the browser, type on other keyboards, read a
+// color, or catch the board as it glides.
 import assert from "node:assert/strict";
 import { spawn } from "node:child_process";
 import { once } from "node:events";
@@ -149,8 +149,10 @@ async function openTab(level, patch) {
   }
 
   const click = selector => run(`document.querySelector("${selector}").click()`);
+  const box = async selector =>
+    JSON.parse(await run(`JSON.stringify(document.querySelector("${selector}").getBoundingClientRect())`));
   const close = () => send("Target.closeTarget", { targetId });
-  return { read, touch, press, write, selected, paints, drawing, seconds, click, close };
+  return { read, touch, press, write, selected, paints, drawing, seconds, click, box, close };
 }
 
 // The totals, or else the message that the page settles on in their place.
@@ -243,6 +245,17 @@ try {
   }
 
   await striker.close();
+
+  // A nudge's tile comes into sight even if the zoom was only about to take it out.
+  const hurrier = await openTab("knotty", 2);
+  await hurrier.touch(0);
+  await Promise.all([1, 2].map(() => hurrier.click("[aria-label='Zoom in']")));
+  await hurrier.press("n");
+  await sleep(2_000);
+  const [nudged, stage] = [await hurrier.box(".nudged"), await hurrier.box(".stage")];
+  assert.ok(stage.left < nudged.left && nudged.right < stage.right);
+  assert.ok(stage.top < nudged.top && nudged.bottom < stage.bottom);
+  await hurrier.close();
 
   // The clock counts none of a sleep, and then runs on.
   const sleeper = await openTab("gentle", 2);

@@ -30,6 +30,7 @@ pub helper session(id: PuzzleId, shown: Puzzle) {
   // A nudge is kept with the digits that it was made for, and only shows while they're unchanged.
   var last_nudge: (Nudge, List<Entry>)? = none
   pub var is_explaining = false
+  pub var asks = 0  // Asking again may give the same nudge, so the views follow this count.
 
   pub live entries: List<Entry> = @sheet.entries(@puzzle)
   pub live notes: List<Digits> = @sheet.notes(@puzzle)
@@ -121,6 +122,7 @@ pub helper session(id: PuzzleId, shown: Puzzle) {
     @selected = made.tile(shown.clues)
     @is_explaining = earlier?.tile == @selected
     @last_nudge = (made, @entries)
+    @asks += 1
   }
 
   pub fn dismiss_nudge() { @last_nudge = none }

@@ -96,9 +96,11 @@ test "every ask brings the nudge's first words and its tile into sight, wherever
   ask(tab)
   var rng = random.new(Int(kind))
   for (width, height) in [(390, 664), (667, 375), (360, 390), (390, 360), (320, 180), (900, 180)] {
-    tab.resize(width, height)
     for _ in 0..2 {
+      // A low window has no room for the drag.
+      tab.resize(390, 664)
       pan(tab, F64(rng.below(301) - 150), F64(rng.below(301) - 150))
+      tab.resize(width, height)
       scroll_advice_to_end(tab)
       tab.hover(["New puzzle", "Start over"][rng.below(2)])
       left_at = tab.bounding_boxes(css(".nudge, #board"))

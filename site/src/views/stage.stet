@@ -1,6 +1,7 @@
 // The board in a frame that pans and zooms, for the large patches and for small screens.
-import page
+import page { Rect }
 import extra/zoomable { Zoom, Zoomable }
+import extra/zoomable/zoom { Extent, drawn_at }
 import ../play/session { session }
 import ./board { Board }
 import ./keys { keyboard }
@@ -8,27 +9,39 @@ import ./keys { keyboard }
 pub view Stage(game: session, keys: keyboard) {
   var zoom = Zoom.new()
 
-  // An arrow key can select a tile that has been zoomed out of sight, and a nudge can be about one.
+  // An arrow key can select a tile that has been zoomed out of sight. Its middle is enough, or a
+  // touch near the frame's edge would move the board.
   task follow_selection {
     restart on game.selected
 
-    if game.selected is some(number) { bring_into_sight(number) }
+    if game.selected is some(number) { bring_into_sight(number, is_whole: false) }
   }
 
   task follow_nudge {
-    restart on game.nudge
+    restart on game.asks
 
-    if game.nudge is some(nudge) { bring_into_sight(nudge.tile(game.puzzle.clues)) }
+    if game.nudge is some(nudge) {
+      bring_into_sight(nudge.tile(game.puzzle.clues), is_whole: true)
+    }
   }
 
-  fn bring_into_sight(number: Int) {
+  fn bring_into_sight(number: Int, is_whole: Bool) {
     if @zoom.scale == 1.0 { return }
     (some(frame), some(board), some(tile)) =
       (page.rect(".stage"), page.rect("#board"), page.rect("#tile-{number}")) else return
-    (x, y) = (tile.x + tile.width / 2.0, tile.y + tile.height / 2.0)
-    if frame.x < x < frame.x + frame.width and frame.y < y < frame.y + frame.height { return }
-    @zoom =
-      Zoom.new(scale: @zoom.scale, x: (x - board.x) / board.width, y: (y - board.y) / board.height)
+    x = (tile.x + tile.width / 2.0 - board.x) / board.width
+    y = (tile.y + tile.height / 2.0 - board.y) / board.height
+
+    // The board may still be gliding, so this is where the part that has to show will stop.
+    growth = if is_whole { @zoom.scale * frame.width / board.width } else { 0.0 }
+    (width, height) = (tile.width * growth, tile.height * growth)
+    left = drawn_at(x, @zoom.x, @zoom.scale, Extent(frame.width, frame.width)) - width / 2.0
+    top = drawn_at(y, @zoom.y, @zoom.scale, Extent(frame.height, frame.height)) - height / 2.0
+    part = Rect { x: frame.x + left, y: frame.y + top, width, height }
+
+    is_inside = 0.0 < left < frame.width - width and 0.0 < top < frame.height - height
+    is_covered = is_whole and page.rect(".zoomable-buttons") is some(it) and it.overlaps(part)
+    if is_covered or not is_inside { @zoom = Zoom.new(scale: @zoom.scale, x: x, y: y) }
   }
 
   <div class="stage">

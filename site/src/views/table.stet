@@ -1,4 +1,5 @@
 // One puzzle: the board, and the panel beside it.
+import page
 import widgets/dialog
 import ../play/puzzle_id { PuzzleId }
 import ../play/session { session }
@@ -20,9 +21,12 @@ pub view Table(id: PuzzleId, puzzle: Puzzle) {
 
   // The advice is scrolled and not drawn afresh, since a combination in it may have the focus.
   task show_nudge {
-    restart on @game.nudge
+    restart on @game.asks
 
+    if @game.nudge is none { return }
     Window.scroll("advice", 0, 0)
+    await next_draw()
+    scroll_page_to([".advice", ".stage", ".nudge :is(p, .stretch-name)"])
   }
 
   action ask_to_start_over() {
@@ -67,4 +71,18 @@ pub view Table(id: PuzzleId, puzzle: Puzzle) {
       </aside>
     </main>
   </div>
+}
+
+// Scrolls only as far as it takes to show each of these in turn. So in a window that can't hold
+// them all, the later ones win.
+fn scroll_page_to(selectors: [Str]) {
+  whole = page.rect("html") else return
+  height = F64(Window.size().1)
+  var top = -whole.y
+  for part in selectors.filter_map(selector => page.rect(selector)) {
+    start = part.y - whole.y
+    top = min(start, max(top, start + part.height - height))
+  }
+
+  Window.scroll("html", 0, top.round().to_int() else return)
 }
