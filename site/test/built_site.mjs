@@ -1,7 +1,7 @@
 #!/usr/bin/env node
 // Opens the built site in Chromium. Page tests fake the worker, so only this runs the real one, and
 // only this can refuse it its files, freeze or kill the browser, type on other keyboards, read a
-// color, or catch the board as it glides.
+// color, really fill the storage, or catch the board as it glides.
 import assert from "node:assert/strict";
 import { spawn } from "node:child_process";
 import { once } from "node:events";
@@ -12,6 +12,7 @@ import { extname, join } from "node:path";
 import { setTimeout as sleep } from "node:timers/promises";
 
 const failure = "The setter couldn't be loaded. Check your connection, and then reload the page.";
+const warning = "Your changes couldn't be saved on this device.";
 const gentleTotals = "17 7 24 6 3 13 3 10 4 11 19 7 14 8 19 13 15 5 19 15 14";
 const knottyTotals =
   "29 7 35 19 15 13 17 19 11 16 30 12 21 21 35 28 9 20 16 26 23 29 17 35 16 22 23 45 15 33 12 6 " +
@@ -148,11 +149,20 @@ async function openTab(level, patch) {
     return parse(await read("[role=timer]", shown => parse(shown) > least));
   }
 
+  // Takes all the room that's left, so that only a write that's no longer than the last succeeds.
+  const fillStorage = () => run(`for (let more = 1 << 23, text = ""; more > 0; more >>= 1) {
+    try { localStorage.filler = text + "x".repeat(more); text = localStorage.filler } catch {}
+  }`);
+  const emptyFiller = () => run("delete localStorage.filler");
+
   const click = selector => run(`document.querySelector("${selector}").click()`);
   const box = async selector =>
     JSON.parse(await run(`JSON.stringify(document.querySelector("${selector}").getBoundingClientRect())`));
   const close = () => send("Target.closeTarget", { targetId });
-  return { read, touch, press, write, selected, paints, drawing, seconds, click, box, close };
+  return {
+    read, touch, press, write, selected, paints, drawing, seconds, fillStorage, emptyFiller, click,
+    box, close,
+  };
 }
 
 // The totals, or else the message that the page settles on in their place.
@@ -256,6 +266,21 @@ try {
   assert.ok(stage.left < nudged.left && nudged.right < stage.right);
   assert.ok(stage.top < nudged.top && nudged.bottom < stage.bottom);
   await hurrier.close();
+
+  // A first move that can't be saved is lost, and the time that was saved before it isn't.
+  const student = await openTab("gentle", 3);
+  const studied = await student.seconds(7);
+  await student.fillStorage();
+  await student.write(1, "2");
+  assert.equal(await student.read(".advice [role=alert]", shown => shown !== ""), warning);
+  await student.close();
+  const returner = await openTab("gentle", 3);
+  const left = await returner.seconds();
+  assert.ok(left >= studied - 5, `${studied} s, and then ${left} s`);
+  await returner.touch(1);
+  assert.equal(await returner.selected(), "empty");
+  await returner.emptyFiller();
+  await returner.close();
 
   // The clock counts none of a sleep, and then runs on.
   const sleeper = await openTab("gentle", 2);

@@ -263,3 +263,17 @@ test "solving a saved board again, in a later time, is held like any other move"
   wait(100ms)
   expect tab.is_visible("Solved in 0:10")
 }
+
+// Here full storage refuses every write. A real one takes a time and not a game, which is as if
+// there were room again before the next tick.
+test "a first move that can't be saved leaves the time that was saved" with test_tabs {
+  tab = open_puzzle()
+  wait(20s)
+  tab.set_storage_full(true)
+  write(tab, 8, 2)
+  expect tab.is_visible("Your changes couldn't be saved on this device.")
+  tab.set_storage_full(each(true, false))
+  wait(3s)
+  reload(tab)
+  expect shown_on(tab, 8).is_empty() and 15 <= seconds_on(tab) <= 23
+}
