@@ -51,7 +51,24 @@ fn Times.kept_with(self, shelf: Shelf) -> Times {
   Times { readings: @readings.filter(it => it.is_on(shelf)) + blanks }
 }
 
+// Whether a page that opens beside this shelf finds that puzzle's time, or a later one.
+spec fn Times.keeps(self, wanted: Reading, shelf: Shelf) -> Bool {
+  (any it in @readings {
+    it.is_for(wanted.id, wanted.totals) and (it.is_blank or it.is_on(shelf))
+  })
+    and every it in @readings {
+      not it.is_for(wanted.id, wanted.totals) or it.spent >= wanted.spent
+    }
+}
+
 pub fn Times.laid_over(self, saved: Times, shelf: Shelf) -> Times {
+  // Nothing that this tab has noted costs a puzzle the time that's saved for it. Only one that has
+  // no game can lose that, and only among more than 50.
+  claim every it in saved.readings {
+    has_room = saved.readings.size + @readings.size <= 50
+    if saved.keeps(it, shelf) and (it.is_on(shelf) or has_room) { result.keeps(it, shelf) }
+  }
+
   var times = saved.kept_with(shelf)
   for reading in reverse @readings { times.put(reading) }
   times.kept_with(shelf)

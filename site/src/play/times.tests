@@ -1,7 +1,10 @@
 import json
 import random
 import test_tabs { BrowserTab, css, wait }
-import ../playing { answer, clock, fill_all_but, open_puzzle, reload, shown_on, skip_to, write }
+import ../playing {
+  answer, clock, fill_all_but, open_puzzle, reload, shown_on, skip_to, start_over, strike, touch,
+  write,
+}
 import ./saving { shelf_key, times_key }
 import ./sheet { Mark, Sheet }
 import ./shelf { SavedGame }
@@ -276,4 +279,62 @@ test "a first move that can't be saved leaves the time that was saved" with test
   wait(3s)
   reload(tab)
   expect shown_on(tab, 8).is_empty() and 15 <= seconds_on(tab) <= 23
+}
+
+type Board = never_touched | begun | cleared | beside_full_shelf
+
+// Has another tab save 50 games, each of which ran on for a minute after its last move.
+fn fill_shelf_with_times(tab: BrowserTab) {
+  fill_shelf(tab)
+  readings = json.decode<Shelf>(tab.stored(:unsent, shelf_key) else "").games.map(game => {
+    Reading { id: game.id, totals: game.totals, spent: 1m, is_blank: false }
+  })
+
+  tab.store(:unsent, times_key, json.encode(Times { readings }))
+}
+
+test "no kind of move that can't be saved costs any puzzle its saved time" with test_tabs {
+  set_time_limit(120s)
+  tab = open_puzzle()
+  board = each(Board.all)
+  if board is :begun | :cleared { write(tab, 3, 3) }
+  if board == :cleared { start_over(tab) }
+  if board == :beside_full_shelf { fill_shelf_with_times(tab) }
+  touch(tab, 9)
+  wait(10s)
+  before = json.decode<Times>(tab.stored(:unsent, times_key) else "")
+
+  tab.set_storage_full(true)
+  match each("8", "shift+8", "f", "strike", "undo") {
+    "strike" => strike(tab, "green", "29")
+    "undo" => for key in ["8", "ctrl+z", "ctrl+z"] { tab.press(key) }
+    key => tab.press(key)
+  }
+
+  tab.set_storage_full(false)
+  wait(4s)
+  reload(tab)
+  expect 10 <= seconds_on(tab) <= 14
+  wait(4s)
+  after = json.decode<Times>(tab.stored(:unsent, times_key) else "")
+  for it in before.readings { expect (after.find(it.id, it.totals) else 0s) >= it.spent }
+}
+
+test "a held game keeps its time while another tab saves times" with test_tabs {
+  set_time_limit(120s)
+  (other, tab) = (open_puzzle("/?level=gentle&patch=2"), open_puzzle())
+  other.hide()
+  wait(each(0s, 5s))
+  tab.set_storage_full(true)
+  write(tab, 8, 2)
+  tab.set_storage_full(false)
+  wait(30s)
+  shown = clock(tab)
+  open_todays(tab, "Steady")
+  wait(3s)
+  other.show()
+  wait(5s)
+  tab.back()
+  wait(100ms)
+  expect shown_on(tab, 8) == ["2"] and clock(tab) == shown
 }
