@@ -1,6 +1,7 @@
 // The games that this tab has changed and the browser hasn't saved.
 import ./sheet { Sheet }
 import ./shelf { SavedGame, Shelf }
+import ./times { Reading }
 
 // `began_as` is what was saved for the puzzle when this tab's changes began.
 data Held { game: SavedGame, began_as: Sheet }
@@ -39,6 +40,13 @@ pub fn Backlog.add(edit self, take game: SavedGame, saved: Shelf) {
   began_as = earlier?.began_as else saved_sheet(game, saved)
   @held.retain(it => it.game.id != game.id)
   @held.push(Held { game, began_as })
+}
+
+// A held game carries its own time, since the saved times only keep to the games that are saved.
+pub fn Backlog.note_time(edit self, reading: Reading) {
+  for edit it in @held {
+    if reading.is_for(it.game.id, it.game.totals) { it.game.spent = reading.spent }
+  }
 }
 
 // The games as this tab shows them, with its own work in place of any other tab's.

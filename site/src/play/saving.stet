@@ -25,7 +25,7 @@ pub live shelf: Shelf = @backlog.laid_over(@reader.value)
 pub live has_unsaved_work = not @backlog.is_empty()
 
 var unsaved_times = Times {}
-live times: Times = @unsaved_times.laid_over(@time_reader.value, @shelf)
+live times: Times = @unsaved_times.laid_over(@time_reader.value, @reader.value)
 
 pub fn save(game: SavedGame) {
   // This catches up, and drops any forgotten game's time before a new game can take it up.
@@ -34,7 +34,9 @@ pub fn save(game: SavedGame) {
   @backlog.add(game, saved)
   @writer.set(@backlog.merged_with(saved))
   @backlog.settle(saved, was_written: not @writer.has_failed)
-  catch_up()
+
+  // This catches up again, and ties the time of each game that was written to that game.
+  save_times()
 }
 
 pub fn spent_on(id: PuzzleId, totals: [Int]) -> Duration? { @times.spent_on(id, totals, @shelf) }
@@ -42,6 +44,7 @@ pub fn spent_on(id: PuzzleId, totals: [Int]) -> Duration? { @times.spent_on(id, 
 // It counts in this tab at once. A hidden page may be frozen or killed, so that doesn't wait to
 // save.
 pub fn note_time(reading: Reading) {
+  if @has_unsaved_work { @backlog.note_time(reading) }
   @unsaved_times.put(reading)
   if tab.visible { save_times_soon() } else { save_times() }
 }

@@ -5,10 +5,11 @@ import time
 import ./puzzle_id { PuzzleId }
 import ./shelf { Shelf, shelf_room }
 
+// `is_blank` says that the time needs no game, because no work is known to be saved for its puzzle.
 pub data Reading { id: PuzzleId, totals: List<Int>, spent: time.Milliseconds, is_blank: Bool }
 Reading is Json
 
-fn Reading.is_for(self, id: PuzzleId, totals: [Int]) -> Bool { @id == id and @totals == totals }
+pub fn Reading.is_for(self, id: PuzzleId, totals: [Int]) -> Bool { @id == id and @totals == totals }
 
 fn Reading.is_on(self, shelf: Shelf) -> Bool {
   shelf.games.any(game => @is_for(game.id, game.totals))
@@ -22,7 +23,8 @@ fn Times.find(self, id: PuzzleId, totals: [Int]) -> Duration? {
   @readings.first_where(it => it.is_for(id, totals))?.spent
 }
 
-// A tab that's behind doesn't turn back what another has saved.
+// A tab that's behind doesn't turn back what another has saved. Work on the screen may never be
+// saved, so it doesn't stop a time from being a blank board's. Only `tied_to` does that.
 pub fn Times.put(edit self, take reading: Reading) {
   claim any it in @readings {
     it.is_for((old reading).id, (old reading).totals) and it.spent >= (old reading).spent
@@ -37,18 +39,29 @@ pub fn Times.put(edit self, take reading: Reading) {
   }
 
   spent = max(reading.spent, @find(reading.id, reading.totals) else 0s)
+  is_blank =
+    reading.is_blank or @readings.any(it => it.is_for(reading.id, reading.totals) and it.is_blank)
   @readings.retain(it => not it.is_for(reading.id, reading.totals))
-  @readings.insert(0, Reading { ..reading, spent })
+  @readings.insert(0, Reading { ..reading, spent, is_blank })
 }
 
 // A time is forgotten with its game. A blank board may have no game, so the latest of those stay.
 fn Times.kept_with(self, shelf: Shelf) -> Times {
   claim every it in @readings { not it.is_on(shelf) or result.readings.has(it) }
   claim every it in result.readings { @readings.has(it) and (it.is_blank or it.is_on(shelf)) }
+  claim result.readings.size <= @readings.size
+  claim if @readings.size <= 50 {
+    every it in @readings { not it.is_blank or result.readings.has(it) }
+  }
 
   var blanks = @readings.filter(it => it.is_blank and not it.is_on(shelf))
   blanks.truncate(shelf_room)
   Times { readings: @readings.filter(it => it.is_on(shelf)) + blanks }
+}
+
+// Once its game is on the shelf with some work, a time is no longer a blank board's.
+fn Reading.tied_to(self, shelf: Shelf) -> Reading {
+  Reading { ..self, is_blank: shelf.find(@id, @totals)?.sheet.is_blank() else @is_blank }
 }
 
 // Whether a page that opens beside this shelf finds that puzzle's time, or a later one.
@@ -61,6 +74,7 @@ spec fn Times.keeps(self, wanted: Reading, shelf: Shelf) -> Bool {
     }
 }
 
+// `shelf` is the one that's saved, since a held game may be gone after a reload.
 pub fn Times.laid_over(self, saved: Times, shelf: Shelf) -> Times {
   // Nothing that this tab has noted costs a puzzle the time that's saved for it. Only one that has
   // no game can lose that, and only among more than 50.
@@ -70,8 +84,24 @@ pub fn Times.laid_over(self, saved: Times, shelf: Shelf) -> Times {
   }
 
   var times = saved.kept_with(shelf)
-  for reading in reverse @readings { times.put(reading) }
-  times.kept_with(shelf)
+  prove every it in saved.readings {
+    if saved.keeps(it, shelf) and (it.is_on(shelf) or saved.readings.size <= 50) {
+      times.keeps(it, shelf)
+    }
+  }
+
+  for at, reading in reverse @readings {
+    invariant times.readings.size <= saved.readings.size + @readings.size - at
+    invariant every it in saved.readings {
+      if saved.keeps(it, shelf) and (it.is_on(shelf) or saved.readings.size <= 50) {
+        times.keeps(it, shelf)
+      }
+    }
+
+    times.put(reading)
+  }
+
+  Times { readings: times.kept_with(shelf).readings.map(it => it.tied_to(shelf)) }
 }
 
 // A solved game has just the time that it was solved in, whatever another tab has counted since.
