@@ -82,6 +82,29 @@ async function send(method, params, sessionId) {
   return (await new Promise(resolve => waiting.set(id, resolve))).result;
 }
 
+// Runs in the page. For each piece of text in these elements, it gives the fill that it's on and its
+// contrast with that. A canvas lays the fills over one another, since some let light through.
+function measureContrasts(selector) {
+  const pen = new OffscreenCanvas(1, 1).getContext("2d", { willReadFrequently: true });
+  function paint(color) {
+    pen.fillStyle = color;
+    pen.fillRect(0, 0, 1, 1);
+    const [red, green, blue] = [...pen.getImageData(0, 0, 1, 1).data]
+      .map(it => it / 255)
+      .map(it => (it <= 0.04045 ? it / 12.92 : ((it + 0.055) / 1.055) ** 2.4));
+    return 0.2126 * red + 0.7152 * green + 0.0722 * blue + 0.05;
+  }
+
+  const fillsUnder = it =>
+    it ? [...fillsUnder(it.parentElement), getComputedStyle(it).backgroundColor] : ["white"];
+  const hasText = it => [...it.childNodes].some(node => node instanceof Text && node.data.trim());
+  return [...document.querySelectorAll(selector)].filter(hasText).map(element => {
+    const fill = fillsUnder(element).map(paint).at(-1);
+    const ink = paint(getComputedStyle(element).color);
+    return { text: element.textContent, fill, ratio: Math.max(ink / fill, fill / ink) };
+  });
+}
+
 async function openTab(level, patch) {
   const url = `http://127.0.0.1:${server.address().port}/puzzles/?level=${level}&patch=${patch}`;
   const { targetId } = await send("Target.createTarget", { url });
@@ -143,6 +166,17 @@ async function openTab(level, patch) {
     }`));
   }
 
+  // How text stands out with forced colors, as in a high-contrast theme that's light or dark.
+  async function contrasts(selector, look) {
+    const features = [
+      { name: "forced-colors", value: "active" },
+      { name: "prefers-color-scheme", value: look },
+    ];
+    await send("Emulation.setEmulatedMedia", { features }, sessionId);
+    await sleep(400);
+    return JSON.parse(await run(`JSON.stringify((${measureContrasts})("${selector}"))`));
+  }
+
   // The seconds on the clock, once there are more than `least`.
   async function seconds(least = -1) {
     const parse = shown => shown.split(":").reduce((sum, part) => 60 * sum + parseInt(part), 0);
@@ -160,8 +194,8 @@ async function openTab(level, patch) {
     JSON.parse(await run(`JSON.stringify(document.querySelector("${selector}").getBoundingClientRect())`));
   const close = () => send("Target.closeTarget", { targetId });
   return {
-    read, touch, press, write, selected, paints, drawing, seconds, fillStorage, emptyFiller, click,
-    box, close,
+    read, touch, press, write, selected, paints, drawing, contrasts, seconds, fillStorage,
+    emptyFiller, click, box, close,
   };
 }
 
@@ -255,6 +289,23 @@ try {
   }
 
   await striker.close();
+
+  // With forced colors every level's name can be read, and the chosen one has a fill of its own.
+  const chooser = await openTab("gentle", 1);
+  await chooser.touch(9);
+  await chooser.click("[aria-label='New puzzle']");
+  for (const look of ["dark", "light"]) {
+    for (const chosen of ["Gentle", "Steady", "Tricky", "Knotty"]) {
+      await chooser.click(`[aria-label=${chosen}]`);
+      const names = await chooser.contrasts(".levels b", look);
+      assert.deepEqual(names.filter(it => it.ratio < 4.5), []);
+      const { fill } = names.find(it => it.text === chosen);
+      const apart = names.filter(it => Math.max(it.fill / fill, fill / it.fill) >= 3);
+      assert.equal(apart.length, 3);
+    }
+  }
+
+  await chooser.close();
 
   // A nudge's tile comes into sight even if the zoom was only about to take it out.
   const hurrier = await openTab("knotty", 2);
