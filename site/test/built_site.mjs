@@ -307,6 +307,33 @@ try {
 
   await chooser.close();
 
+  // So can all other text, whatever is pressed, struck, selected or open. The board has its own
+  // colors in any theme, and a control that's unavailable is meant to be dim.
+  const reader = await openTab("steady", 1);
+  const readable = "body :not(svg *, :disabled, :disabled *)";
+  await reader.read(".total", shown => shown !== "");
+  for (const steps of [
+    ["[aria-label='Copy link']"],
+    [".tools > :nth-child(5)", ".tools > :nth-child(1)", ".keypad button", ".combination"],
+    ["[aria-label='New puzzle']"],
+    ["dialog .ghost", "[aria-label='How to play']"],
+    ["[role=tab]:nth-of-type(3)"],
+    ["dialog .primary", ".panel > footer button"],
+  ]) {
+    for (const selector of steps) {
+      assert.notEqual(await reader.read(selector, shown => shown !== ""), "", selector);
+      await reader.click(selector);
+    }
+
+    for (const look of ["dark", "light"]) {
+      const texts = await reader.contrasts(readable, look);
+      assert.ok(texts.length > 10);
+      assert.deepEqual(texts.filter(it => it.ratio < 4.5), []);
+    }
+  }
+
+  await reader.close();
+
   // A nudge's tile comes into sight even if the zoom was only about to take it out.
   const hurrier = await openTab("knotty", 2);
   await hurrier.touch(0);
