@@ -4,6 +4,12 @@
 .levels b { font: 600 1.15rem var(--font-heading) }
 small { color: var(--muted-foreground); font-weight: 400 }
 
+/* The browser doesn't force a pressed button's colors, so its fill and all its ink are set together. */
+@media (forced-colors: active) {
+  .levels button[aria-pressed="true"] { background: Highlight; box-shadow: none; color: HighlightText }
+  .levels small { color: inherit }
+}
+
 footer { display: flex; flex-wrap: wrap; justify-content: end; gap: 0.5rem }
 
 h3 { margin: 1.25rem 0 0.4rem; font-size: 1rem }
