@@ -28,7 +28,7 @@
 .family-blue { --ribbon: light-dark(#3ba0e6, #55b1f0); --ribbon-deep: light-dark(#126db3, #7ac3f7) }
 .family-violet { --ribbon: light-dark(#9a70e6, #ab88f2); --ribbon-deep: light-dark(#7342cc, #bda1f7) }
 
-body { background: var(--paper); color: var(--ink) }
+html, body { background: var(--paper); color: var(--ink) }
 h2, h3 { font-family: var(--font-heading) }
 dialog h2 { font-size: 1.5rem }
 
