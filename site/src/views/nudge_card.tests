@@ -251,3 +251,28 @@ test "from filled notes, nudges finish Steady with no slip, and each step narrow
   tab.click("Undo")
   expect not tab.is_visible("Every stretch adds up")
 }
+
+test "a nudge about a wrong digit doesn't come back when the digit does" {
+  tab = open_puzzle()
+  write(tab, 8, 5)
+  tab.click("Nudge")
+  for key in ["delete", "5"] {
+    tab.press(key)
+    expect tab.count(css(".nudge")) == 0
+  }
+
+  tab.click("Nudge")
+  expect tab.texts(css(".nudge p")) == ["The 5 on tile A isn't part of the solution."]
+}
+
+test "an explanation doesn't come back with Undo, and the next ask starts from the pointer" {
+  tab = open_puzzle()
+  for _ in 0..2 { tab.click("Nudge") }
+  expect tab.texts(css(".finding")) == ["A is 1"]
+  write(tab, 3, 3)
+  tab.click("Undo")
+  expect tab.count(css(".nudge, .letter")) == 0
+  tab.click("Nudge")
+  expect tab.has_text(css(".nudge p"), "You can work out tile A now")
+  expect tab.count(css(".finding")) == 0
+}
