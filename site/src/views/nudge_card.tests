@@ -1,3 +1,4 @@
+import random
 import test_tabs { css, wait }
 import ../play/saving { shelf_key }
 import ../playing {
@@ -275,4 +276,31 @@ test "an explanation doesn't come back with Undo, and the next ask starts from t
   tab.click("Nudge")
   expect tab.has_text(css(".nudge p"), "You can work out tile A now")
   expect tab.count(css(".finding")) == 0
+}
+
+// It keeps to one tile and few digits, so that the board often returns to how it was.
+test "whatever either tab does, a nudge only appears at an ask, and then with no reasoning" {
+  set_time_limit(120s)
+  tabs = [open_puzzle(), open_puzzle()]
+  for it in tabs { touch(it, 18) }
+  keys = ["5", "1", "delete", "delete", "shift+1", "shift+5", "ctrl+z", "ctrl+shift+z"]
+  var rng = random.new(each(1, 2, 3)), times_gone = 0
+  for _ in 0..60 {
+    was_showing = tabs[0].count(css(".nudge")) == 1
+    is_ask = rng.below(4) == 0
+    if is_ask {
+      tabs[0].press("n")
+      touch(tabs[0], 18)
+    } else {
+      tabs[if rng.below(4) == 0 { 1 } else { 0 }].press(keys[rng.below(keys.size)])
+    }
+
+    wait(500ms)
+    is_showing = tabs[0].count(css(".nudge, .letter, .cited")) > 0
+    expect if is_ask { is_showing } else { was_showing or not is_showing }
+    expect was_showing or tabs[0].count(css(".finding")) == 0
+    if was_showing and not is_showing { times_gone += 1 }
+  }
+
+  expect times_gone >= 3
 }
