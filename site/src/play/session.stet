@@ -143,11 +143,9 @@ pub helper session(id: PuzzleId, shown: Puzzle) {
     }
   }
 
-  // A nudge mustn't come back unasked if the same slip is made again.
-  task forget_outdated_nudge {
-    restart on @sheet
-
-    if @last_nudge is some((made, _)) and made.is_outdated(@sheet, shown) { dismiss_nudge() }
+  // This follows every change to the sheet, or a nudge would come back when the board did.
+  fn forget_gone_nudge() {
+    if @nudge is none { dismiss_nudge() }
   }
 
   // Until it's explained, a nudge only names the tile that it's about.
@@ -159,8 +157,9 @@ pub helper session(id: PuzzleId, shown: Puzzle) {
     }
   }
 
-  // A move may have stopped the clock or started it.
+  // Every move ends with this. It may have stopped the clock or started it.
   fn save() {
+    forget_gone_nudge()
     update_watch()
     note_time()
     saving.save(SavedGame {
@@ -205,6 +204,7 @@ pub helper session(id: PuzzleId, shown: Puzzle) {
     if @saved is some(theirs) and theirs != @sheet {
       @sheet = theirs
       @history.clear()
+      forget_gone_nudge()
     }
 
     update_watch()

@@ -278,7 +278,7 @@ test "an explanation doesn't come back with Undo, and the next ask starts from t
   expect tab.count(css(".finding")) == 0
 }
 
-// It keeps to one tile and few digits, so that the board often returns to how it was.
+// It keeps to the nudged tile and few digits, so that the board often returns to how it was.
 test "whatever either tab does, a nudge only appears at an ask, and then with no reasoning" {
   set_time_limit(120s)
   tabs = [open_puzzle(), open_puzzle()]
@@ -290,7 +290,6 @@ test "whatever either tab does, a nudge only appears at an ask, and then with no
     is_ask = rng.below(4) == 0
     if is_ask {
       tabs[0].press("n")
-      touch(tabs[0], 18)
     } else {
       tabs[if rng.below(4) == 0 { 1 } else { 0 }].press(keys[rng.below(keys.size)])
     }
@@ -303,4 +302,16 @@ test "whatever either tab does, a nudge only appears at an ask, and then with no
   }
 
   expect times_gone >= 3
+}
+
+test "a nudge stays gone when another tab writes a digit and takes it back" {
+  (tab, other) = (open_puzzle(), open_puzzle())
+  tab.click("Nudge")
+  expect tab.count(css(".nudge")) == 1
+  touch(other, 3)
+  for key in ["3", "ctrl+z"] {
+    other.press(key)
+    wait(100ms)
+    expect tab.count(css(".nudge")) == 0
+  }
 }
