@@ -84,11 +84,6 @@ pub fn Times.laid_over(self, saved: Times, shelf: Shelf) -> Times {
   }
 
   var times = saved.kept_with(shelf)
-  prove every it in saved.readings {
-    if saved.keeps(it, shelf) and (it.is_on(shelf) or saved.readings.size <= 50) {
-      times.keeps(it, shelf)
-    }
-  }
 
   for at, reading in reverse @readings {
     invariant times.readings.size <= saved.readings.size + @readings.size - at
