@@ -1,6 +1,8 @@
 import json
 import test_tabs { BrowserTab, css, open_blank_tab, wait }
-import ../playing { answer, open_puzzle, pencil, shown_on, start_over, strike, touch, write }
+import ../playing {
+  answer, open_puzzle, pencil, reload, shown_on, start_over, strike, touch, write,
+}
 import ./saving { shelf_key }
 import ./sheet { Mark }
 import ./shelf { Shelf }
@@ -76,6 +78,15 @@ test "starting over can be undone" {
   tab.reload()
   wait(100ms)
   expect shown_on(tab, 8) == ["1"]
+}
+
+test "after a reload, starting over is final and leaves nothing to carry on with" {
+  tab = open_puzzle()
+  write(tab, 8, 2)
+  start_over(tab)
+  reload(tab)
+  expect shown_on(tab, 8).is_empty() and tab.is_disabled("Undo") and tab.is_disabled("Redo")
+  expect count_unfinished(tab) == 0
 }
 
 test "a key that writes nothing costs no other game its place on a full shelf" {

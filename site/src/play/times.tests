@@ -1,6 +1,6 @@
 import json
 import random
-import test_tabs { BrowserTab, css, wait }
+import test_tabs { BrowserTab, css, open_tab, wait }
 import ../playing {
   answer, clock, fill_all_but, open_puzzle, reload, shown_on, skip_to, start_over, strike, touch,
   write,
@@ -337,4 +337,38 @@ test "a held game keeps its time while another tab saves times" with test_tabs {
   tab.back()
   wait(100ms)
   expect shown_on(tab, 8) == ["2"] and clock(tab) == shown
+}
+
+const gentle_one = `"id":{"level":"gentle","number":1},`
+  + `"totals":[17,7,24,6,3,13,3,10,4,11,19,7,14,8,19,13,15,5,19,15,14]`
+
+// The text that the published page saves for a time on Gentle patch 1.
+fn times_text(spent: Str, is_blank: Bool) -> Text {
+  "\{\"readings\":[\{{gentle_one},\"spent\":{spent},\"is_blank\":{is_blank}}]}"
+}
+
+test "a saved time that has no game counts only if it was a blank board's" with test_tabs {
+  (is_blank, expected) = each((true, "1:23"), (false, "0:00"))
+  tab = open_tab("/?level=gentle&patch=1")
+  tab.store(:unsent, "times", times_text("83000.4", is_blank))
+  reload(tab)
+  expect clock(tab) == expected
+  tab.click("New puzzle")
+  expect tab.is_visible("Fresh patch") and not tab.is_visible("Or carry on with")
+}
+
+test "a saved time outranks its game's earlier one, and is saved in the same form" with test_tabs {
+  shelf = "\{\"games\":[\{{gentle_one},"
+    + `"sheet":{"marks":[[8,{"digit":2,"notes":{"bits":0}}]]},`
+    + `"percent_full":4,"is_solved":false,"spent":4148.4}]}`
+
+  tab = open_tab("/?level=gentle&patch=1")
+  tab.store(:unsent, "times", times_text("83000.4", is_blank: false))
+  tab.store(:unsent, "shelf", shelf)
+  reload(tab)
+  expect shown_on(tab, 8) == ["2"] and clock(tab) == "1:23"
+  wait(4s)
+  saved = tab.stored(:unsent, "times") else ""
+  spent = json.decode<Times>(saved).readings[0].spent
+  expect 85s <= spent <= 88s and saved == times_text(json.encode(spent), is_blank: false)
 }

@@ -3,6 +3,7 @@ import ../playing {
   answer, clock, fill_all_but, listed, open_puzzle, reload, shown_on, skip_to, start_over, touch,
   write,
 }
+import ../setting/setter { set_puzzle }
 
 with test_tabs
 
@@ -43,6 +44,24 @@ test "nudges alone finish a puzzle, and the next level is offered" {
   tab.click("Try Steady")
   wait(100ms)
   expect tab.address().starts_with("/?level=steady&patch=") and not tab.is_visible(cheer)
+}
+
+test "the hardest level offers only another patch, which starts afresh" {
+  set_time_limit(120s)
+  (tab, puzzle) = (open_puzzle("/?level=knotty&patch=1"), set_puzzle(:knotty, 1))
+  wait(5s)
+  for tile, digit in puzzle.answer {
+    if puzzle.is_writable(tile) { write(tab, tile, digit) }
+  }
+
+  expect tab.is_visible("You solved 56 stretches, on 25 ribbons, across 127 tiles.")
+  expect tab.texts(css(".finish button")) == ["Another patch"]
+  tab.click("Another patch")
+  wait(100ms)
+  expect tab.address().starts_with("/?level=knotty&patch=")
+  expect not tab.is_visible("Knotty, patch 1") and clock(tab) == "0:00"
+  tab.click("New puzzle")
+  expect tab.is_visible("Fresh patch") and not tab.is_visible("Or carry on with")
 }
 
 test "solving stops the clock and gives the time, and Undo runs it on from there" {

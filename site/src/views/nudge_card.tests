@@ -315,3 +315,20 @@ test "a nudge stays gone when another tab writes a digit and takes it back" {
     expect tab.count(css(".nudge")) == 0
   }
 }
+
+test "wrong digits are found in the order of their tiles, and undoing an offer brings no nudge" {
+  set_time_limit(120s)
+  tab = open_puzzle()
+  for (tile, digit) in [(9, 9), (3, 1), (35, 1)] { write(tab, tile, digit) }
+  for tile in [3, 9, 35] {
+    tab.click("Nudge")
+    expect tab.count(css("#bead-{tile}.nudged")) == 1
+    tab.click("Erase it")
+  }
+
+  for expected in [",,1", ",9,1", "1,9,1"] {
+    tab.click("Undo")
+    expect [3, 9, 35].map(tile => shown_on(tab, tile).join("")).join(",") == expected
+    expect tab.count(css(".nudge, .letter")) == 0
+  }
+}

@@ -191,6 +191,31 @@ test "a phone that had room for the patch still has, with the panel beside it if
   }
 }
 
+test "on each side of a change of layout, the panel, the patch and the keypad are as measured" {
+  set_time_limit(120s)
+  tab = open_puzzle()
+  for (width, height, place, tiles, rows) in [
+    (599, 400, "below", 228.0, 1),
+    (600, 400, "beside", 202.0, 1),
+    (639, 338, "below", 228.0, 1),
+    (639, 339, "beside", 203.0, 1),
+    (640, 338, "beside", 232.0, 1),
+    (820, 600, "beside", 336.0, 1),
+    (821, 600, "beside", 337.0, 2),
+    (900, 520, "beside", 384.0, 1),
+    (900, 521, "beside", 322.0, 2),
+    (834, 1194, "below", 658.0, 1),
+  ] {
+    tab.resize(width, height)
+    (patch, panel) = (tab.bounding_box(css(".rim")), tab.bounding_box(css(".panel")))
+    expect (panel.x >= patch.x + patch.width) == (place == "beside")
+    expect (panel.y >= patch.y + patch.height) == (place == "below")
+    expect (patch.width - tiles).abs() <= 1.0
+    expect Set.of(tab.bounding_boxes(css(".keypad button")).map(it => it.y.to_fixed(0))).size
+      == rows
+  }
+}
+
 // Windows from 320×180 up: the extremes, those round each change of layout, and some at random.
 fn many_windows() -> List<(Int, Int)> {
   var windows: List<(Int, Int)> = [(320, 180), (320, 320), (320, 1400), (2000, 180), (2000, 1400)]

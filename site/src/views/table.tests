@@ -26,6 +26,27 @@ test "a given or a blocked tile takes no digit" {
   expect shown_on(tab, 15).is_empty() and tab.is_disabled("Undo")
 }
 
+test "0 writes nothing, and nor does a digit with Ctrl or Alt" {
+  tab = open_puzzle()
+  touch(tab, 0)
+  for key in ["0", "ctrl+5", "alt+5"] { tab.press(key) }
+  expect [0, 4, 5].map(tile => tab.name_of(css("#tile-{tile}")))
+    == ["Tile 1, empty", "Tile 5, given 5", "Tile 6, blocked"]
+}
+
+test "a click on an empty corner of the board's frame puts out the lit ribbons" {
+  tab = open_puzzle()
+  touch(tab, 0)
+  expect tiles_that_are(tab, "selected") == [0]
+  corner = tab.bounding_box(css("#board > rect"))
+  stage = tab.bounding_box(css(".stage"))
+  tab.point_at(css(".stage"), corner.x - stage.x + 5.0, corner.y - stage.y + 5.0)
+  tab.pointer_down()
+  tab.pointer_up()
+  expect tab.count(css(".selected, .lit")) == 0
+  expect tab.is_visible("Touch a tile to light its two ribbons")
+}
+
 test "the pencil makes notes, and a second press takes one away" {
   tab = open_puzzle()
   touch(tab, 8)
