@@ -7,20 +7,19 @@ import ./times { Reading }
 data Held { game: SavedGame, began_as: Sheet }
 
 fn saved_sheet(game: SavedGame, saved: Shelf) -> Sheet {
-  saved.find(game.id, game.totals)?.sheet else Sheet {}
+  saved.find(game.key())?.sheet else Sheet {}
 }
 
 fn Held.is_on(self, saved: Shelf) -> Bool { saved_sheet(@game, saved) == @game.sheet }
 
 // A solved game has no time but its own, so that's work too.
 fn Held.adds_to(self, saved: Shelf) -> Bool {
-  not @is_on(saved)
-    or (@game.is_solved and saved.find(@game.id, @game.totals)?.spent != @game.spent)
+  not @is_on(saved) or (@game.is_solved and saved.find(@game.key())?.spent != @game.spent)
 }
 
 // Whether another tab has saved other work on the same puzzle since.
 fn Held.clashes_with(self, saved: Shelf) -> Bool {
-  saved.find(@game.id, @game.totals) is some(theirs)
+  saved.find(@game.key()) is some(theirs)
     and theirs.sheet != @began_as
     and theirs.sheet != @game.sheet
 }
@@ -44,8 +43,9 @@ pub fn Backlog.add(edit self, take game: SavedGame, saved: Shelf) {
 
 // A held game carries its own time, since the saved times only keep to the games that are saved.
 pub fn Backlog.note_time(edit self, reading: Reading) {
+  key = reading.key()
   for edit it in @held {
-    if reading.is_for(it.game.id, it.game.totals) { it.game.spent = reading.spent }
+    if it.game.is_for(key) { it.game.spent = reading.spent }
   }
 }
 
@@ -89,7 +89,7 @@ pub fn Backlog.merged_with(self, saved: Shelf) -> Shelf {
 
 // A game may only replace the sheet that it began from, or one that's the same as its own.
 spec fn may_be_saved(held: Held, saved: Shelf) -> Bool {
-  theirs = saved.find(held.game.id, held.game.totals)?.sheet
+  theirs = saved.find(held.game.key())?.sheet
   theirs is none or theirs == held.began_as or theirs == held.game.sheet
 }
 

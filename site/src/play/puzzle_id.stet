@@ -24,6 +24,10 @@ pub fn PuzzleId.address(self) -> Href { "?level={@level.name}&patch={@number}" }
 
 pub fn PuzzleId.title(self) -> Text { "{@level.title}, patch {@number}" }
 
+// What a saved game or time is found by. The totals are a fingerprint. If a later setter made
+// another puzzle from the same id, they wouldn't match, and the old digits wouldn't be laid on it.
+pub data PuzzleKey { id: PuzzleId, totals: List<Int> }
+
 // Each day has a patch of its own, whose number spells the date.
 pub fn todays_number() -> PatchNumber {
   now = Clock.now()

@@ -3,7 +3,7 @@
 import storage
 import tab
 import ./backlog { Backlog }
-import ./puzzle_id { PuzzleId }
+import ./puzzle_id { PuzzleKey }
 import ./shelf { SavedGame, Shelf }
 import ./times { Reading, Times }
 
@@ -39,7 +39,7 @@ pub fn save(game: SavedGame) {
   save_times()
 }
 
-pub fn spent_on(id: PuzzleId, totals: [Int]) -> Duration? { @times.spent_on(id, totals, @shelf) }
+pub fn spent_on(key: PuzzleKey) -> Duration? { @times.spent_on(key, @shelf) }
 
 // It counts in this tab at once. A hidden page may be frozen or killed, so that doesn't wait to
 // save.

@@ -7,7 +7,7 @@ import ../tiling/ribbon { Ribbon }
 import ./compass { Heading, middle_tile, step }
 import ./hints { Standing, standing_of }
 import ./nudge { Lead, Nudge, nudge_for }
-import ./puzzle_id { PuzzleId }
+import ./puzzle_id { PuzzleId, PuzzleKey }
 import ./saving
 import ./sheet { Move, Sheet, percent_full }
 import ./shelf { SavedGame }
@@ -15,9 +15,9 @@ import ./stopwatch { Stopwatch }
 import ./times { Reading }
 
 pub helper session(id: PuzzleId, shown: Puzzle) {
-  live totals = shown.clues.stretches.map(stretch => stretch.total)
-  live saved: Sheet? = saving.shelf.find(id, @totals)?.sheet
-  live saved_time: Duration? = saving.spent_on(id, @totals)
+  live key = PuzzleKey { id, totals: shown.clues.stretches.map(stretch => stretch.total) }
+  live saved: Sheet? = saving.shelf.find(@key)?.sheet
+  live saved_time: Duration? = saving.spent_on(@key)
 
   pub live puzzle: Puzzle = shown
   pub var sheet: Sheet = @saved else Sheet {}
@@ -164,7 +164,7 @@ pub helper session(id: PuzzleId, shown: Puzzle) {
     note_time()
     saving.save(SavedGame {
       id,
-      totals: @totals,
+      totals: @key.totals,
       sheet: @sheet,
       percent_full: percent_full(@entries, shown),
       is_solved: @is_solved,
@@ -187,7 +187,7 @@ pub helper session(id: PuzzleId, shown: Puzzle) {
 
   fn note_time() {
     if @spent is some(spent) {
-      saving.note_time(Reading { id, totals: @totals, spent, is_blank: @sheet.is_blank() })
+      saving.note_time(Reading { id, totals: @key.totals, spent, is_blank: @sheet.is_blank() })
     }
   }
 

@@ -1,13 +1,12 @@
 // The puzzles that someone has worked on, as they're saved in the browser.
 import json { Json }
 import time
-import ./puzzle_id { PuzzleId }
+import ./puzzle_id { PuzzleId, PuzzleKey }
 import ./sheet { Mark, Sheet }
 
 pub const shelf_room = 50
 
-// The totals are a fingerprint. If a later setter made another puzzle from the same id, they
-// wouldn't match, and the old digits wouldn't be laid on it.
+// `id` and `totals` are its key, which is saved as two fields.
 pub data SavedGame {
   id: PuzzleId,
   totals: List<Int>,
@@ -19,6 +18,10 @@ pub data SavedGame {
 
 SavedGame is Json
 
+pub fn SavedGame.key(self) -> PuzzleKey { PuzzleKey { id: @id, totals: @totals } }
+
+pub fn SavedGame.is_for(self, key: PuzzleKey) -> Bool { @id == key.id and @totals == key.totals }
+
 fn SavedGame.is_blank(self) -> Bool { @sheet.is_blank() }
 
 fn SavedGame.is_unfinished(self) -> Bool { not @is_solved and not @is_blank() }
@@ -27,8 +30,8 @@ fn SavedGame.is_unfinished(self) -> Bool { not @is_solved and not @is_blank() }
 pub data Shelf { games: List<SavedGame> = [] }
 pub Shelf is Json
 
-pub fn Shelf.find(self, id: PuzzleId, totals: [Int]) -> SavedGame? {
-  @games.first_where(game => game.id == id and game.totals == totals)
+pub fn Shelf.find(self, key: PuzzleKey) -> SavedGame? {
+  @games.first_where(game => game.is_for(key))
 }
 
 // When the shelf is full, the oldest blank game goes, or else the oldest solved one, or failing
@@ -105,5 +108,6 @@ test "a full shelf forgets a solved game before an unfinished one" {
 test "digits that were saved for other totals aren't used" {
   id = PuzzleId { level: :gentle, number: 1 }
   games = Shelf { games: [SavedGame { id, totals: [3, 4], percent_full: 50 }] }
-  expect games.find(id, [3, 4])?.percent_full == 50 and games.find(id, [3, 5]) is none
+  expect games.find(PuzzleKey { id, totals: [3, 4] })?.percent_full == 50
+  expect games.find(PuzzleKey { id, totals: [3, 5] }) is none
 }

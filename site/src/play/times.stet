@@ -2,46 +2,46 @@
 // no lock on its storage, so a tab that kept writing the shelf could wipe out another tab's move.
 import json { Json }
 import time
-import ./puzzle_id { PuzzleId }
+import ./puzzle_id { PuzzleId, PuzzleKey }
 import ./shelf { Shelf, shelf_room }
 
 // `is_blank` says that the time needs no game, because no work is known to be saved for its puzzle.
 pub data Reading { id: PuzzleId, totals: List<Int>, spent: time.Milliseconds, is_blank: Bool }
 Reading is Json
 
-pub fn Reading.is_for(self, id: PuzzleId, totals: [Int]) -> Bool { @id == id and @totals == totals }
+pub fn Reading.key(self) -> PuzzleKey { PuzzleKey { id: @id, totals: @totals } }
+
+fn Reading.is_for(self, key: PuzzleKey) -> Bool { @id == key.id and @totals == key.totals }
 
 fn Reading.is_on(self, shelf: Shelf) -> Bool {
-  shelf.games.any(game => @is_for(game.id, game.totals))
+  key = @key()
+  shelf.games.any(game => game.is_for(key))
 }
 
 // The latest reading comes first.
 pub data Times { readings: List<Reading> = [] }
 pub Times is Json
 
-fn Times.find(self, id: PuzzleId, totals: [Int]) -> Duration? {
-  @readings.first_where(it => it.is_for(id, totals))?.spent
+fn Times.find(self, key: PuzzleKey) -> Duration? {
+  @readings.first_where(it => it.is_for(key))?.spent
 }
 
 // A tab that's behind doesn't turn back what another has saved. Work on the screen may never be
 // saved, so it doesn't stop a time from being a blank board's. Only `tied_to` does that.
 pub fn Times.put(edit self, take reading: Reading) {
-  claim any it in @readings {
-    it.is_for((old reading).id, (old reading).totals) and it.spent >= (old reading).spent
+  spec noted = (old reading).key()
+  claim any it in @readings { it.is_for(noted) and it.spent >= (old reading).spent }
+
+  claim if (old self).find(noted) is some(before) {
+    @find(noted) == max(before, (old reading).spent)
   }
 
-  claim if (old self).find((old reading).id, (old reading).totals) is some(before) {
-    @find((old reading).id, (old reading).totals) == max(before, (old reading).spent)
-  }
+  claim every other in old @readings { other.is_for(noted) or @readings.has(other) }
 
-  claim every other in old @readings {
-    other.is_for((old reading).id, (old reading).totals) or @readings.has(other)
-  }
-
-  spent = max(reading.spent, @find(reading.id, reading.totals) else 0s)
-  is_blank =
-    reading.is_blank or @readings.any(it => it.is_for(reading.id, reading.totals) and it.is_blank)
-  @readings.retain(it => not it.is_for(reading.id, reading.totals))
+  key = reading.key()
+  spent = max(reading.spent, @find(key) else 0s)
+  is_blank = reading.is_blank or @readings.any(it => it.is_for(key) and it.is_blank)
+  @readings.retain(it => not it.is_for(key))
   @readings.insert(0, Reading { ..reading, spent, is_blank })
 }
 
@@ -61,17 +61,13 @@ fn Times.kept_with(self, shelf: Shelf) -> Times {
 
 // Once its game is on the shelf with some work, a time is no longer a blank board's.
 fn Reading.tied_to(self, shelf: Shelf) -> Reading {
-  Reading { ..self, is_blank: shelf.find(@id, @totals)?.sheet.is_blank() else @is_blank }
+  Reading { ..self, is_blank: shelf.find(@key())?.sheet.is_blank() else @is_blank }
 }
 
 // Whether a page that opens beside this shelf finds that puzzle's time, or a later one.
 spec fn Times.keeps(self, wanted: Reading, shelf: Shelf) -> Bool {
-  (any it in @readings {
-    it.is_for(wanted.id, wanted.totals) and (it.is_blank or it.is_on(shelf))
-  })
-    and every it in @readings {
-      not it.is_for(wanted.id, wanted.totals) or it.spent >= wanted.spent
-    }
+  (any it in @readings { it.is_for(wanted.key()) and (it.is_blank or it.is_on(shelf)) })
+    and every it in @readings { not it.is_for(wanted.key()) or it.spent >= wanted.spent }
 }
 
 // `shelf` is the one that's saved, since a held game may be gone after a reload.
@@ -100,18 +96,16 @@ pub fn Times.laid_over(self, saved: Times, shelf: Shelf) -> Times {
 }
 
 // A solved game has just the time that it was solved in, whatever another tab has counted since.
-pub fn Times.spent_on(self, id: PuzzleId, totals: [Int], shelf: Shelf) -> Duration? {
-  claim if shelf.find(id, totals) is some(game) {
+pub fn Times.spent_on(self, key: PuzzleKey, shelf: Shelf) -> Duration? {
+  claim if shelf.find(key) is some(game) {
     if game.is_solved {
       result == game.spent
     } else {
-      result is some(spent)
-        and spent >= (game.spent else 0s)
-        and spent >= (@find(id, totals) else 0s)
+      result is some(spent) and spent >= (game.spent else 0s) and spent >= (@find(key) else 0s)
     }
   }
 
-  latest = @find(id, totals)
-  game = shelf.find(id, totals) else return latest
+  latest = @find(key)
+  game = shelf.find(key) else return latest
   if game.is_solved { game.spent } else { max(game.spent else 0s, latest else 0s) }
 }

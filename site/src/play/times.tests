@@ -130,9 +130,9 @@ test "the last 50 blank boards keep their times, and cost no game its own" {
     saved = held.laid_over(saved, shelf)
   }
 
-  expect ids.filter_map(id => saved.find(id, [])?.seconds())
+  expect ids.filter_map(id => saved.find(PuzzleKey { id, totals: [] })?.seconds())
     == List.filled_by(53, at => Int(at)).filter(at => at != 1 and at != 2)
-  expect saved.spent_on(ids[9], [3], shelf) is none
+  expect saved.spent_on(PuzzleKey { id: ids[9], totals: [3] }, shelf) is none
 }
 
 fn seconds_on(tab: BrowserTab) -> Int {
@@ -317,7 +317,7 @@ test "no kind of move that can't be saved costs any puzzle its saved time" with 
   expect 10 <= seconds_on(tab) <= 14
   wait(4s)
   after = json.decode<Times>(tab.stored(:unsent, times_key) else "")
-  for it in before.readings { expect (after.find(it.id, it.totals) else 0s) >= it.spent }
+  for it in before.readings { expect (after.find(it.key()) else 0s) >= it.spent }
 }
 
 test "a held game keeps its time while another tab saves times" with test_tabs {

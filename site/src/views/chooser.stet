@@ -52,7 +52,7 @@ pub view Chooser(current: Level, on.close) {
           <li>
             <button class="link" on.click={open(game.id)}>{game.id.title()}</button>
             <small>"{game.percent_full}% full"</small>
-            <span class="time">{clock_text(saving.spent_on(game.id, game.totals) else 0s)}</span>
+            <span class="time">{clock_text(saving.spent_on(game.key()) else 0s)}</span>
           </li>
         }
       </ul>
