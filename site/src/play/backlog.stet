@@ -10,11 +10,11 @@ fn saved_sheet(game: SavedGame, saved: Shelf) -> Sheet {
   saved.find(game.key())?.sheet else Sheet {}
 }
 
-fn Held.is_on(self, saved: Shelf) -> Bool { saved_sheet(@game, saved) == @game.sheet }
+fn Held.has_saved_sheet(self, saved: Shelf) -> Bool { saved_sheet(@game, saved) == @game.sheet }
 
 // A solved game has no time but its own, so that's work too.
 fn Held.adds_to(self, saved: Shelf) -> Bool {
-  not @is_on(saved) or (@game.is_solved and saved.find(@game.key())?.spent != @game.spent)
+  not @has_saved_sheet(saved) or (@game.is_solved and saved.find(@game.key())?.spent != @game.spent)
 }
 
 // Whether another tab has saved other work on the same puzzle since.
@@ -35,14 +35,14 @@ pub fn Backlog.new() -> Backlog { Backlog { held: [] } }
 pub fn Backlog.is_empty(self) -> Bool { @held.is_empty() }
 
 pub fn Backlog.add(edit self, take game: SavedGame, saved: Shelf) {
-  earlier = copy @held.first_where(it => it.game.id == game.id and not it.is_on(saved))
+  earlier = copy @held.first_where(it => it.game.id == game.id and not it.has_saved_sheet(saved))
   began_as = earlier?.began_as else saved_sheet(game, saved)
   @held.retain(it => it.game.id != game.id)
   @held.push(Held { game, began_as })
 }
 
-// A held game carries its own time, since the saved times only keep to the games that are saved.
-pub fn Backlog.note_time(edit self, reading: Reading) {
+// Keeps a held game's time up to date between moves, since its reading may be dropped (times.stet).
+pub fn Backlog.update_spent(edit self, reading: Reading) {
   key = reading.key()
   for edit it in @held {
     if it.game.is_for(key) { it.game.spent = reading.spent }

@@ -161,8 +161,7 @@ pub helper session(id: PuzzleId, shown: Puzzle) {
   fn save() {
     forget_gone_nudge()
     update_watch()
-    note_time()
-    saving.save(SavedGame {
+    saving.save_game(SavedGame {
       id,
       totals: @key.totals,
       sheet: @sheet,
@@ -179,15 +178,12 @@ pub helper session(id: PuzzleId, shown: Puzzle) {
       catch_up()
 
       // A page that has counted nothing writes nothing, as what a crash took may not be back yet.
-      if (@spent else 0s) > (@saved_time else 0s) { note_time() }
+      if @spent is some(spent) and spent > (@saved_time else 0s) {
+        saving.save_time(Reading(@key, spent, @sheet))
+      }
+
       if not tab.visible or @is_solved { return }
       await sleep(@watch.until_next_second())
-    }
-  }
-
-  fn note_time() {
-    if @spent is some(spent) {
-      saving.note_time(Reading { id, totals: @key.totals, spent, is_blank: @sheet.is_blank() })
     }
   }
 
@@ -200,7 +196,7 @@ pub helper session(id: PuzzleId, shown: Puzzle) {
   // A save replaces the whole sheet, so every change begins with this. The history goes too, or
   // Undo would wipe out what the other tab wrote. A game that's off the shelf stays on the board.
   fn catch_up() {
-    saving.catch_up()
+    saving.read_again()
     if @saved is some(theirs) and theirs != @sheet {
       @sheet = theirs
       @history.clear()

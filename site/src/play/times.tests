@@ -126,7 +126,7 @@ test "the last 50 blank boards keep their times, and cost no game its own" {
   shelf = Shelf { games: [SavedGame { id: ids[0], totals: [] }] }
   var saved = Times {}
   for at, id in ids {
-    held = Times { readings: [Reading { id, totals: [], spent: 1s * at, is_blank: at > 0 }] }
+    held = Times { readings: [Reading { id, totals: [], spent: 1s * at, needs_no_game: at > 0 }] }
     saved = held.laid_over(saved, shelf)
   }
 
@@ -287,7 +287,7 @@ type Board = never_touched | begun | cleared | beside_full_shelf
 fn fill_shelf_with_times(tab: BrowserTab) {
   fill_shelf(tab)
   readings = json.decode<Shelf>(tab.stored(:unsent, shelf_key) else "").games.map(game => {
-    Reading { id: game.id, totals: game.totals, spent: 1m, is_blank: false }
+    Reading { id: game.id, totals: game.totals, spent: 1m, needs_no_game: false }
   })
 
   tab.store(:unsent, times_key, json.encode(Times { readings }))
