@@ -6,7 +6,7 @@ import ../sums/digits { Digit, Digits, Entry, blank }
 import ../tiling/ribbon { Ribbon }
 import ./compass { Heading, middle_tile, step }
 import ./hints { Standing, standing_of }
-import ./nudge { Lead, Nudge, nudge_for }
+import ./nudging { Nudging }
 import ./puzzle_id { PuzzleId, PuzzleKey }
 import ./saving
 import ./sheet { Move, Sheet, percent_full }
@@ -27,10 +27,7 @@ pub helper session(id: PuzzleId, shown: Puzzle) {
   var watch = Stopwatch()
   pub live spent: Duration? = @watch.reading()
 
-  // A nudge is kept with the digits that it was made for, and only shows while they're unchanged.
-  var last_nudge: (Nudge, List<Entry>)? = none
-  pub var is_explaining = false
-  pub var asks = 0  // Asking again may give the same nudge, so the views follow this count.
+  pub var nudging = Nudging()
 
   pub live entries: List<Entry> = @sheet.entries(@puzzle)
   pub live notes: List<Digits> = @sheet.notes(@puzzle)
@@ -42,16 +39,7 @@ pub helper session(id: PuzzleId, shown: Puzzle) {
   pub live lit_stretches: List<Int> = @selected.map(it => @puzzle.clues.stretches_at(it)) else []
   pub live is_solved: Bool = @puzzle.clues.are_solved_by(@entries)
 
-  pub live nudge: Nudge? = match @last_nudge {
-    some((made, digits)) if digits == @entries and not made.is_outdated(@sheet, shown) => made
-    else => none
-  }
-
-  pub live cited_stretches: List<Int> = match @nudge {
-    some(:lead(lead)) => lead.stretches()
-    some(:slip(:strike(at))) => [at]
-    else => []
-  }
+  pub live cited_stretches: List<Int> = @nudging.cited_stretches()
 
   pub live can_write = @selected is some(tile) and @puzzle.is_writable(tile) and not @is_solved
   pub live can_pencil = @can_write and @selected is some(tile) and @entries[tile] == blank
@@ -114,22 +102,15 @@ pub helper session(id: PuzzleId, shown: Puzzle) {
     if @history.redo(edit @sheet) { save() }
   }
 
-  // Asking again, while a nudge shows, is asking for its reasoning. The pencil work may have
-  // changed since, so the nudge is made afresh.
   pub fn ask_for_nudge() {
-    earlier: Lead? = if @nudge is some(:lead(lead)) { lead } else { none }
-    made = nudge_for(shown, @sheet, earlier: earlier) else return
-    @selected = made.tile(shown.clues)
-    @is_explaining = earlier?.tile == @selected
-    @last_nudge = (made, @entries)
-    @asks += 1
+    if @nudging.ask(@sheet, shown) is some(tile) { @selected = tile }
   }
 
-  pub fn dismiss_nudge() { @last_nudge = none }
+  pub fn dismiss_nudge() { @nudging.dismiss() }
 
   pub fn accept_nudge() {
     catch_up()
-    made = copy @nudge else return
+    made = copy @nudging.nudge() else return
     @selected = made.tile(shown.clues)
     dismiss_nudge()
     match made {
@@ -143,23 +124,14 @@ pub helper session(id: PuzzleId, shown: Puzzle) {
     }
   }
 
-  // This follows every change to the sheet, or a nudge would come back when the board did.
-  fn forget_gone_nudge() {
-    if @nudge is none { dismiss_nudge() }
-  }
-
-  // Until it's explained, a nudge only names the tile that it's about.
-  pub fn letter_of(tile: Int) -> Text? {
-    match @nudge {
-      some(:slip(:digit(own) | :notes(own)) | :single_note(own, _)) if tile == own => "A"
-      some(:lead(lead)) if @is_explaining or tile == lead.tile => lead.letter_of(tile)
-      else => none
-    }
+  // This follows every change to the sheet.
+  fn dismiss_outdated_nudge() {
+    if @nudging.is_outdated(@sheet, shown) { dismiss_nudge() }
   }
 
   // Every move ends with this. It may have stopped the clock or started it.
   fn save() {
-    forget_gone_nudge()
+    dismiss_outdated_nudge()
     update_watch()
     saving.save_game(SavedGame {
       id,
@@ -200,7 +172,7 @@ pub helper session(id: PuzzleId, shown: Puzzle) {
     if @saved is some(theirs) and theirs != @sheet {
       @sheet = theirs
       @history.clear()
-      forget_gone_nudge()
+      dismiss_outdated_nudge()
     }
 
     update_watch()

@@ -8,7 +8,7 @@ pub view Bead(game: session, number: Int) {
   live entry = game.entries[number]
   live center = game.puzzle.patch.tiles[number].center()
   live notes = game.sheet.at(number).notes.list()
-  live letter = game.letter_of(number)
+  live letter = game.nudging.letter_of(number)
 
   <g
     id="bead-{number}"

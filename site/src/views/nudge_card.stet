@@ -30,7 +30,7 @@ pub view NudgeCard(game: session, nudge: Nudge) {
         <p>"Your notes leave only {digit} for tile " <b>"A"</b> "."</p>
         <button class="small" on.click={game.accept_nudge()}>"Write {digit} on A"</button>
       }
-      :lead(lead) => if game.is_explaining {
+      :lead(lead) => if game.nudging.is_explaining() {
         <Reasoning game={game} lead={lead}/>
       } else {
         <Pointer game={game} lead={lead}/>

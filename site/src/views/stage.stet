@@ -18,9 +18,9 @@ pub view Stage(game: session, keys: keyboard) {
   }
 
   task follow_nudge {
-    restart on game.asks
+    restart on game.nudging.asks
 
-    if game.nudge is some(nudge) {
+    if game.nudging.nudge() is some(nudge) {
       bring_into_sight(nudge.tile(game.puzzle.clues), is_whole: true)
     }
   }

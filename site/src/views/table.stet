@@ -21,9 +21,9 @@ pub view Table(id: PuzzleId, puzzle: Puzzle) {
 
   // The advice is scrolled and not drawn afresh, since a combination in it may have the focus.
   task show_nudge {
-    restart on @game.asks
+    restart on @game.nudging.asks
 
-    if @game.nudge is none { return }
+    if @game.nudging.nudge() is none { return }
     Window.scroll("advice", 0, 0)
     await next_draw()
     scroll_page_to([".advice", ".stage", ".nudge :is(p, .stretch-name)"])
@@ -50,7 +50,7 @@ pub view Table(id: PuzzleId, puzzle: Puzzle) {
       <aside class="panel">
         <div id="advice" class="advice">
           <SaveWarning/>
-          if @game.nudge is some(nudge) { <NudgeCard game={@game} nudge={nudge}/> }
+          if @game.nudging.nudge() is some(nudge) { <NudgeCard game={@game} nudge={nudge}/> }
           if @game.is_solved {
             <Finish level={id.level} puzzle={puzzle} spent={@game.spent}/>
           } else {
