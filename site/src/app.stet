@@ -6,7 +6,7 @@ import widgets/dialog
 import widgets/toasts
 import ./play/puzzle_id { PuzzleId, todays_number }
 import ./play/saving
-import ./setting/puzzle { Puzzle }
+import ./play/session { OpenPuzzle }
 import ./setting/in_wasm
 import ./views/masthead { Dialogs, Masthead, Star }
 import ./views/save_warning { SaveWarning }
@@ -15,13 +15,13 @@ import ./views/table { Table }
 const config = site.Config { base: "./", wasm: ["site/src/setting/in_wasm"] }
 
 live wanted = PuzzleId.parse(router.query("level") else "", router.query("patch") else "")
-var shown: (PuzzleId, Puzzle)? = none
+var opened: OpenPuzzle? = none
 var has_failed = false
 
 task set_wanted_puzzle {
   restart on @wanted
 
-  @shown = none
+  @opened = none
   @has_failed = false
   id = @wanted else {
     go_to_default()
@@ -32,7 +32,7 @@ task set_wanted_puzzle {
     in_wasm.set_parts(id.level, id.number).assemble() else panic("the setter checked this puzzle")
   })
 
-  if made is some(puzzle) { @shown = (id, puzzle) } else { @has_failed = true }
+  if made is some(puzzle) { @opened = OpenPuzzle { id, puzzle } } else { @has_failed = true }
 }
 
 // With no puzzle in the address, carry on with the last one, or else start today's.
@@ -46,8 +46,8 @@ fn go_to_default() {
 }
 
 view Page() {
-  if @shown is some((id, puzzle)) {
-    <Table key={id} id={id} puzzle={puzzle}/>
+  if @opened is some(opened) {
+    <Table key={opened.id} opened={opened}/>
   } else if @wanted is some(id) {
     <div class="page">
       <Masthead id={id}/>

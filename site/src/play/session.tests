@@ -4,8 +4,8 @@ import ../playing {
   answer, open_puzzle, pencil, reload, shown_on, start_over, strike, touch, write,
 }
 import ./saving { shelf_key }
-import ./sheet { Mark }
-import ./shelf { Shelf }
+import ./sheet { Mark, Sheet }
+import ./shelf { SavedGame, Shelf }
 
 with test_tabs
 

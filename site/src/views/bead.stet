@@ -5,16 +5,16 @@ import ../play/session { session }
 import ../sums/digits { Digit, blank }
 
 pub view Bead(game: session, number: Int) {
-  live entry = game.entries[number]
+  live entry = game.work.entries[number]
   live center = game.puzzle.patch.tiles[number].center()
-  live notes = game.sheet.at(number).notes.list()
+  live notes = game.work.sheet.at(number).notes.list()
   live letter = game.nudging.letter_of(number)
 
   <g
     id="bead-{number}"
     class="bead"
     class.given={not game.puzzle.is_writable(number)}
-    class.repeated={is_repeated(number, game.puzzle.clues, game.entries)}
+    class.repeated={is_repeated(number, game.puzzle.clues, game.work.entries)}
     class.nudged={@letter == "A"}
     transform="translate({@center.x} {@center.y})"
   >

@@ -16,11 +16,11 @@ pub view Board(game: session, ...svg) {
   <svg
     id="board"
     class="board"
-    class.has-selection={game.selected is not none}
-    class.solved={game.is_solved}
+    class.has-selection={game.selection.tile is not none}
+    class.solved={game.work.is_solved}
     viewBox="{@frame.left} {@frame.top} {@frame.width} {@frame.height}"
     role="listbox"
-    aria-activedescendant={if game.selected is some(number) { tile_id(number) }}
+    aria-activedescendant={if game.selection.tile is some(number) { tile_id(number) }}
     aria-label="The patch"
     tabindex="0"
     ...
@@ -32,14 +32,14 @@ pub view Board(game: session, ...svg) {
       width={@frame.width}
       height={@frame.height}
       fill="transparent"
-      on.click={game.select(none)}
+      on.click={game.selection.set(none)}
     />
     <polygon class="rim" points={spelled(@patch.rim)}/>
     for number, tile in @patch.tiles key number {
       <TileFace game={game} number={number} tile={tile}/>
     }
     <g class="overlay" aria-hidden="true">
-      for ribbon in game.lit_ribbons key ribbon.family.name {
+      for ribbon in game.selection.ribbons key ribbon.family.name {
         tiles = ribbon.tiles.map(number => @patch.tiles[number])
         <path class="thread family-{ribbon.family.name}" d={thread(tiles, ribbon.family)}/>
       }
@@ -47,12 +47,12 @@ pub view Board(game: session, ...svg) {
         <path
           id="band-{at}"
           class="band family-{stretch.family.name}"
-          class.lit={game.lit_stretches.has(at)}
+          class.lit={game.selection.stretches.has(at)}
           class.cited={game.cited_stretches.has(at)}
           d={band(stretch, @tags[at], @patch)}
         />
       }
-      if game.selected is some(number) {
+      if game.selection.tile is some(number) {
         <polygon class="cursor" points={spelled(@patch.tiles[number].corners())}/>
       }
       for number in game.puzzle.open_tiles() key number { <Bead game={game} number={number}/> }
@@ -66,9 +66,9 @@ pub view Board(game: session, ...svg) {
 pub fn tile_id(number: Int) -> HtmlName { "tile-{number}" }
 
 view TileFace(game: session, number: Int, tile: Tile) {
-  live light = game.lit_ribbons.first_where(ribbon => ribbon.tiles.has(number))
+  live light = game.selection.ribbons.first_where(ribbon => ribbon.tiles.has(number))
   live is_in_lit_stretch =
-    game.lit_stretches.any(at => game.puzzle.clues.stretches[at].tiles.has(number))
+    game.selection.stretches.any(at => game.puzzle.clues.stretches[at].tiles.has(number))
 
   <polygon
     id={tile_id(number)}
@@ -76,20 +76,20 @@ view TileFace(game: session, number: Int, tile: Tile) {
     class.blocked={game.puzzle.is_blocked(number)}
     class.lit={@light is not none}
     class.in-stretch={@is_in_lit_stretch}
-    class.selected={game.selected == number}
+    class.selected={game.selection.tile == number}
     style.--distance={tile.center().length_squared().isqrt()}
     points={spelled(tile.corners())}
     role="option"
-    aria-selected={game.selected == number}
+    aria-selected={game.selection.tile == number}
     aria-label={spoken(number, game)}
-    on.click={game.select(number)}
+    on.click={game.selection.set(number)}
   />
 }
 
 // What a screen reader says for a tile.
 fn spoken(number: Int, game: session) -> Text {
-  entry = game.entries[number]
-  notes = game.sheet.at(number).notes.list().map(digit => " {digit}").join("")
+  entry = game.work.entries[number]
+  notes = game.work.sheet.at(number).notes.list().map(digit => " {digit}").join("")
   contents = if game.puzzle.is_blocked(number) {
     "blocked"
   } else if entry == blank {
@@ -102,14 +102,16 @@ fn spoken(number: Int, game: session) -> Text {
 }
 
 view Total(game: session, at: Int, stretch: Stretch, tag: Tag) {
+  live nearest_tile = stretch.tiles[if tag.is_at_start { 0 } else { stretch.tiles.size - 1 }]
+
   <g
     id="total-{at}"
     class="total family-{stretch.family.name} {game.standings[at].name}"
-    class.lit={game.lit_stretches.has(at)}
+    class.lit={game.selection.stretches.has(at)}
     class.cited={game.cited_stretches.has(at)}
     transform="translate({tag.center.x} {tag.center.y})"
     role="presentation"
-    on.click={game.select(stretch.tiles[if tag.is_at_start { 0 } else { stretch.tiles.size - 1 }])}
+    on.click={game.selection.set(@nearest_tile)}
   >
     // The ring stands off from the total, or it would be lost against a rose one.
     if game.standings[at] == :broken { <circle class="ring" r={tag_radius + 30}/> }

@@ -17,15 +17,15 @@ live shows_hints = storage.slot("shows-hints", true)
 
 pub view HintCards(game: session) {
   <section class="cards" aria-label="The selected tile's stretches">
-    if game.selected is none {
+    if game.selection.tile is none {
       <Welcome/>
-    } else if game.lit_stretches.is_empty() {
+    } else if game.selection.stretches.is_empty() {
       <div class="note">
         <h2>"This tile is blocked"</h2>
         <p>"It takes no digit. Its two ribbons go on beyond it, but any stretch stops here."</p>
       </div>
     } else {
-      for at in game.lit_stretches key at { <Card game={game} at={at}/> }
+      for at in game.selection.stretches key at { <Card game={game} at={at}/> }
     }
   </section>
 }
@@ -44,12 +44,12 @@ pub view HintSwitch() {
 
 view Card(game: session, at: Int) {
   live stretch = game.puzzle.clues.stretches[at]
-  live placed = @stretch.pick(game.entries).filter(entry => entry != blank)
-  live combinations = combinations_left(at, game.puzzle.clues, game.entries)
-  live unfaded = combinations_noted(at, game.puzzle.clues, game.entries, game.notes)
+  live placed = @stretch.pick(game.work.entries).filter(entry => entry != blank)
+  live combinations = combinations_left(at, game.puzzle.clues, game.work.entries)
+  live unfaded = combinations_noted(at, game.puzzle.clues, game.work.entries, game.notes)
 
   fn look_of(set: Digits) -> Look {
-    if game.sheet.strikes.at(at).has(set) { return :struck }
+    if game.work.sheet.strikes.at(at).has(set) { return :struck }
     if @unfaded.has(set) { :plain } else { :faded }
   }
 

@@ -32,8 +32,8 @@ pub helper keyboard(game: session) {
   fn press_plain(key: KeyEvent) -> Bool {
     if key.ctrl or key.meta or key.alt { return false }
     if heading_of(key.key) is some(heading) {
-      game.go(heading)
-      if game.selected is some(number) { Window.scroll_into_view(tile_id(number)) }
+      game.selection.go(heading)
+      if game.selection.tile is some(number) { Window.scroll_into_view(tile_id(number)) }
     } else if digit_of(key.key) is some(digit) {
       // Some keyboards need Shift for their top row's digits, so there it doesn't make a note.
       is_note = key.shift and key.code.starts_with("Numpad")
@@ -59,7 +59,7 @@ pub helper keyboard(game: session) {
       :nudge => game.ask_for_nudge()
       :undo => game.undo_move()
       :redo => game.redo_move()
-      :deselect => game.select(none)
+      :deselect => game.selection.set(none)
     }
   }
 }

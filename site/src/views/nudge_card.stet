@@ -12,7 +12,7 @@ pub view NudgeCard(game: session, nudge: Nudge) {
     </button>
     match nudge {
       :slip(:digit(tile)) => {
-        <p>"The {game.entries[tile]} on tile " <b>"A"</b> " isn't part of the solution."</p>
+        <p>"The {game.work.entries[tile]} on tile " <b>"A"</b> " isn't part of the solution."</p>
         <button class="small" on.click={game.accept_nudge()}>"Erase it"</button>
       }
       :slip(:notes(_)) => {

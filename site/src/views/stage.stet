@@ -12,9 +12,9 @@ pub view Stage(game: session, keys: keyboard) {
   // An arrow key can select a tile that has been zoomed out of sight. Its middle is enough, or a
   // touch near the frame's edge would move the board.
   task follow_selection {
-    restart on game.selected
+    restart on game.selection.tile
 
-    if game.selected is some(number) { bring_into_sight(number, is_whole: false) }
+    if game.selection.tile is some(number) { bring_into_sight(number, is_whole: false) }
   }
 
   task follow_nudge {

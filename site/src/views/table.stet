@@ -1,9 +1,7 @@
 // One puzzle: the board, and the panel beside it.
 import page
 import widgets/dialog
-import ../play/puzzle_id { PuzzleId }
-import ../play/session { session }
-import ../setting/puzzle { Puzzle }
+import ../play/session { OpenPuzzle, session }
 import ./finish { Finish }
 import ./hint_cards { HintCards, HintSwitch }
 import ./keypad { Keypad }
@@ -15,8 +13,8 @@ import ./stage { Stage }
 import ./timer { Timer }
 
 // The masthead is drawn in here so that the keys work wherever the focus is.
-pub view Table(id: PuzzleId, puzzle: Puzzle) {
-  live game = session(id, puzzle)
+pub view Table(opened: OpenPuzzle) {
+  live game = session(opened)
   live keys = keyboard(@game)
 
   // The advice is scrolled and not drawn afresh, since a combination in it may have the focus.
@@ -44,15 +42,15 @@ pub view Table(id: PuzzleId, puzzle: Puzzle) {
   }
 
   <div class="page" on.keydown={@keys.press(event)}>
-    <Masthead id={id}><Timer game={@game}/></Masthead>
+    <Masthead id={opened.id}><Timer game={@game}/></Masthead>
     <main class="table">
       <Stage game={@game} keys={@keys}/>
       <aside class="panel">
         <div id="advice" class="advice">
           <SaveWarning/>
           if @game.nudging.nudge() is some(nudge) { <NudgeCard game={@game} nudge={nudge}/> }
-          if @game.is_solved {
-            <Finish level={id.level} puzzle={puzzle} spent={@game.spent}/>
+          if @game.work.is_solved {
+            <Finish level={opened.id.level} puzzle={opened.puzzle} spent={@game.work.spent}/>
           } else {
             <HintCards game={@game}/>
           }
@@ -62,7 +60,7 @@ pub view Table(id: PuzzleId, puzzle: Puzzle) {
           <HintSwitch/>
           <button
             class="ghost small"
-            disabled={@game.sheet.is_blank()}
+            disabled={@game.work.sheet.is_blank()}
             on.click={ask_to_start_over()}
           >
             "Start over"

@@ -3,7 +3,7 @@ import ../play/session { session }
 import ../play/stopwatch { clock_text }
 
 pub view Timer(game: session) {
-  if game.spent is some(spent) {
+  if game.work.spent is some(spent) {
     <p role="timer" aria-label="Time spent">{clock_text(spent)}</p>
   }
 }
