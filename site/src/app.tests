@@ -1,5 +1,5 @@
 import test_tabs { css, open_tab, wait }
-import ./playing { open_puzzle, shown_on, write }
+import ./playing { go_back, open_puzzle, shown_on, write }
 
 with test_tabs
 
@@ -27,8 +27,7 @@ test "a fresh patch has the chosen level, and Back returns to the old one with i
   expect tab.address().starts_with("/?level=steady&patch=")
   expect tab.count(css(".tile")) > 55 and tab.count(css(".selected")) == 0
   expect tab.is_disabled("Undo")
-  tab.back()
-  wait(100ms)
+  go_back(tab)
   expect tab.count(css(".tile")) == 36 and shown_on(tab, 8) == ["1"]
 }
 

@@ -8,20 +8,41 @@
 //
 // Tiles 4, 25, 27 and 32 are given. If the setter ever makes another puzzle from this address,
 // people's links break too, so these tests are meant to fail then.
-import json
 import test_tabs { BrowserTab, css, open_tab, role, wait }
-import ./play/saving { times_key }
-import ./play/times { Times }
 
 pub const answer = [
   9, 1, 6, 3, 5, 0, 2, 1, 2, 8, 3, 2, 8, 0, 0, 0, 5, 4,
   1, 2, 1, 2, 9, 4, 0, 6, 7, 3, 7, 6, 0, 7, 3, 0, 2, 4,
 ]
 
+// This and the next four wait for the setter, which takes a moment to lay the tiles.
 pub fn open_puzzle(address: Str = "/?level=gentle&patch=1") -> BrowserTab {
   tab = open_tab(address)
   wait(100ms)
   tab
+}
+
+pub fn visit(tab: BrowserTab, address: Str) {
+  tab.visit(address)
+  wait(100ms)
+}
+
+pub fn reload(tab: BrowserTab) {
+  tab.reload()
+  wait(100ms)
+}
+
+pub fn go_back(tab: BrowserTab) {
+  tab.back()
+  wait(100ms)
+}
+
+// Unlike `visit`, it doesn't load the page afresh, so any work that's held stays.
+pub fn open_todays(tab: BrowserTab, level: Str) {
+  tab.click("New puzzle")
+  tab.click(level)
+  tab.click("Today's patch")
+  wait(100ms)
 }
 
 pub fn touch(tab: BrowserTab, tile: Int) { tab.click(css("#tile-{tile}")) }
@@ -59,27 +80,26 @@ pub fn listed(tab: BrowserTab, family: Str, only: Str = "") -> List<Text> {
   tab.texts(css(".stretch.family-{family} li button{only}")).map(set => set.replace(" ", ""))
 }
 
-pub fn reload(tab: BrowserTab) {
-  tab.reload()
-  wait(100ms)
-}
-
 pub fn start_over(tab: BrowserTab) {
   tab.click("Start over")
   tab.click(css("dialog button", text: "Start over"))
 }
 
+pub fn zoom_in(tab: BrowserTab, times: Int) {
+  for _ in 0..times {
+    tab.click("Zoom in")
+    wait(1s)
+  }
+}
+
+// Opens New puzzle, and counts the games that it offers to carry on with.
+pub fn count_unfinished(tab: BrowserTab) -> Int {
+  tab.click("New puzzle")
+  tab.count(css(".unfinished li"))
+}
+
 // What the clock reads, which is "" if there's none.
 pub fn clock(tab: BrowserTab) -> Text { tab.texts(role(:timer)).join(" ") }
-
-// Has another tab count the open puzzle's time up to this, since every tick of an hour takes a
-// test most of a minute.
-pub fn skip_to(tab: BrowserTab, spent: Duration) {
-  wait(4s)
-  var saved = json.decode<Times>(tab.stored(:unsent, times_key) else "")
-  saved.readings[0].spent = spent
-  tab.store(:unsent, times_key, json.encode(saved))
-}
 
 // The digit or the rows of notes that a tile shows.
 pub fn shown_on(tab: BrowserTab, tile: Int) -> List<Text> { tab.texts(css("#bead-{tile} text")) }

@@ -1,8 +1,4 @@
-import ../sums/examples { square }
-
-fn spelled(sets: [Digits]) -> List<Text> {
-  sets.map(set => set.list().map(digit => "{digit}").join(""))
-}
+import ../sums/examples { spelled, square }
 
 test "a stretch breaks as soon as its total is out of reach, or a digit repeats" {
   stretch = Stretch { family: :rose, tiles: [0, 1, 2], total: 10 }

@@ -69,21 +69,26 @@ fn expect_each_step_to_follow(lead: Lead, sample: Puzzle, sheet: Sheet) {
   }
 }
 
+// Checks a lead against the player's work, and then writes its digit.
+fn take_lead(lead: Lead, sample: Puzzle, edit sheet: Sheet) {
+  expect sheet.entries(sample)[lead.tile] == blank
+  expect sheet.marks.all((_, mark) => mark.digit != blank or mark.notes.size() > 1)
+  expect lead.steps.all(step => not step.findings.is_empty())
+  expect lead.steps.last()?.findings
+    == [Finding { tile: lead.tile, options: Digits.only(lead.digit) }]
+  expect_each_step_to_follow(lead, sample, sheet)
+  sheet.make(:write(lead.digit), lead.tile, sample)
+}
+
 test "nudges alone lead to the end, and each explanation goes step by step to its digit" {
   set_time_limit(120s)
   level = each(Level.gentle, Level.steady, Level.tricky, Level.knotty)
   sample = set_puzzle(level, each(1, 2))
   var sheet = Sheet {}
   while nudge_for(sample, sheet) is some(:lead(lead)) {
-    entries = sheet.entries(sample)
-    expect entries[lead.tile] == blank
-    expect lead.steps.all(step => not step.findings.is_empty())
-    expect lead.steps.last()?.findings
-      == [Finding { tile: lead.tile, options: Digits.only(lead.digit) }]
-    expect_each_step_to_follow(lead, sample, sheet)
     expect lead.letter_of(lead.tile) == "A"
     if level == :gentle { expect lead.steps.size <= 2 }
-    sheet.make(:write(lead.digit), lead.tile, sample)
+    take_lead(lead, sample, edit sheet)
   }
 
   expect sheet.entries(sample) == sample.answer
@@ -102,20 +107,8 @@ test "a nudge can be followed from boards that are filled in any order" {
     }
 
     some(:lead(lead)) = nudge_for(sample, sheet) else panic("there was no lead")
-    expect_each_step_to_follow(lead, sample, sheet)
-    expect lead.steps.last()?.findings
-      == [Finding { tile: lead.tile, options: Digits.only(lead.digit) }]
+    take_lead(lead, sample, edit sheet)
   }
-}
-
-// Checks a lead against the player's work, and then writes its digit.
-fn take_lead(lead: Lead, sample: Puzzle, edit sheet: Sheet) {
-  expect sheet.marks.all((_, mark) => mark.digit != blank or mark.notes.size() > 1)
-  expect lead.steps.all(step => not step.findings.is_empty())
-  expect lead.steps.last()?.findings
-    == [Finding { tile: lead.tile, options: Digits.only(lead.digit) }]
-  expect_each_step_to_follow(lead, sample, sheet)
-  sheet.make(:write(lead.digit), lead.tile, sample)
 }
 
 // Strikes one wrong combination, and puts a few notes that include the true digit on a bare tile,

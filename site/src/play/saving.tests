@@ -1,27 +1,21 @@
 import test_tabs { BrowserTab, wait }
-import ../playing { open_puzzle, reload, shown_on, write }
+import ../playing { go_back, open_puzzle, open_todays, reload, shown_on, visit, write }
+import ../storing { save_warning }
 
 with test_tabs
-
-const warning = "Your changes couldn't be saved on this device."
-
-fn visit(tab: BrowserTab, address: Str) {
-  tab.visit(address)
-  wait(100ms)
-}
 
 test "once there's room, a move saves what couldn't be saved, beside another tab's game" {
   first = open_puzzle()
   write(first, 8, 1)
   first.set_storage_full(true)
   write(first, 3, 3)
-  expect first.is_visible(warning)
+  expect first.is_visible(save_warning)
   first.set_storage_full(false)
   second = open_puzzle("/?level=steady&patch=1")
   write(second, 0, 4)
   wait(100ms)
   write(first, 9, 8)
-  expect not first.is_visible(warning)
+  expect not first.is_visible(save_warning)
   for tab in [first, second] { reload(tab) }
   expect [8, 3, 9].flat_map(tile => shown_on(first, tile)) == ["1", "3", "8"]
   expect shown_on(second, 0) == ["4"]
@@ -30,16 +24,6 @@ test "once there's room, a move saves what couldn't be saved, beside another tab
 const addresses: List<Text> = [
   "/?level=gentle&patch=1", "/?level=gentle&patch=20270301", "/?level=gentle&patch=3",
 ]
-
-// Goes from the first of those puzzles to the second, writes there, and comes back.
-fn write_on_todays(tab: BrowserTab, tile: Int, digit: Int) {
-  tab.click("New puzzle")
-  tab.click("Today's patch")
-  wait(100ms)
-  write(tab, tile, digit)
-  tab.back()
-  wait(100ms)
-}
 
 test "with room, a move saves all but what both tabs changed, and the page warns of just that" {
   set_time_limit(120s)
@@ -50,8 +34,13 @@ test "with room, a move saves all but what both tabs changed, and the page warns
   (tab, other) = (open_puzzle(), open_puzzle())
   tab.set_storage_full(true)
   if ours.has(0) { write(tab, 1, 1) }
-  if ours.has(1) { write_on_todays(tab, 1, 1) }
-  expect tab.is_visible(warning)
+  if ours.has(1) {
+    open_todays(tab, "Gentle")
+    write(tab, 1, 1)
+    go_back(tab)
+  }
+
+  expect tab.is_visible(save_warning)
   tab.set_storage_full(false)
   for at in theirs {
     visit(other, addresses[at])
@@ -60,7 +49,7 @@ test "with room, a move saves all but what both tabs changed, and the page warns
 
   wait(100ms)
   write(tab, 9, 8)
-  expect tab.is_visible(warning) == ours.any(at => theirs.has(at))
+  expect tab.is_visible(save_warning) == ours.any(at => theirs.has(at))
   expect shown_on(tab, 1).is_empty() == not ours.has(0) and shown_on(tab, 9) == ["8"]
   for at, address in addresses {
     is_kept = not (ours.has(at) and theirs.has(at))
@@ -75,9 +64,9 @@ test "a change that failed and was undone leaves no warning, and the tab follows
   (tab, other) = (open_puzzle(), open_puzzle())
   tab.set_storage_full(true)
   write(tab, 8, 1)
-  expect tab.is_visible(warning)
+  expect tab.is_visible(save_warning)
   tab.click("Undo")
-  expect not tab.is_visible(warning)
+  expect not tab.is_visible(save_warning)
   tab.set_storage_full(false)
   write(other, 3, 3)
   wait(100ms)
@@ -92,10 +81,10 @@ test "a puzzle that both tabs changed holds up no other, and the warning follows
   write(other, 3, 3)
   tab.click("New puzzle")
   tab.click("Today's patch")
-  expect tab.is_visible("Laying the tiles…") and tab.is_visible(warning)
+  expect tab.is_visible("Laying the tiles…") and tab.is_visible(save_warning)
   wait(100ms)
   write(tab, 9, 8)
-  expect tab.is_visible(warning)
+  expect tab.is_visible(save_warning)
   reload(other)
   expect shown_on(other, 3) == ["3"] and shown_on(other, 8).is_empty()
   visit(other, addresses[1])
@@ -121,7 +110,7 @@ test "saved text that can't be read is put aside by the next save" {
   tab = open_puzzle()
   tab.store(:unsent, shelf_key, "\{", is_heard: each(true, false))
   write(tab, 8, 1)
-  expect tab.stored(:unsent, "{shelf_key}.unread") == "\{" and not tab.is_visible(warning)
+  expect tab.stored(:unsent, "{shelf_key}.unread") == "\{" and not tab.is_visible(save_warning)
 }
 
 test "once there's room, even a move that changes nothing saves what was held" {
@@ -130,7 +119,7 @@ test "once there's room, even a move that changes nothing saves what was held" {
   write(tab, 8, 1)
   tab.set_storage_full(false)
   tab.press(each("1", "shift+2"))
-  expect not tab.is_visible(warning)
+  expect not tab.is_visible(save_warning)
   reload(tab)
   expect shown_on(tab, 8) == ["1"]
 }

@@ -1,36 +1,14 @@
 import json
 import test_tabs { BrowserTab, css, open_blank_tab, wait }
 import ../playing {
-  answer, open_puzzle, pencil, reload, shown_on, start_over, strike, touch, write,
+  answer, count_unfinished, go_back, open_puzzle, open_todays, pencil, reload, shown_on, start_over,
+  strike, touch, visit, write,
 }
+import ../storing { save_a_three, save_warning, saved_shelf, shelve_unfinished }
 import ./saving { shelf_key }
 import ./sheet { Mark, Sheet }
-import ./shelf { SavedGame, Shelf }
 
 with test_tabs
-
-// Has another tab save this many Knotty games, each with one digit, in place of whatever was saved.
-fn shelve_unfinished(tab: BrowserTab, count: Int) {
-  sheet = Sheet { marks: Map.of([8], tile => (tile, Mark { digit: 1 })) }
-  games = List.filled_by(count, at => {
-    SavedGame { id: PuzzleId { level: :knotty, number: at + 1 }, totals: [], sheet }
-  })
-
-  tab.store(:unsent, shelf_key, json.encode(Shelf { games }))
-}
-
-fn visit_another_and_return(tab: BrowserTab) {
-  tab.click("New puzzle")
-  tab.click("Today's patch")
-  wait(100ms)
-  tab.back()
-  wait(100ms)
-}
-
-fn count_unfinished(tab: BrowserTab) -> Int {
-  tab.click("New puzzle")
-  tab.count(css(".unfinished li"))
-}
 
 test "digits and notes outlast a reload, and belong to one puzzle" {
   tab = open_puzzle()
@@ -38,8 +16,7 @@ test "digits and notes outlast a reload, and belong to one puzzle" {
   touch(tab, 7)
   tab.press("p")
   tab.press("4")
-  tab.reload()
-  wait(100ms)
+  reload(tab)
   expect shown_on(tab, 8) == ["1"] and shown_on(tab, 7) == ["4"]
   other = open_puzzle("/?level=gentle&patch=2")
   expect other.count(css(".bead:not(.given) text")) == 0
@@ -75,8 +52,7 @@ test "starting over can be undone" {
   start_over(tab)
   expect shown_on(tab, 8).is_empty() and shown_on(tab, 25) == ["6"]
   tab.click("Undo")
-  tab.reload()
-  wait(100ms)
+  reload(tab)
   expect shown_on(tab, 8) == ["1"]
 }
 
@@ -102,8 +78,7 @@ test "a board with only a note takes its place on a full shelf, and is listed as
   shelve_unfinished(tab, 50)
   touch(tab, 7)
   tab.press("shift+4")
-  tab.reload()
-  wait(100ms)
+  reload(tab)
   expect tab.attribute(css("#tile-7"), "aria-label") == "Tile 8, notes 4"
   expect count_unfinished(tab) == 50
     and tab.texts(css(".unfinished button"))[0] == "Gentle, patch 1"
@@ -123,8 +98,7 @@ test "a board that was cleared gives up its place before an unfinished game does
 test "play goes on when the saved games can't be read, or nothing can be saved" {
   tab = open_puzzle()
   tab.store(:unsent, shelf_key, "\{\"games\": 3")
-  tab.reload()
-  wait(100ms)
+  reload(tab)
   tab.set_storage_full(true)
   write(tab, 8, 1)
   write(tab, 3, 3)
@@ -144,7 +118,8 @@ test "digits that couldn't be saved are still there after a look at another puzz
   tab = open_puzzle()
   tab.set_storage_full(true)
   write(tab, 8, 1)
-  visit_another_and_return(tab)
+  open_todays(tab, "Gentle")
+  go_back(tab)
   expect shown_on(tab, 8) == ["1"]
 }
 
@@ -158,7 +133,7 @@ test "a tab whose save failed keeps its digits, and doesn't save over another ta
   write(first, 9, 8)
   wait(100ms)
   expect shown_on(first, 8) == ["1"] and shown_on(first, 9) == ["8"]
-  expect first.is_visible("Your changes couldn't be saved on this device.")
+  expect first.is_visible(save_warning)
   expect shown_on(second, 3) == ["3"]
 }
 
@@ -177,18 +152,10 @@ test "a move keeps the digits from a save that this tab hasn't heard of" {
   write(tab, 8, 1)
   saved = tab.stored(:unsent, shelf_key)
   tab.store(:unsent, shelf_key, none)
-  tab.reload()
-  wait(100ms)
+  reload(tab)
   tab.store(:unsent, shelf_key, saved, is_heard: false)
   write(tab, 3, 3)
   expect shown_on(tab, 8) == ["1"] and shown_on(tab, 3) == ["3"]
-}
-
-// Has another tab save a 3 on tile 3.
-fn save_a_three(tab: BrowserTab, is_heard: Bool) {
-  var saved = json.decode<Shelf>(tab.stored(:unsent, shelf_key) else "")
-  saved.games[0].sheet.marks[3] = Mark { digit: 3 }
-  tab.store(:unsent, shelf_key, json.encode(saved), is_heard: is_heard)
 }
 
 test "Redo keeps a save that this tab hasn't heard of, in place of the move that was undone" {
@@ -199,8 +166,7 @@ test "Redo keeps a save that this tab hasn't heard of, in place of the move that
   tab.click("Redo")
   for _ in 0..2 {
     expect shown_on(tab, 3) == ["3"] and shown_on(tab, 8).is_empty()
-    tab.reload()
-    wait(100ms)
+    reload(tab)
   }
 }
 
@@ -232,8 +198,7 @@ test "no kind of move wipes out a save that this tab hasn't heard of" {
     key => tab.press(key)
   }
 
-  tab.reload()
-  wait(100ms)
+  reload(tab)
   expect shown_on(tab, 3) == ["3"] and shown_on(tab, 9) == ["8"]
 }
 
@@ -249,7 +214,7 @@ test "clearing a tile's notes doesn't erase a digit that this tab hasn't heard o
 test "a board that another tab has solved takes no strike, even before this one hears of it" {
   tab = open_puzzle()
   write(tab, 9, 8)
-  var saved = json.decode<Shelf>(tab.stored(:unsent, shelf_key) else "")
+  var saved = saved_shelf(tab)
   for tile, digit in answer { saved.games[0].sheet.marks[tile] = Mark { digit } }
   tab.store(:unsent, shelf_key, json.encode(saved), is_heard: false)
   strike(tab, "green", "38")
@@ -270,7 +235,8 @@ fn suffer(mishap: Mishap, tab: BrowserTab) -> Bool {
     :storage_full => {
       tab.set_storage_full(true)
       write(tab, 3, 3)
-      visit_another_and_return(tab)
+      open_todays(tab, "Gentle")
+      go_back(tab)
       tab.set_storage_full(false)
     }
   }
@@ -297,8 +263,7 @@ test "whatever befalls the saved games, every digit stays on the board and is in
   for _ in 0..2 {
     expect shown_on(tab, 8) == ["1"] and shown_on(tab, 9) == ["8"]
     expect shown_on(tab, 3).join("") == if has_third { "3" } else { "" }
-    tab.reload()
-    wait(100ms)
+    reload(tab)
   }
 }
 
@@ -312,8 +277,7 @@ test "a game that the published page saved still opens with its digits and notes
 
   tab = open_blank_tab()
   tab.store(:local, "shelf", saved.utf8_lossy())
-  tab.visit("/")
-  wait(100ms)
+  visit(tab, "/")
   expect tab.is_visible("Gentle, patch 1")
   expect shown_on(tab, 8) == ["2"] and shown_on(tab, 7) == ["49"]
 
@@ -322,7 +286,6 @@ test "a game that the published page saved still opens with its digits and notes
   other.press("down")
   other.press("5")
   expect count_unfinished(other) == 2
-  tab.reload()
-  wait(100ms)
+  reload(tab)
   expect shown_on(tab, 8) == ["2"] and shown_on(tab, 7) == ["49"]
 }

@@ -2,19 +2,13 @@ import json
 import random
 import test_tabs { BrowserTab, css, open_tab, wait }
 import ../playing {
-  answer, clock, fill_all_but, open_puzzle, reload, shown_on, skip_to, start_over, strike, touch,
-  write,
+  answer, clock, count_unfinished, fill_all_but, go_back, open_puzzle, open_todays, reload,
+  shown_on, start_over, strike, touch, write,
 }
+import ../storing { save_warning, saved_shelf, saved_times, shelve_unfinished, skip_to }
 import ./saving { shelf_key, times_key }
 import ./sheet { Mark, Sheet }
 import ./shelf { SavedGame }
-
-fn open_todays(tab: BrowserTab, level: Str) {
-  tab.click("New puzzle")
-  tab.click(level)
-  tab.click("Today's patch")
-  wait(100ms)
-}
 
 test "a reload loses five seconds at most, however long ago the last move was" with test_tabs {
   set_time_limit(120s)
@@ -87,19 +81,9 @@ test "the chooser has room for a long name and a long time on a narrow phone" wi
   expect not tab.overflows_horizontally(css(".unfinished"))
 }
 
-// Has another tab save 50 Knotty games in place of whatever was saved.
-fn fill_shelf(tab: BrowserTab) {
-  sheet = Sheet { marks: Map.of([8], tile => (tile, Mark { digit: 1 })) }
-  games = List.filled_by(50, at => {
-    SavedGame { id: PuzzleId { level: :knotty, number: at + 1 }, totals: [], sheet }
-  })
-
-  tab.store(:unsent, shelf_key, json.encode(Shelf { games }))
-}
-
 test "a blank board keeps its time beside a full shelf, and leaves that as it was" with test_tabs {
   tab = open_puzzle()
-  fill_shelf(tab)
+  shelve_unfinished(tab, 50)
   shelf = tab.stored(:unsent, shelf_key)
   wait(1m)
   reload(tab)
@@ -112,9 +96,8 @@ test "a game's time is forgotten with it" with test_tabs {
   write(tab, 8, 2)
   wait(each(0s, 30s))
   open_todays(tab, "Steady")
-  fill_shelf(tab)
-  tab.back()
-  wait(100ms)
+  shelve_unfinished(tab, 50)
+  go_back(tab)
   expect shown_on(tab, 8).is_empty() and clock(tab) == "0:00"
   write(tab, 8, 2)
   wait(1s)
@@ -193,7 +176,7 @@ test "a solve that this tab hasn't heard of stops its clock, and keeps its time"
   tab = open_puzzle()
   write(tab, 9, 8)
   wait(20s)
-  var saved = json.decode<Shelf>(tab.stored(:unsent, shelf_key) else "")
+  var saved = saved_shelf(tab)
   for tile, digit in answer { saved.games[0].sheet.marks[tile] = Mark { digit } }
   saved.games[0].is_solved = true
   saved.games[0].spent = 20100ms
@@ -213,7 +196,7 @@ test "whatever befalls what's saved, the clock on the screen runs on" with test_
   wait(10s)
 
   // An older page saves the games without their times.
-  var untimed = json.decode<Shelf>(tab.stored(:unsent, shelf_key) else "")
+  var untimed = saved_shelf(tab)
   untimed.games[0].spent = none
   tab.store(:unsent, shelf_key, each<Text?>(none, "\{", json.encode(untimed)))
   tab.store(:unsent, times_key, each<Text?>(none, "\{"))
@@ -232,8 +215,7 @@ test "time that can't be saved is held, with no warning, until there's room" wit
   expect tab.count(css("[role=alert], .toast")) == 0
   open_todays(tab, "Steady")
   wait(10s)
-  tab.back()
-  wait(100ms)
+  go_back(tab)
   expect clock(tab) == "0:30"
   tab.set_storage_full(false)
   wait(5s)
@@ -260,10 +242,9 @@ test "solving a saved board again, in a later time, is held like any other move"
   tab.click("Undo")
   wait(10s)
   tab.click("Redo")
-  expect tab.is_visible("Your changes couldn't be saved on this device.")
+  expect tab.is_visible(save_warning)
   open_todays(tab, "Steady")
-  tab.back()
-  wait(100ms)
+  go_back(tab)
   expect tab.is_visible("Solved in 0:10")
 }
 
@@ -274,7 +255,7 @@ test "a first move that can't be saved leaves the time that was saved" with test
   wait(20s)
   tab.set_storage_full(true)
   write(tab, 8, 2)
-  expect tab.is_visible("Your changes couldn't be saved on this device.")
+  expect tab.is_visible(save_warning)
   tab.set_storage_full(each(true, false))
   wait(3s)
   reload(tab)
@@ -285,8 +266,8 @@ type Board = never_touched | begun | cleared | beside_full_shelf
 
 // Has another tab save 50 games, each of which ran on for a minute after its last move.
 fn fill_shelf_with_times(tab: BrowserTab) {
-  fill_shelf(tab)
-  readings = json.decode<Shelf>(tab.stored(:unsent, shelf_key) else "").games.map(game => {
+  shelve_unfinished(tab, 50)
+  readings = saved_shelf(tab).games.map(game => {
     Reading { id: game.id, totals: game.totals, spent: 1m, needs_no_game: false }
   })
 
@@ -302,7 +283,7 @@ test "no kind of move that can't be saved costs any puzzle its saved time" with 
   if board == :beside_full_shelf { fill_shelf_with_times(tab) }
   touch(tab, 9)
   wait(10s)
-  before = json.decode<Times>(tab.stored(:unsent, times_key) else "")
+  before = saved_times(tab)
 
   tab.set_storage_full(true)
   match each("8", "shift+8", "f", "strike", "undo") {
@@ -316,7 +297,7 @@ test "no kind of move that can't be saved costs any puzzle its saved time" with 
   reload(tab)
   expect 10 <= seconds_on(tab) <= 14
   wait(4s)
-  after = json.decode<Times>(tab.stored(:unsent, times_key) else "")
+  after = saved_times(tab)
   for it in before.readings { expect (after.find(it.key()) else 0s) >= it.spent }
 }
 
@@ -334,8 +315,7 @@ test "a held game keeps its time while another tab saves times" with test_tabs {
   wait(3s)
   other.show()
   wait(5s)
-  tab.back()
-  wait(100ms)
+  go_back(tab)
   expect shown_on(tab, 8) == ["2"] and clock(tab) == shown
 }
 
@@ -353,8 +333,7 @@ test "a saved time that has no game counts only if it was a blank board's" with 
   tab.store(:unsent, "times", times_text("83000.4", is_blank))
   reload(tab)
   expect clock(tab) == expected
-  tab.click("New puzzle")
-  expect tab.is_visible("Fresh patch") and not tab.is_visible("Or carry on with")
+  expect count_unfinished(tab) == 0
 }
 
 test "a saved time outranks its game's earlier one, and is saved in the same form" with test_tabs {

@@ -1,10 +1,7 @@
 import ./digits { all_digits }
+import ./examples { spelled }
 
 type Total = Int where 3 <= it <= 30
-
-fn spelled(sets: [Digits]) -> List<Text> {
-  sets.map(set => set.list().map(digit => "{digit}").join(""))
-}
 
 // Every way to fill the tiles, found by trying them all.
 fn all_fillings(options: [Digits], total: Int) -> List<List<Digit>> {

@@ -1,6 +1,6 @@
-// Small puzzles that the tests share.
+// What the tests of the rules share.
 import ./clues { Clues, Stretch }
-import ./digits { Entry }
+import ./digits { Digits, Entry }
 
 // Four tiles in two rows and two columns.
 pub fn square(rows: (Int, Int), columns: (Int, Int), givens: [Entry; 4] = [0, 0, 0, 0]) -> Clues {
@@ -10,4 +10,9 @@ pub fn square(rows: (Int, Int), columns: (Int, Int), givens: [Entry; 4] = [0, 0,
     Stretch { family: :gold, tiles: [0, 2], total: columns.0 },
     Stretch { family: :gold, tiles: [1, 3], total: columns.1 },
   ])
+}
+
+// Each set's digits run together, as in "127".
+pub fn spelled(sets: [Digits]) -> List<Text> {
+  sets.map(set => set.list().map(digit => "{digit}").join(""))
 }

@@ -1,16 +1,9 @@
 // What comes into sight when a nudge is asked for.
 import random
 import test_tabs { BrowserTab, css, wait }
-import ../playing { is_in_sight, is_in_window, open_puzzle, pencil, strike, touch, write }
+import ../playing { is_in_sight, is_in_window, open_puzzle, pencil, strike, touch, write, zoom_in }
 
 with test_tabs
-
-fn zoom_in(tab: BrowserTab, times: Int) {
-  for _ in 0..times {
-    tab.click("Zoom in")
-    wait(1s)
-  }
-}
 
 fn ask(tab: BrowserTab) {
   tab.click("Nudge")

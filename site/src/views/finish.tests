@@ -1,8 +1,9 @@
 import test_tabs { BrowserTab, css, wait }
 import ../playing {
-  answer, clock, fill_all_but, listed, open_puzzle, reload, shown_on, skip_to, start_over, touch,
-  write,
+  answer, clock, count_unfinished, fill_all_but, listed, open_puzzle, reload, shown_on, start_over,
+  touch, visit, write,
 }
+import ../storing { skip_to }
 import ../setting/setter { set_puzzle }
 
 with test_tabs
@@ -23,8 +24,7 @@ test "only the right last digit finishes the puzzle, which then stays finished" 
   write(tab, 8, 5)
   expect shown_on(tab, 8) == ["2"] and tab.is_disabled("Nudge")
   expect tab.is_disabled("Fill notes") and tab.count(css(".combination")) == 0
-  tab.reload()
-  wait(100ms)
+  reload(tab)
   expect tab.is_visible(cheer)
   expect open_puzzle("/").is_visible("Gentle, patch 20270301")
 }
@@ -60,8 +60,7 @@ test "the hardest level offers only another patch, which starts afresh" {
   wait(100ms)
   expect tab.address().starts_with("/?level=knotty&patch=")
   expect not tab.is_visible("Knotty, patch 1") and clock(tab) == "0:00"
-  tab.click("New puzzle")
-  expect tab.is_visible("Fresh patch") and not tab.is_visible("Or carry on with")
+  expect count_unfinished(tab) == 0
 }
 
 test "solving stops the clock and gives the time, and Undo runs it on from there" {
@@ -111,8 +110,7 @@ fn open_untimed(sheet: Str, is_solved: Bool) -> BrowserTab {
 
   tab = open_puzzle("/?level=gentle&patch=2")
   tab.store(:unsent, "shelf", saved.utf8_lossy())
-  tab.visit("/?level=gentle&patch=1")
-  wait(100ms)
+  visit(tab, "/?level=gentle&patch=1")
   tab
 }
 

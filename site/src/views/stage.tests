@@ -2,17 +2,14 @@ import random
 import test_tabs { BrowserTab, css, wait }
 import ../playing {
   answer, is_in_sight, is_in_window, listed, open_puzzle, shown_on, tiles_that_are, touch, write,
+  zoom_in,
 }
 
 with test_tabs
 
 test "the zoomed board follows the selection out of sight" {
   tab = open_puzzle()
-  for _ in 0..2 {
-    tab.click("Zoom in")
-    wait(1s)
-  }
-
+  zoom_in(tab, 2)
   expect not is_in_sight(tab, "#bead-18", ".stage")
   tab.click("Nudge")
   wait(1s)
@@ -21,8 +18,7 @@ test "the zoomed board follows the selection out of sight" {
 
 test "dragging the zoomed board pans it, and selects nothing" {
   tab = open_puzzle()
-  tab.click("Zoom in")
-  wait(1s)
+  zoom_in(tab, 1)
   before = tab.bounding_box(css("#bead-20"))
   tab.drag(css("#tile-20"), css("#tile-19"))
   wait(1s)
@@ -77,11 +73,7 @@ test "in any window, no zoom button lies over the patch, and no notice over a co
 test "a nudge brings its tile into sight, even if it was selected already" {
   tab = open_puzzle()
   write(tab, 18, 2)
-  for _ in 0..2 {
-    tab.click("Zoom in")
-    wait(1s)
-  }
-
+  zoom_in(tab, 2)
   expect not is_in_sight(tab, "#bead-18", ".stage")
   tab.click("Nudge")
   wait(1s)
@@ -96,11 +88,7 @@ test "whatever a nudge is about, it speaks of tile A, and just that tile shows a
     each((18, 0, 18), (3, 0, 18), (18, 6, 18), (3, 9, 3), (35, 1, 35), (3, 3, 7))
   tab = open_puzzle()
   write(tab, touched, digit)
-  for _ in 0..each(0, 2) {
-    tab.click("Zoom in")
-    wait(1s)
-  }
-
+  zoom_in(tab, each(0, 2))
   tab.click("Nudge")
   wait(1s)
   expect tab.has_text(css(".nudge p"), "tile A") and tab.texts(css(".letter")) == ["A"]

@@ -1,5 +1,7 @@
 import test_tabs { BrowserTab, css, wait }
-import ../playing { open_puzzle, place_of, shown_on, start_over, tiles_that_are, touch, write }
+import ../playing {
+  open_puzzle, place_of, reload, shown_on, start_over, tiles_that_are, touch, write,
+}
 
 with test_tabs
 
@@ -171,8 +173,7 @@ test "Start over asks first, and Undo brings back a board that it has cleared" {
   tab.press("5")
   tab.press(each("escape", "enter"))
   expect tab.count(css("dialog")) == 0 and shown_on(tab, 8) == ["2"]
-  tab.reload()
-  wait(100ms)
+  reload(tab)
   expect shown_on(tab, 8) == ["2"]
   start_over(tab)
   expect shown_on(tab, 8).is_empty() and tab.count(css("dialog, .toast")) == 0

@@ -1,5 +1,6 @@
 import test_tabs { BrowserTab, css, open_tab, role, wait }
-import ../playing { clock, open_puzzle, shown_on, skip_to, start_over, write }
+import ../playing { clock, open_puzzle, shown_on, start_over, write }
+import ../storing { skip_to }
 
 with test_tabs
 
