@@ -27,6 +27,44 @@ fn pan(tab: BrowserTab, across: F64, down: F64) {
   wait(1s)
 }
 
+test "a nudge brings its tile into sight, even if it was selected already" {
+  tab = open_puzzle()
+  if each(false, true) { write(tab, 18, 2) }
+  zoom_in(tab, 2)
+  expect not is_in_sight(tab, "#bead-18", ".stage")
+  ask(tab)
+  expect is_in_sight(tab, "#bead-18", ".stage")
+}
+
+test "whatever a nudge is about, it speaks of tile A, and just that tile shows an A, in sight" {
+  set_time_limit(120s)
+
+  // The tile that's touched and the digit for it, if any, and then the tile that the nudge is for.
+  (touched, digit, nudged) =
+    each((18, 0, 18), (3, 0, 18), (18, 6, 18), (3, 9, 3), (35, 1, 35), (3, 3, 7))
+  tab = open_puzzle()
+  write(tab, touched, digit)
+  zoom_in(tab, each(0, 2))
+  ask(tab)
+  expect tab.has_text(css(".nudge p"), "tile A") and tab.texts(css(".letter")) == ["A"]
+  expect is_in_sight(tab, "#bead-{nudged} .letter", ".stage")
+}
+
+test "on a phone, a nudge is scrolled into sight, even if it takes another's place" {
+  set_time_limit(120s)
+  tab = open_puzzle()
+  tab.resize(360, 640)
+  pencil(tab, 9, "5")
+  tab.press("n")
+  touch(tab, 10)
+  scroll_advice_to_end(tab)
+  expect tab.bounding_box(css(".nudge")).y < tab.bounding_box(css(".advice")).y
+  pencil(tab, 3, "1")
+  tab.press("n")
+  wait(1s)
+  expect tab.bounding_box(css(".nudge")).y >= tab.bounding_box(css(".advice")).y
+}
+
 test "asking again brings the reasoning into sight, and until then the advice stays put" {
   set_time_limit(120s)
   tab = open_puzzle("/?level=knotty&patch=1")

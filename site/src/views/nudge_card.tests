@@ -163,22 +163,6 @@ test "an explanation stays up through a slip in pencil, but asking again finds t
   expect tab.is_visible("Clear its notes") and tab.count(css(".finding")) == 0
 }
 
-test "on a phone, a nudge is scrolled into sight, even if it takes another's place" {
-  set_time_limit(120s)
-  tab = open_puzzle()
-  tab.resize(360, 640)
-  pencil(tab, 9, "5")
-  tab.press("n")
-  touch(tab, 10)
-  tab.scroll_by(css(".advice"), 0.0, 500.0)
-  wait(1s)
-  expect tab.bounding_box(css(".nudge")).y < tab.bounding_box(css(".advice")).y
-  pencil(tab, 3, "1")
-  tab.press("n")
-  wait(1s)
-  expect tab.bounding_box(css(".nudge")).y >= tab.bounding_box(css(".advice")).y
-}
-
 test "a single note comes first, needs no explanation, and goes when the notes change" {
   set_time_limit(120s)
   tab = open_puzzle()

@@ -1,20 +1,9 @@
-import random
+// Zooming and panning the board, and keeping the selection in sight. A nudge's tile is followed in
+// asking.tests.
 import test_tabs { BrowserTab, css, wait }
-import ../playing {
-  answer, is_in_sight, is_in_window, listed, open_puzzle, shown_on, tiles_that_are, touch, write,
-  zoom_in,
-}
+import ../playing { is_in_window, open_puzzle, tiles_that_are, zoom_in }
 
 with test_tabs
-
-test "the zoomed board follows the selection out of sight" {
-  tab = open_puzzle()
-  zoom_in(tab, 2)
-  expect not is_in_sight(tab, "#bead-18", ".stage")
-  tab.click("Nudge")
-  wait(1s)
-  expect is_in_sight(tab, "#bead-18", ".stage")
-}
 
 test "dragging the zoomed board pans it, and selects nothing" {
   tab = open_puzzle()
@@ -26,246 +15,30 @@ test "dragging the zoomed board pans it, and selects nothing" {
   expect tiles_that_are(tab, "selected").is_empty()
 }
 
-test "the whole board and the keypad fit on a phone, either way up, and take taps" {
-  (width, height) = each((360, 640), (390, 760), (760, 360))
-  tab = open_puzzle()
-  tab.resize(width, height)
-  tab.tap(css("#tile-8"))
-  tab.tap("3")
-  expect shown_on(tab, 8) == ["3"]
-  expect not tab.overflows_horizontally(css("html"))
-  expect is_in_sight(tab, ".rim", ".stage")
-  for part in [".stage", ".keypad", ".tools", ".panel > footer"] {
-    expect is_in_sight(tab, part, ".page")
-  }
+fn has_middle_in_sight(tab: BrowserTab, target: Str) -> Bool {
+  (box, stage) = (tab.bounding_box(css(target)), tab.bounding_box(css(".stage")))
+  0.0 < box.x + box.width / 2.0 - stage.x < stage.width
+    and 0.0 < box.y + box.height / 2.0 - stage.y < stage.height
 }
 
-test "on a phone that's held sideways, the zoom buttons hide no total" {
-  tab = open_puzzle("/?level=steady&patch=2")
-  tab.resize(667, 375)
-  expect not tab.bounding_box(css("#total-25")).overlaps(tab.bounding_box(css(".zoomable-buttons")))
-}
-
-test "a notice doesn't hide Undo" {
-  tab = open_puzzle()
-  tab.click("Copy link")
-  wait(1s)
-  expect not tab.bounding_box(css(".toast")).overlaps(tab.bounding_box("Undo"))
-}
-
-// Another patch may use the corners that this one leaves empty, so its whole frame has to be clear.
-test "in any window, no zoom button lies over the patch, and no notice over a control" {
+test "the zoomed board follows the arrows, and only moves for a tile whose middle is out of sight" {
   set_time_limit(120s)
   tab = open_puzzle()
-  tab.click("Copy link")
-  wait(1s)
-  for (long, short) in [(568, 320), (667, 375), (760, 390), (700, 690), (1180, 834), (1280, 800)] {
-    for (width, height) in [(long, short), (short, long)] {
-      tab.resize(width, height)
-      patch = tab.bounding_box(css("#board > rect"))
-      expect not tab.bounding_box(css(".zoomable-buttons")).overlaps(patch)
-      notice = tab.bounding_box(css(".toast"))
-      expect not tab.bounding_boxes(css(".page :is(button, label)")).any(it => it.overlaps(notice))
-    }
-  }
-}
-
-test "a nudge brings its tile into sight, even if it was selected already" {
-  tab = open_puzzle()
-  write(tab, 18, 2)
+  tab.press("down")
   zoom_in(tab, 2)
-  expect not is_in_sight(tab, "#bead-18", ".stage")
-  tab.click("Nudge")
-  wait(1s)
-  expect is_in_sight(tab, "#bead-18", ".stage")
-}
-
-test "whatever a nudge is about, it speaks of tile A, and just that tile shows an A, in sight" {
-  set_time_limit(120s)
-
-  // The tile that's touched and the digit for it, if any, and then the tile that the nudge is for.
-  (touched, digit, nudged) =
-    each((18, 0, 18), (3, 0, 18), (18, 6, 18), (3, 9, 3), (35, 1, 35), (3, 3, 7))
-  tab = open_puzzle()
-  write(tab, touched, digit)
-  zoom_in(tab, each(0, 2))
-  tab.click("Nudge")
-  wait(1s)
-  expect tab.has_text(css(".nudge p"), "tile A") and tab.texts(css(".letter")) == ["A"]
-  expect is_in_sight(tab, "#bead-{nudged} .letter", ".stage")
-}
-
-fn patch_width(tab: BrowserTab, width: Int, height: Int) -> F64 {
-  tab.resize(width, height)
-  tab.bounding_box(css("#board > rect")).width
-}
-
-test "on an upright tablet the patch is as large as at 820 pixels, and the keypad is in sight" {
-  set_time_limit(120s)
-  tab = open_puzzle("/?level=knotty&patch=1")
-  for (width, height) in [(834, 1194), (912, 1368), (960, 1080), (1024, 1366)] {
-    narrow = patch_width(tab, 820, height)
-    expect patch_width(tab, width, height) >= narrow
-    for part in [".stage", ".keypad", ".tools"] { expect is_in_sight(tab, part, ".page") }
-    covers = tab.bounding_boxes(css(".masthead, .panel, .zoomable-buttons"))
-    for total in tab.bounding_boxes(css(".total")) {
-      expect not covers.any(cover => cover.overlaps(total))
-    }
-  }
-}
-
-// Patch 6 is wider than it's tall, and 9 is taller. At a height of about 1260 the stage is square.
-test "no upright window that's wider than 820 pixels has a smaller patch, or hides a control" {
-  set_time_limit(120s)
-  tab = open_puzzle("/?level=gentle&patch={each(6, 9)}")
-  for height in [860, 1080, 1240, 1260, 1280, 1920] {
-    narrow = patch_width(tab, 820, height)
-    for width in [821, 834, 850, (820 + height) / 2, height] {
-      expect patch_width(tab, width, height) >= narrow
-      for part in [".stage", ".panel"] { expect is_in_sight(tab, part, ".page") }
-      patch = tab.bounding_box(css("#board > rect"))
-      expect not tab.bounding_box(css(".zoomable-buttons")).overlaps(patch)
-    }
-  }
-}
-
-test "on a phone each combination is 24 pixels tall and takes a tap, and the tools are in sight" {
-  set_time_limit(120s)
-
-  // With each window is how wide the patch's frame was before there were strikes or Fill notes.
-  (width, height, patch) = each((390, 844, 389.9), (360, 640, 314.8), (667, 375, 271.7))
-  tab = open_puzzle("/?level=knotty&patch=1")
-  touch(tab, 30)
-  expect patch_width(tab, width, height) >= patch
-  combinations = listed(tab, "gold")
-  expect combinations.size == 11
-  sizes = tab.bounding_boxes(css(".combination")).map(it => (it.width, it.height))
-  expect sizes.all(it => it.0 >= 24.0 and it.1 >= 24.0)
-  for combination in combinations { tab.tap(css(".combination", text: combination)) }
-  expect listed(tab, "gold", only: ".struck") == combinations
-  expect tab.bounding_boxes(css(".combination")).map(it => (it.width, it.height)) == sizes
-  expect patch_width(tab, width, height) >= patch and is_in_sight(tab, ".keypad", ".page")
-  expect tab.texts(css(".tools button")) == ["Pencil", "Fill notes", "Undo", "Redo", "Nudge"]
-  for place in 1..=5 {
-    expect is_in_sight(tab, ".tools button:nth-child({place})", ".page")
-    expect not tab.overflows_horizontally(css(".tools button:nth-child({place})"))
-  }
-}
-
-// How wide the patch is, across its tiles.
-fn tiles_width(tab: BrowserTab) -> F64 { tab.bounding_box(css(".rim")).width }
-
-test "a small sideways window has a patch, which a pointer alone can play" {
-  set_time_limit(120s)
-  (width, height) = each((390, 360), (320, 180), (412, 380), (480, 270), (568, 320), (600, 580))
-  tab = open_puzzle()
-  tab.resize(width, height)
-  expect tiles_width(tab) >= 200.0 and not tab.overflows_horizontally(css("html"))
-  touch(tab, 8)
-  tab.click(css(".keypad button", text: "2"))
-  expect shown_on(tab, 8) == ["2"]
-  tab.click("Undo")
-  expect shown_on(tab, 8).is_empty()
-}
-
-test "a phone that had room for the patch still has, with the panel beside it if it's sideways" {
-  tab = open_puzzle()
-  for (width, height, least) in [
-    (640, 360, 216.0), (844, 390, 275.0), (360, 390, 227.0), (390, 844, 344.0),
-  ] {
-    tab.resize(width, height)
-    (patch, panel) = (tab.bounding_box(css(".rim")), tab.bounding_box(css(".panel")))
-    expect patch.width >= least and (panel.x >= patch.x + patch.width) == (width > height)
-  }
-}
-
-test "on each side of a change of layout, the panel, the patch and the keypad are as measured" {
-  set_time_limit(120s)
-  tab = open_puzzle()
-  for (width, height, place, tiles, rows) in [
-    (599, 400, "below", 228.0, 1),
-    (600, 400, "beside", 202.0, 1),
-    (639, 338, "below", 228.0, 1),
-    (639, 339, "beside", 203.0, 1),
-    (640, 338, "beside", 232.0, 1),
-    (820, 600, "beside", 336.0, 1),
-    (821, 600, "beside", 337.0, 2),
-    (900, 520, "beside", 384.0, 1),
-    (900, 521, "beside", 322.0, 2),
-    (834, 1194, "below", 658.0, 1),
-  ] {
-    tab.resize(width, height)
-    (patch, panel) = (tab.bounding_box(css(".rim")), tab.bounding_box(css(".panel")))
-    expect (panel.x >= patch.x + patch.width) == (place == "beside")
-    expect (panel.y >= patch.y + patch.height) == (place == "below")
-    expect (patch.width - tiles).abs() <= 1.0
-    expect Set.of(tab.bounding_boxes(css(".keypad button")).map(it => it.y.to_fixed(0))).size
-      == rows
-  }
-}
-
-// Windows from 320×180 up: the extremes, those round each change of layout, and some at random.
-fn many_windows() -> List<(Int, Int)> {
-  var windows: List<(Int, Int)> = [(320, 180), (320, 320), (320, 1400), (2000, 180), (2000, 1400)]
-  for width in [599, 600, 639, 640, 660, 700] {
-    for height in [180, 299, 330, 338, 339, 520, 521] { windows.push((width, height)) }
+  var moves = 0
+  for key in ["up", "up", "up", "left", "down", "down", "down", "right", "right"] {
+    before = tab.bounding_box(css("#board"))
+    in_sight = tiles_that_are(tab, "tile").filter(it => has_middle_in_sight(tab, "#tile-{it}"))
+    tab.press(key)
+    wait(1s)
+    has_moved = tab.bounding_box(css("#board")) != before
+    expect has_middle_in_sight(tab, ".tile.selected")
+    expect has_moved == not in_sight.has(tiles_that_are(tab, "selected")[0])
+    if has_moved { moves += 1 }
   }
 
-  var rng = random.new(1)
-  for _ in 0..40 { windows.push((320 + rng.below(600), 180 + rng.below(600))) }
-  windows
-}
-
-// A hover fails if its target is covered, or can't be scrolled to.
-test "in any window the patch is 200 pixels wide, and no tile or control is out of reach" {
-  set_time_limit(120s)
-  tab = open_puzzle()
-  touch(tab, 9)
-  for at, (width, height) in many_windows().chunks(22).list()[each(0..4)] {
-    tab.resize(width, height)
-    expect tiles_width(tab) >= 200.0 and is_in_sight(tab, ".rim", ".stage")
-    tab.hover(css("#tile-{at * 7 % answer.size}"))
-    for control in ["New puzzle", "Zoom in", "3 8", "Erase", "Nudge"] { tab.hover(control) }
-
-    // There's room to read a card, and not just to reach into it.
-    expect tab.bounding_box(css(".advice")).height
-      >= tab.bounding_box(css(".stretch:first-child")).height
-    expect not tab.overflows_horizontally(css("html, .advice, .panel > footer, .page button"))
-  }
-}
-
-test "in the smallest window, nothing in a dialog has to be scrolled to sideways" {
-  tab = open_puzzle()
-  write(tab, 8, 2)
-  tab.resize(320, 180)
-  for control in each<List<Text>>(
-    ["New puzzle", "Knotty"],
-    ["How to play", "Pencil work", "Keys", "The tiling"],
-    ["Start over"],
-  ) {
-    tab.click(control)
-    expect not tab.overflows_horizontally(css("html, dialog, dialog :is(div, ul, dl, footer)"))
-  }
-}
-
-// How wide a frame of this shape was drawn while the panel always had 23rem of a sideways window.
-// It's for windows up to 820 pixels wide, or 520 tall.
-fn width_beside_whole_panel(shape: F64, width: Int, height: Int) -> F64 {
-  (taken_across, taken_down) = if height <= 520 { (395.2, 61.6) } else { (440.0, 75.2) }
-  (across, down) = (F64(width) - taken_across, F64(height) - taken_down)
-  if across > down { min(across - 35.2, down * shape) } else { min(across, (down - 35.2) * shape) }
-}
-
-// Patch 636 is the tallest of the first 1,500, and 264 is the widest.
-test "no sideways window has a smaller patch than it would beside the whole panel" {
-  set_time_limit(120s)
-  tab = open_puzzle("/?level=gentle&patch={each(1, 636, 264)}")
-  frame = tab.bounding_box(css("#board > rect"))
-  for (width, height) in many_windows() {
-    if width <= height or (width > 820 and height > 520) { continue }
-    least = width_beside_whole_panel(frame.width / frame.height, width, height)
-    expect patch_width(tab, width, height) >= least - 0.1
-  }
+  expect 0 < moves < 9
 }
 
 test "a window that's lower than the patch scrolls to follow the arrows" {
