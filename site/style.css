@@ -39,15 +39,15 @@ dialog h2 { font-size: 1.5rem }
 .waiting polygon { animation: glow 1.25s calc(var(--turn) * 0.25s - 1.25s) infinite }
 @keyframes glow { to { opacity: 0.15 } }
 
-/* A notice lies over the title, where there's nothing to press. */
+/* A notice lies over the title, where there's nothing to press. On a phone the title is too narrow,
+   so it lies over the advice, just above the keypad. */
 .toasts { --toasts-inset: 0.5rem auto auto 0.5rem }
+@media (orientation: portrait) { .toasts { --toasts-inset: auto 1rem 9.5rem auto } }
 
 dialog { background: var(--sheet) }
 dialog.chooser, dialog.help { width: 36rem; max-width: calc(100vw - 1.5rem) }
 dialog.help [role="tablist"] { flex-wrap: wrap; row-gap: 0 }
 
-/* The stage has a least size in every layout. The panel narrows for it, or else the page scrolls. */
-.table { display: grid; grid-template: minmax(15rem, 1fr) / minmax(14.25rem, 1fr) minmax(0, 23rem); gap: 1.5rem; padding: 0.5rem 1.5rem 1rem }
 .stage { --zoom-margins: 3rem 3rem; position: relative; min-height: 0; container-type: size }
 
 /* The zoom buttons have a margin to themselves, on whichever side the patch has room to spare.
@@ -59,37 +59,74 @@ dialog.help [role="tablist"] { flex-wrap: wrap; row-gap: 0 }
 }
 
 /* The advice changes with every touch, so it has a fixed share and the keypad never moves. */
-.panel { display: flex; flex-direction: column; gap: 0.6rem; align-self: center; height: min(100%, 46rem); container-type: inline-size }
+.panel { display: flex; flex-direction: column; align-self: center; container-type: inline-size }
 .panel > footer { display: flex; align-items: center; justify-content: space-between; gap: 0.5rem }
-.advice { flex: 1; min-height: 0; margin: -2px; padding: 2px; overflow-y: auto }
+.advice { min-height: 0; margin: -2px; padding: 2px; overflow-y: auto }
 
+/* A compact window is a narrow, low or upright one. Its controls and cards are smaller, in any layout.
+   CSS can't name a media query, and each view keeps its rules in its own sheet, so this one is repeated
+   in finish, hint_cards, keypad, masthead, nudge_card and welcome.css. Change all seven together. */
 @media (max-width: 820px), (max-height: 520px), (orientation: portrait) {
   .stage { --zoom-margins: 0 2.2rem }
   .stage .zoomable-buttons { inset: auto 0.3rem 0 auto; gap: 2px }
   .stage button { width: 1.8rem; min-width: 0; height: 1.8rem; min-height: 0; padding: 0 }
 }
 
-/* On a phone the title is too narrow for a notice, so it lies over the advice, just above the keypad. */
-@media (orientation: portrait) { .toasts { --toasts-inset: auto 1rem 9.5rem auto } }
+/* Each window has just one of three layouts: the panel is below the stage, beside it, or beside it in
+   a low window. In all of them Gentle patch 1 is at least 200px across its tiles. The panel narrows
+   for that, or else the page scrolls.
 
-/* The stage goes by the window's whole width, so that a scroll bar takes its room from the panel. */
-@media (max-height: 520px) and (orientation: landscape) {
-  .table { --least-stage: 14.25rem; grid-template-columns: max(var(--least-stage), 100vw - 24.7rem) minmax(0, 1fr); gap: 0.5rem; padding: 0.25rem 0.6rem 0.4rem }
-  .panel { gap: 0.3rem }
+   A limit in em is the room that some parts need, so it grows with the reader's font as they do. The
+   limit in px is the compact window's. At the usual 16px, the limits in em are:
+
+     37.5em    600px wide   --least-width, with about the panel of a 360px phone beside it
+     21.125em  338px tall   any lower, and the zoom buttons don't fit below that patch
+     40em      640px wide   --least-width-with-zoom, with the panel of a 320px phone beside it */
+:root {
+  --least-width: 14.25rem;  /* The stage in which that patch is just over 200px across. */
+  --least-height: 15rem;  /* How tall the patch is in it. */
+  --least-width-with-zoom: 19.5rem;  /* A square as tall as a 338px window's stage, and the zoom buttons. */
+  --whole-panel: 23rem;
 }
 
-/* The stage is too low to have the zoom buttons below the patch, so it needs room for them at the side. */
-@media (max-height: 21.125em) { .table { --least-stage: 19.5rem } }
-
-/* The panel goes below in an upright window, and wherever it would be narrower than a small phone's. */
-@media (orientation: portrait), (width < 37.5em), (width < 40em) and (max-height: 21.125em) {
-  .table { grid-template: minmax(17rem, 1fr) auto / minmax(0, 1fr); gap: 0.25rem; padding: 0 0 0.6rem }
-  .panel { height: auto; gap: 0.4rem; padding-inline: 0.6rem }
+/* Below: any upright window, and any other that would leave too narrow a panel. */
+@media (orientation: portrait), (width < 37.5em), (width < 40em) and (height <= 21.125em) {
+  /* The page scrolls sooner than make the stage lower than 17rem, in which that patch is 228px across. */
+  .table { display: grid; grid-template: minmax(17rem, 1fr) auto / minmax(0, 1fr); gap: 0.25rem; padding: 0 0 0.6rem }
+  .panel { gap: 0.4rem; padding-inline: 0.6rem }
   .advice { flex: none; height: clamp(9.9rem, 24dvh, 14rem) }
 
   /* A tall stage keeps the zoom buttons below as it widens, or their margin would shrink a wide patch. */
   @container (min-height: 820px) {
     .stage .board { padding-inline: 0; padding-block: var(--zoom-margins) }
     .stage .zoomable-buttons { flex-direction: row }
+  }
+}
+
+/* Beside: every other window. */
+@media (orientation: landscape) and (width >= 40em), (orientation: landscape) and (width >= 37.5em) and (height > 21.125em) {
+  .panel { height: min(100%, 46rem) }
+  .advice { flex: 1 }
+
+  @media (height > 520px) {
+    .table { display: grid; grid-template: minmax(var(--least-height), 1fr) / minmax(var(--least-width), 1fr) minmax(0, var(--whole-panel)); gap: 1.5rem; padding: 0.5rem 1.5rem 1rem }
+    .panel { gap: 0.6rem }
+  }
+
+  /* Beside, in a low window. The stage has what the whole panel, the gap and the padding leave. That
+     goes by the window's whole width, so that a scroll bar takes its room from the panel. */
+  @media (height <= 520px) {
+    .table {
+      --left-for-stage: calc(100vw - (var(--whole-panel) + 0.5rem + 2 * 0.6rem));
+      --least-stage: var(--least-width);
+
+      display: grid;
+      grid-template: minmax(var(--least-height), 1fr) / max(var(--least-stage), var(--left-for-stage)) minmax(0, 1fr);
+      gap: 0.5rem;
+      padding: 0.25rem 0.6rem 0.4rem;
+
+      @media (height <= 21.125em) { --least-stage: var(--least-width-with-zoom) }
+    }
+    .panel { gap: 0.3rem }
   }
 }

@@ -11,6 +11,7 @@ div { display: flex; gap: 0.5rem; margin-top: 0.4rem }
 }
 @keyframes unfold { from { rotate: -144deg; scale: 0.2 } }
 
+/* A compact window, as in style.css. */
 @media (max-width: 820px), (max-height: 520px), (orientation: portrait) {
   .finish { gap: 0.2rem; padding-block: 0.4rem }
   .finish :global(.star) { display: none }

@@ -31,6 +31,7 @@
 
 .hint-switch { font-size: 0.9rem; color: var(--muted-foreground) }
 
+/* A compact window, as in style.css. */
 @media (max-width: 820px), (max-height: 520px), (orientation: portrait) {
   .cards { gap: 0.35rem }
   .note, .stretch { gap: 0.25rem; padding: 0.4rem 0.6rem; font-size: 0.9rem }

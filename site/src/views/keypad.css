@@ -10,6 +10,7 @@
 @media (hover: hover) { :is(.keypad, .tools) button:enabled:hover { box-shadow: 0 0 0 1px var(--ink) } }
 :is(.keypad, .tools) button[aria-pressed="true"] { background: var(--ink); color: var(--sheet) }
 
+/* A compact window, as in style.css. */
 @media (max-width: 820px), (max-height: 520px), (orientation: portrait) {
   .keypad { grid-template-columns: repeat(10, 1fr); gap: 0.15rem }
   .keypad button { height: 2.9rem; font-size: 1.25rem }

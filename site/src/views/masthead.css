@@ -8,6 +8,7 @@ h1 { grid-column: 1 / -1; margin: 0; font-size: 1.5rem; font-weight: 600; line-h
 .star { flex: none; width: 2.8rem; height: 2.8rem }
 .star polygon { fill: var(--ribbon); stroke: var(--paper); stroke-width: 130; stroke-linejoin: round }
 
+/* A compact window, as in style.css. */
 @media (max-width: 820px), (max-height: 520px), (orientation: portrait) {
   .masthead { gap: 0.1rem; padding: 0.4rem 0.6rem 0 }
   .masthead .star { width: 2rem }

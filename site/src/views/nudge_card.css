@@ -7,6 +7,7 @@ ul, ol { display: flex; flex-wrap: wrap; gap: 0.35rem 0.9rem; margin: 0; padding
 ol { flex-direction: column }
 ol li { display: grid; grid-template-columns: 7.4rem 1fr; align-items: baseline }
 
+/* A compact window, as in style.css. */
 @media (max-width: 820px), (max-height: 520px), (orientation: portrait) {
   .nudge { gap: 0.35rem; margin-bottom: 0.35rem; padding: 0.5rem 0.6rem; font-size: 0.9rem }
 }

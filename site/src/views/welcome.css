@@ -12,6 +12,7 @@ text { fill: var(--ink); font-size: 370px; text-anchor: middle; dominant-baselin
 .tag circle { fill: var(--ribbon-deep); stroke: none }
 .tag text { fill: var(--on-ribbon); font-size: 220px; font-weight: 700 }
 
+/* A compact window, as in style.css. */
 @media (max-width: 820px), (max-height: 520px), (orientation: portrait) {
   .welcome { grid-template-columns: 1fr 8.5rem; align-items: center; padding: 0.7rem; font-size: 0.9rem }
   h2 { grid-column: 1 / -1; font-size: 1.1rem }
