@@ -6,6 +6,24 @@ import ../playing { answer, is_in_sight, listed, open_puzzle, shown_on, touch, w
 
 with test_tabs
 
+// Sizes from style.css, in pixels.
+const whole_panel = 368.0
+const compact_masthead = 51.2
+const zoom_margin = 35.2
+
+// On a phone the patch takes all the room that there is. `least_frame` is how wide that makes the
+// frame round Knotty patch 1 or 20270109, which have one shape, rounded down.
+pub data Phone { width: Int, height: Int, least_frame: F64 }
+
+pub const phones: List<Phone> = [
+  Phone { width: 390, height: 844, least_frame: 389.9 },  // It fills the window's width.
+  Phone { width: 360, height: 640, least_frame: 314.8 },  // It fills the height above the panel.
+  Phone { width: 667, height: 375, least_frame: 271.7 },  // It fills the width beside the panel.
+]
+
+// It fills the width beside the zoom buttons. The page scrolls, so its keypad may be out of sight.
+pub const narrowest_phone = Phone { width: 320, height: 568, least_frame: 284.8 }
+
 test "the whole board and the keypad fit on a phone, either way up, and take taps" {
   (width, height) = each((360, 640), (390, 760), (760, 360))
   tab = open_puzzle()
@@ -86,12 +104,10 @@ test "no upright window that's wider than 820 pixels has a smaller patch, or hid
 
 test "on a phone each combination is 24 pixels tall and takes a tap, and the tools are in sight" {
   set_time_limit(120s)
-
-  // With each window is how wide the patch's frame was before there were strikes or Fill notes.
-  (width, height, patch) = each((390, 844, 389.9), (360, 640, 314.8), (667, 375, 271.7))
+  Phone { width, height, least_frame } = each(phones)
   tab = open_puzzle("/?level=knotty&patch=1")
   touch(tab, 30)
-  expect patch_width(tab, width, height) >= patch
+  expect patch_width(tab, width, height) >= least_frame
   combinations = listed(tab, "gold")
   expect combinations.size == 11
   sizes = tab.bounding_boxes(css(".combination")).map(it => (it.width, it.height))
@@ -99,7 +115,7 @@ test "on a phone each combination is 24 pixels tall and takes a tap, and the too
   for combination in combinations { tab.tap(css(".combination", text: combination)) }
   expect listed(tab, "gold", only: ".struck") == combinations
   expect tab.bounding_boxes(css(".combination")).map(it => (it.width, it.height)) == sizes
-  expect patch_width(tab, width, height) >= patch and is_in_sight(tab, ".keypad", ".page")
+  expect patch_width(tab, width, height) >= least_frame and is_in_sight(tab, ".keypad", ".page")
   expect tab.texts(css(".tools button")) == ["Pencil", "Fill notes", "Undo", "Redo", "Nudge"]
   for place in 1..=5 {
     expect is_in_sight(tab, ".tools button:nth-child({place})", ".page")
@@ -123,8 +139,10 @@ test "a small sideways window has a patch, which a pointer alone can play" {
   expect shown_on(tab, 8).is_empty()
 }
 
-test "a phone that had room for the patch still has, with the panel beside it if it's sideways" {
+test "on a phone the patch fills its stage, with the panel beside it if it's sideways" {
   tab = open_puzzle()
+
+  // With each window is the least width across the tiles, in a frame that's as large as fits.
   for (width, height, least) in [
     (640, 360, 216.0), (844, 390, 275.0), (360, 390, 227.0), (390, 844, 344.0),
   ] {
@@ -203,12 +221,23 @@ test "in the smallest window, nothing in a dialog has to be scrolled to sideways
   }
 }
 
-// How wide a frame of this shape was drawn while the panel always had 23rem of a sideways window.
-// It's for windows up to 820 pixels wide, or 520 tall.
+// How wide a frame of this shape can be in a compact sideways window, if the panel has its whole
+// width. The zoom buttons take their margin from the longer side of what's left.
 fn width_beside_whole_panel(shape: F64, width: Int, height: Int) -> F64 {
-  (taken_across, taken_down) = if height <= 520 { (395.2, 61.6) } else { (440.0, 75.2) }
-  (across, down) = (F64(width) - taken_across, F64(height) - taken_down)
-  if across > down { min(across - 35.2, down * shape) } else { min(across, (down - 35.2) * shape) }
+  // The gap and the table's padding at each side, and then its padding above and below.
+  (gap, side, top, bottom) = if height <= 520 {
+    (8.0, 9.6, 4.0, 6.4)
+  } else {
+    (24.0, 24.0, 8.0, 16.0)
+  }
+
+  across = F64(width) - whole_panel - gap - 2.0 * side
+  down = F64(height) - compact_masthead - top - bottom
+  if across > down {
+    min(across - zoom_margin, down * shape)
+  } else {
+    min(across, (down - zoom_margin) * shape)
+  }
 }
 
 // Patch 636 is the tallest of the first 1,500, and 264 is the widest.

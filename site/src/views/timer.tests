@@ -1,6 +1,7 @@
 import test_tabs { BrowserTab, css, open_tab, role, wait }
 import ../playing { clock, open_puzzle, shown_on, start_over, write }
 import ../storing { skip_to }
+import ./layout { narrowest_phone, phones }
 
 with test_tabs
 
@@ -74,21 +75,19 @@ test "on a phone the name and the time show in full, and nothing else moves as t
   set_time_limit(120s)
   tab = open_puzzle("/?level=knotty&patch=20270109")
   others = css(".masthead > *, h1, .puzzle-name, #board > rect, .panel")
-
-  // With each window is how wide the patch's frame was before there was a clock.
-  windows = [(390, 844, 389.9), (360, 640, 314.8), (320, 568, 284.8), (667, 375, 271.7)]
-  places = windows.map(((width, height, _)) => {
-    tab.resize(width, height)
+  windows = phones + [narrowest_phone]
+  places = windows.map(phone => {
+    tab.resize(phone.width, phone.height)
     tab.bounding_boxes(others)
   })
 
   skip_to(tab, 59m + 50s)
   wait(2m + 13s)
   expect clock(tab) == "1:02:03" and tab.is_visible("Knotty, patch 20270109")
-  for at, (width, height, patch) in windows {
-    tab.resize(width, height)
+  for at, phone in windows {
+    tab.resize(phone.width, phone.height)
     expect tab.bounding_boxes(others) == places[at]
-    expect tab.bounding_box(css("#board > rect")).width >= patch
+    expect tab.bounding_box(css("#board > rect")).width >= phone.least_frame
     for part in ["hgroup", ".puzzle-name", "[role=timer]", "html"] {
       expect not tab.overflows_horizontally(css(part))
     }
