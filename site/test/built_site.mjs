@@ -5,7 +5,7 @@
 import assert from "node:assert/strict";
 import { setTimeout as sleep } from "node:timers/promises";
 import {
-  crashChromium, freezeChromium, openTab, refuse, startChromium, stopChromium,
+  check, crashAndRestartChromium, freezeChromium, openTab, refuse,
 } from "./support/chromium.mjs";
 
 const failure = "The setter couldn't be loaded. Check your connection, and then reload the page.";
@@ -23,32 +23,35 @@ async function open(level, patch) {
   return shown;
 }
 
-startChromium();
-try {
+check("the real worker sets the puzzles that the links name", async () => {
   assert.equal(await open("gentle", 1), gentleTotals);
   assert.equal(await open("knotty", 1), knottyTotals);
+});
 
-  // The page says so if either of the setter's files can't be had, and works once it can.
-  for (const refusal of [
-    request => request.headers["sec-fetch-dest"] === "worker",
-    request => request.url.endsWith(".wasm"),
-  ]) {
+for (const [file, refusal] of [
+  ["worker", request => request.headers["sec-fetch-dest"] === "worker"],
+  ["Wasm", request => request.url.endsWith(".wasm")],
+]) {
+  check(`the page says so if the setter's ${file} won't load, and works once it does`, async () => {
     refuse(refusal);
     assert.equal(await open("gentle", 1), failure);
     refuse(() => false);
     assert.equal(await open("gentle", 1), gentleTotals);
-  }
+  });
+}
 
-  // Shift makes a note on the number pad, but not on a top row that needs it for digits.
-  const typist = await openTab("gentle", 1);
-  await typist.touch(0);
-  await typist.press("4", "Numpad4", shift);
-  assert.equal(await typist.selected(), "notes 4");
-  await typist.press("9", "Digit9", shift);
-  assert.equal(await typist.selected(), "9");
+check("Shift makes a note on the number pad, but not on a top row that needs it", async () => {
+  const tab = await openTab("gentle", 1);
+  await tab.touch(0);
+  await tab.press("4", "Numpad4", shift);
+  assert.equal(await tab.selected(), "notes 4");
+  await tab.press("9", "Digit9", shift);
+  assert.equal(await tab.selected(), "9");
+});
 
-  // Every way of typing every digit: on a US top row, on a French one, and on the number pad.
-  await typist.touch(1);
+check("every digit can be typed on a US top row, a French one and the number pad", async () => {
+  const tab = await openTab("gentle", 1);
+  await tab.touch(1);
   for (const [at, digit] of [..."123456789"].entries()) {
     for (const [key, place, modifiers, expected] of [
       [digit, "Digit", 0, digit],
@@ -58,89 +61,104 @@ try {
       [digit, "Numpad", 0, digit],
       [digit, "Numpad", shift, `notes ${digit}`],
     ]) {
-      await typist.press(key, place + digit, modifiers);
-      assert.equal(await typist.selected(), expected, `${key} on ${place}, with ${modifiers}`);
-      await typist.press("Delete", "Delete");
+      await tab.press(key, place + digit, modifiers);
+      assert.equal(await tab.selected(), expected, `${key} on ${place}, with ${modifiers}`);
+      await tab.press("Delete", "Delete");
     }
   }
+});
 
-  await typist.close();
+// Runs in the page. It gives how each circle of a total is painted. The last is the one that shows.
+function measureTotal(total) {
+  return [...document.querySelectorAll(`#total-${total} circle`)]
+    .map(circle => getComputedStyle(circle))
+    .map(({ fill, stroke, strokeDasharray }) => ({ fill, stroke, strokeDasharray }));
+}
 
-  // A total that's out of reach keeps its color inside a red dashed ring. These digits spoil one of
-  // each family, among them the green 11, and the topmost circle is the one that shows.
-  const painter = await openTab("gentle", 1);
+check("a total that's out of reach keeps its color inside a red dashed ring", async () => {
+  const tab = await openTab("gentle", 1);
   const spoiled = [3, 7, 9, 15, 18];
-  await painter.touch(9);
+  await tab.touch(9);
   const unspoiled = new Map();
   for (const look of ["light", "dark"]) {
-    for (const total of spoiled) unspoiled.set(look + total, await painter.paints(total, look));
+    await tab.setTheme(look);
+    for (const total of spoiled) unspoiled.set(look + total, await tab.run(measureTotal, total));
   }
 
+  // These digits spoil one total of each family, among them the green 11.
   for (const [tile, digit] of [[9, "8"], [10, "4"], [34, "9"], [29, "1"], [12, "1"]]) {
-    await painter.write(tile, digit);
+    await tab.write(tile, digit);
   }
 
   for (const [look, red] of [["light", "rgb(210, 31, 14)"], ["dark", "rgb(255, 122, 102)"]]) {
+    await tab.setTheme(look);
     for (const total of spoiled) {
-      const circles = await painter.paints(total, look);
-      assert.ok(circles.some(it => it.stroke === red && it.strokeDasharray !== "none"));
+      const circles = await tab.run(measureTotal, total);
+      const hasRing = circles.some(it => it.stroke === red && it.strokeDasharray !== "none");
+      assert.ok(hasRing, `total ${total} has no ring in the ${look} look`);
       assert.equal(circles.at(-1).fill, unspoiled.get(look + total).at(-1).fill);
     }
   }
+});
 
-  await painter.close();
+// Runs in the page. It gives how the first combination that matches is drawn, and what's over it.
+function measureCombination(selector) {
+  const chip = document.querySelector(`.combination${selector}`);
+  const [own, over] = [getComputedStyle(chip), getComputedStyle(chip, "::after")];
+  return { ink: own.color, fill: own.backgroundColor, line: over.borderTopStyle };
+}
 
-  // Plain, faded and struck combinations differ in both looks, and by more than their colors.
-  const striker = await openTab("knotty", 1);
-  await striker.touch(30);
-  await striker.press("!", "Digit1", shift);
-  await striker.click(".combination");
+check("plain, faded and struck combinations differ, and by more than their colors", async () => {
+  const tab = await openTab("knotty", 1);
+  await tab.touch(30);
+  await tab.press("!", "Digit1", shift);
+  await tab.click(".combination");
   for (const look of ["light", "dark"]) {
-    const plain = await striker.drawing(":not(.faded, .struck)", look);
-    const faded = await striker.drawing(".faded", look);
-    const struck = await striker.drawing(".struck", look);
+    await tab.setTheme(look);
+    const plain = await tab.run(measureCombination, ":not(.faded, .struck)");
+    const faded = await tab.run(measureCombination, ".faded");
+    const struck = await tab.run(measureCombination, ".struck");
     assert.deepEqual([plain.line, faded.line, struck.line], ["none", "dashed", "solid"]);
     assert.equal(new Set([plain.fill, faded.fill, struck.fill]).size, 3);
     assert.notEqual(faded.ink, plain.ink);
   }
+});
 
-  await striker.close();
+// Runs in the page.
+const measureBox = selector => document.querySelector(selector).getBoundingClientRect().toJSON();
 
-  // A nudge's tile comes into sight even if the zoom was only about to take it out.
-  const hurrier = await openTab("knotty", 2);
-  await hurrier.touch(0);
-  await Promise.all([1, 2].map(() => hurrier.click("[aria-label='Zoom in']")));
-  await hurrier.press("n");
+check("a nudge's tile comes into sight even if the zoom was about to take it out", async () => {
+  const tab = await openTab("knotty", 2);
+  await tab.touch(0);
+  await Promise.all([1, 2].map(() => tab.click("[aria-label='Zoom in']")));
+  await tab.press("n");
   await sleep(2_000);
-  const [nudged, stage] = [await hurrier.box(".nudged"), await hurrier.box(".stage")];
-  assert.ok(stage.left < nudged.left && nudged.right < stage.right);
-  assert.ok(stage.top < nudged.top && nudged.bottom < stage.bottom);
-  await hurrier.close();
+  const nudged = await tab.run(measureBox, ".nudged");
+  const stage = await tab.run(measureBox, ".stage");
+  assert.ok(stage.left < nudged.left && nudged.right < stage.right, "it's off to one side");
+  assert.ok(stage.top < nudged.top && nudged.bottom < stage.bottom, "it's above or below");
+});
 
-  // The clock counts none of a sleep, and then runs on.
-  const sleeper = await openTab("gentle", 2);
-  const awake = await sleeper.seconds(0);
+check("the clock counts none of a sleep, and then runs on", async () => {
+  const tab = await openTab("gentle", 2);
+  const awake = await tab.seconds(0);
   await freezeChromium(8_000);
-  const woken = await sleeper.seconds(awake);
+  const woken = await tab.seconds(awake);
   assert.ok(awake < woken && woken <= awake + 2, `${awake} s, and then ${woken} s`);
-  await sleeper.close();
+});
 
-  // Digits outlast a browser that's killed. Chromium writes its plain storage to disk five seconds
-  // after the first change, and then not for a minute, so the second digit is the one at risk.
+// Chromium writes its plain storage to disk five seconds after the first change, and then not for a
+// minute, so the second digit is the one at risk.
+check("a browser that's killed loses no digit, and five seconds at most", async () => {
   const before = await openTab("gentle", 1);
   await before.write(8, "2");
   await sleep(7_000);
   await before.write(3, "3");
   await sleep(10_000);
   const spent = await before.seconds();
-  await crashChromium();
-  startChromium();
+  await crashAndRestartChromium();
   const after = await openTab("gentle", 1);
   assert.equal(await after.read("#bead-3, #bead-8", shown => shown === "3 2"), "3 2");
-
-  // So does the time since the last move, but for five seconds at most.
   const kept = await after.seconds();
   assert.ok(spent >= 15 && kept >= spent - 5, `${spent} s, and then ${kept} s`);
-} finally {
-  await stopChromium();
-}
+});

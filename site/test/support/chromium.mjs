@@ -6,6 +6,7 @@ import { mkdtempSync, readFileSync, rmSync } from "node:fs";
 import { createServer } from "node:http";
 import { tmpdir } from "node:os";
 import { extname, join } from "node:path";
+import { test } from "node:test";
 import { setTimeout as sleep } from "node:timers/promises";
 
 const types = {
@@ -19,7 +20,7 @@ const types = {
 
 // The site is served from a folder, since it's meant to work in any.
 let isRefused = () => false;
-export const refuse = test => { isRefused = test; };
+export const refuse = which => { isRefused = which; };
 const server = createServer((request, response) => {
   const name = request.url.split("?")[0].replace("/puzzles/", "") || "index.html";
   if (isRefused(request)) return request.socket.destroy();
@@ -33,13 +34,28 @@ const server = createServer((request, response) => {
 }).listen(0, "127.0.0.1").unref();
 await once(server, "listening");
 
-const profile = mkdtempSync(join(tmpdir(), "ribbons-"));
-const flags = ["--headless", "--remote-debugging-pipe", `--user-data-dir=${profile}`];
-if (process.getuid() === 0) flags.push("--no-sandbox"); // Root can't have one.
 const waiting = new Map();
-let chromium;
+let profile, chromium;
 
-export function startChromium() {
+// Checks one rule, which a failure names. Each has a browser of its own, with nothing saved.
+export function check(rule, steps) {
+  test(rule, async () => {
+    profile = mkdtempSync(join(tmpdir(), "ribbons-"));
+    refuse(() => false);
+    startChromium();
+    try {
+      await steps();
+    } finally {
+      send("Browser.close");
+      await once(chromium, "exit");
+      rmSync(profile, { recursive: true, force: true, maxRetries: 5 });
+    }
+  });
+}
+
+function startChromium() {
+  const flags = ["--headless", "--remote-debugging-pipe", `--user-data-dir=${profile}`];
+  if (process.getuid() === 0) flags.push("--no-sandbox"); // Root can't have one.
   chromium = spawn(process.env.CHROME_PATH ?? "chromium", flags, {
     stdio: ["ignore", "ignore", "ignore", "pipe", "pipe"],
     timeout: 300_000,
@@ -55,16 +71,10 @@ export function startChromium() {
   });
 }
 
-export async function stopChromium() {
-  send("Browser.close");
-  await once(chromium, "exit");
-  server.close();
-  rmSync(profile, { recursive: true, force: true, maxRetries: 5 });
-}
-
-export async function crashChromium() {
+export async function crashAndRestartChromium() {
   process.kill(-chromium.pid, "SIGKILL");
   await once(chromium, "exit");
+  startChromium();
 }
 
 // This is all that a page sees of sleep, on a device whose monotonic clock runs on through it.
@@ -80,51 +90,39 @@ async function send(method, params, sessionId) {
   return (await new Promise(resolve => waiting.set(id, resolve))).result;
 }
 
-// Runs in the page. For each piece of text in these elements, it gives the fill that it's on and its
-// contrast with that. A canvas lays the fills over one another, since some let light through.
-function measureContrasts(selector) {
-  const pen = new OffscreenCanvas(1, 1).getContext("2d", { willReadFrequently: true });
-  function paint(color) {
-    pen.fillStyle = color;
-    pen.fillRect(0, 0, 1, 1);
-    const [red, green, blue] = [...pen.getImageData(0, 0, 1, 1).data]
-      .map(it => it / 255)
-      .map(it => (it <= 0.04045 ? it / 12.92 : ((it + 0.055) / 1.055) ** 2.4));
-    return 0.2126 * red + 0.7152 * green + 0.0722 * blue + 0.05;
-  }
-
-  const fillsUnder = it =>
-    it ? [...fillsUnder(it.parentElement), getComputedStyle(it).backgroundColor] : ["white"];
-  const hasText = it => [...it.childNodes].some(node => node instanceof Text && node.data.trim());
-  return [...document.querySelectorAll(selector)].filter(hasText).map(element => {
-    const fill = fillsUnder(element).map(paint).at(-1);
-    const ink = paint(getComputedStyle(element).color);
-    return { text: element.textContent, fill, ratio: Math.max(ink / fill, fill / ink) };
-  });
-}
-
+// Opens a puzzle, and returns the ways to drive its tab.
 export async function openTab(level, patch) {
   const url = `http://127.0.0.1:${server.address().port}/puzzles/?level=${level}&patch=${patch}`;
   const { targetId } = await send("Target.createTarget", { url });
   const { sessionId } = await send("Target.attachToTarget", { targetId, flatten: true });
-  const run = async expression =>
-    (await send("Runtime.evaluate", { expression }, sessionId))?.result.value;
+
+  // Calls a function in the page, where it sees only its arguments. They and its result go as JSON.
+  async function run(inPage, ...values) {
+    const expression = `(${inPage})(...${JSON.stringify(values)})`;
+    const reply = await send("Runtime.evaluate", { expression, returnByValue: true }, sessionId);
+    return reply?.result.value;
+  }
 
   // The text of these elements once it passes the test, or else as it is after a minute.
-  async function read(selector, isSettled) {
+  async function read(selector, isSettled = shown => shown !== "") {
+    const texts = it => [...document.querySelectorAll(it)].map(one => one.textContent).join(" ");
     let shown = "";
     for (let tries = 0; tries < 600 && !isSettled(shown); tries++) {
       await sleep(100);
-      shown = await run(`[...document.querySelectorAll("${selector}")]
-        .map(element => element.textContent).join(" ")`) ?? "";
+      shown = await run(texts, selector) ?? "";
     }
 
     return shown;
   }
 
+  const click = selector => run(it => document.querySelector(it).click(), selector);
+
   async function touch(tile) {
-    await read(".total", shown => shown !== "");
-    await run(`document.querySelector("#tile-${tile}").dispatchEvent(new MouseEvent("click"))`);
+    await read(".total");
+    await run(
+      number => document.querySelector(`#tile-${number}`).dispatchEvent(new MouseEvent("click")),
+      tile,
+    );
   }
 
   // `key` is what the keyboard reports, and `code` is the physical key.
@@ -139,40 +137,7 @@ export async function openTab(level, patch) {
 
   // What a screen reader says is on the selected tile.
   async function selected() {
-    return (await run(`document.querySelector(".tile.selected").ariaLabel`)).split(", ")[1];
-  }
-
-  // How each circle of a total is painted, in the light look or the dark one.
-  async function paints(total, look) {
-    const features = [{ name: "prefers-color-scheme", value: look }];
-    await send("Emulation.setEmulatedMedia", { features }, sessionId);
-    const circles = `document.querySelectorAll("#total-${total} circle")`;
-    return JSON.parse(await run(`JSON.stringify([...${circles}]
-      .map(circle => getComputedStyle(circle))
-      .map(({ fill, stroke, strokeDasharray }) => ({ fill, stroke, strokeDasharray })))`));
-  }
-
-  // How the first combination that matches is drawn, and what's drawn over it.
-  async function drawing(selector, look) {
-    const features = [{ name: "prefers-color-scheme", value: look }];
-    await send("Emulation.setEmulatedMedia", { features }, sessionId);
-    await sleep(500);
-    return JSON.parse(await run(`{
-      const chip = document.querySelector(".combination${selector}");
-      const [own, over] = [getComputedStyle(chip), getComputedStyle(chip, "::after")];
-      JSON.stringify({ ink: own.color, fill: own.backgroundColor, line: over.borderTopStyle });
-    }`));
-  }
-
-  // How text stands out with forced colors, as in a high-contrast theme that's light or dark.
-  async function contrasts(selector, look) {
-    const features = [
-      { name: "forced-colors", value: "active" },
-      { name: "prefers-color-scheme", value: look },
-    ];
-    await send("Emulation.setEmulatedMedia", { features }, sessionId);
-    await sleep(400);
-    return JSON.parse(await run(`JSON.stringify((${measureContrasts})("${selector}"))`));
+    return (await run(() => document.querySelector(".tile.selected").ariaLabel)).split(", ")[1];
   }
 
   // The seconds on the clock, once there are more than `least`.
@@ -181,17 +146,15 @@ export async function openTab(level, patch) {
     return parse(await read("[role=timer]", shown => parse(shown) > least));
   }
 
-  // Takes all the room that's left, so that only a write that's no longer than the last succeeds.
-  const fillStorage = () => run(`for (let more = 1 << 23, text = ""; more > 0; more >>= 1) {
-    try { localStorage.filler = text + "x".repeat(more); text = localStorage.filler } catch {}
-  }`);
+  // The look is "light" or "dark", and forced colors make that a high-contrast theme. It waits for
+  // the colors to fade in, and for those of any step before it.
+  async function setTheme(look, { forcesColors = false } = {}) {
+    const features = [{ name: "prefers-color-scheme", value: look }];
+    if (forcesColors) features.push({ name: "forced-colors", value: "active" });
+    await send("Emulation.setEmulatedMedia", { features }, sessionId);
+    await sleep(500);
+  }
 
-  const click = selector => run(`document.querySelector("${selector}").click()`);
-  const box = async selector => JSON.parse(
-    await run(`JSON.stringify(document.querySelector("${selector}").getBoundingClientRect())`));
   const close = () => send("Target.closeTarget", { targetId });
-  return {
-    read, touch, press, write, selected, paints, drawing, contrasts, seconds, fillStorage, click,
-    box, close,
-  };
+  return { run, read, click, touch, press, write, selected, seconds, setTheme, close };
 }
