@@ -15,8 +15,7 @@ const slides = [0, 120, -120, 240, -240]
 const breathing_room = 40
 const settling_passes = 4
 
-// `gate` is the middle of the edge by which the stretch leaves its tiles to reach the tag.
-pub data Tag { center: Point, gate: Point, is_at_start: Bool }
+pub data Tag { center: Point, is_at_start: Bool }
 
 // One tag for each of the puzzle's stretches, in the same order.
 pub fn place_tags(puzzle: Puzzle) -> List<Tag> {
@@ -50,11 +49,13 @@ fn tag_beside(tile: Tile, stretch: Stretch, is_at_start: Bool, slide: Int) -> Ta
   edge = stretch.family.edge()
   (way_in, way_out) = gates(tile, stretch.family)
   start = if is_at_start { way_in } else { way_out }
+
+  // The middle of the edge by which the stretch leaves its tiles to reach the tag.
   gate = start.halfway_to(start.plus(edge))
   out = if is_at_start { -tag_standoff } else { tag_standoff }
   step = Point { x: edge.x * slide - edge.y * out, y: edge.y * slide + edge.x * out }
   center = gate.plus(Point { x: step.x / edge_length, y: step.y / edge_length })
-  Tag { center, gate, is_at_start }
+  Tag { center, is_at_start }
 }
 
 // A tag mustn't hide a digit, and shouldn't lean on a tile that it could be thought to belong to.

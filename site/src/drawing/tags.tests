@@ -42,7 +42,12 @@ test "a tag is outside one end of its own stretch" {
     own = stretch.family.across(tag.center)
     expect sideways.all(other => (own < other) == tag.is_at_start)
     end = stretch.tiles[if tag.is_at_start { 0 } else { stretch.tiles.size - 1 }]
-    expect 495 <= distance(tag.gate, puzzle.patch.tiles[end].center()) <= 505
-    expect distance(tag.gate, tag.center) < 300
+
+    // It's beside the middle of the edge where the stretch ends.
+    (way_in, way_out) = gates(puzzle.patch.tiles[end], stretch.family)
+    corner = if tag.is_at_start { way_in } else { way_out }
+    gate = corner.halfway_to(corner.plus(stretch.family.edge()))
+    expect 495 <= distance(gate, puzzle.patch.tiles[end].center()) <= 505
+    expect distance(gate, tag.center) < 300
   }
 }
