@@ -106,3 +106,13 @@ test "clicking and typing at random never breaks the page" {
   write(tab, 8, 1)
   tab.run_random_steps(60)
 }
+
+test "the example in README.md works as it's shown" {
+  tab = open_puzzle("/?level=gentle&patch=1")
+  tab.click(css(".total.family-green", text: "7"))
+  expect tab.texts(css(".stretch-name")) == ["7 in 2, green", "8 in 2, blue"]
+  tab.press("1")
+  expect tab.texts(css(".progress")) == ["Complete", "7 to go in 1 tile"]
+  write(tab, 26, 7)
+  expect tab.texts(css(".total.met")) == ["7", "8"]
+}
